@@ -1,0 +1,64 @@
+// What the engineers have deployed and declared. The registry edits the catalog, and each router
+// keeps the latest edition that has reached it.
+
+// Builds are numbered from 0, in the order that they were deployed.
+pub type Build = Size
+
+// Says that `build` can continue work that `author` has done.
+pub data Declaration { build: Build, author: Build }
+
+pub type Catalog {
+  pub readonly edition: Int = 0,    // Every change makes a new edition.
+  pub readonly current: Build = 0,  // the newest build, which gets the customers' new workflows
+  pub readonly declared: Set<Declaration> = Set(),
+  pub readonly closed: Set<Build> = Set(),  // No workflow may move to these.
+}
+  claim every build in @closed { build < @current }
+
+pub fn Catalog.new() -> Catalog { Catalog {} }
+
+// Whether `build` may run a step of a workflow whose earlier steps ran on `authors`.
+pub fn Catalog.can_continue(self, build: Build, authors: [Build]) -> Bool {
+  claim result == every author in authors {
+    author == build or @declared.has(Declaration { build, author })
+  }
+
+  authors.all(author => author == build or @declared.has(Declaration { build, author }))
+}
+
+// The build that a workflow now on `home` belongs on: the newest open one that can continue it.
+pub fn Catalog.best_home(self, home: Build, authors: [Build]) -> Build {
+  claim result == home
+    or (home < result <= @current and not @closed.has(result) and @can_continue(result, authors))
+  claim every newer in result + 1..=@current {
+    @closed.has(newer) or not @can_continue(newer, authors)
+  }
+
+  var build = @current
+  while build > home {
+    if not @closed.has(build) and @can_continue(build, authors) { return build }
+    build -= 1
+  }
+
+  home
+}
+
+pub fn Catalog.deploy(edit self) {
+  @current += 1
+  @edition += 1
+}
+
+pub fn Catalog.declare(edit self, declaration: Declaration) {
+  @declared.add(declaration)
+  @edition += 1
+}
+
+pub fn Catalog.close(edit self, build: Build) {
+  require build < @current
+
+  @closed.add(build)
+  @edition += 1
+}
+
+// Makes a new edition with the same contents.
+pub fn Catalog.reissue(edit self) { @edition += 1 }
