@@ -1,0 +1,83 @@
+// What a router keeps on disk: its catalog, the workflows that it owns, and the starts that it has
+// yet to hand over. Each method is one atomic write.
+import ./catalog { Catalog }
+import ./workflow { Id, Kind, Start, StepResult, Workflow }
+
+pub type Ledger {
+  pub readonly catalog: Frozen<Catalog>,
+  pub readonly workflows: Map<Id, Workflow> = Map(),
+  pub readonly starts: Map<Id, Start> = Map(),  // not yet acknowledged by their owners
+  // These two outlast the workflows, since a copy of an old message can arrive at any time.
+  accepted: Set<Size> = Set(),
+  admitted: Set<Id> = Set(),
+}
+
+pub fn Ledger.new() -> Ledger { Ledger { catalog: Frozen.of(Catalog.new()) } }
+
+// Takes on a customer's request, under the current build. Returns none if it's a repeat.
+pub fn Ledger.accept(edit self, number: Size, kind: Kind) -> Start? {
+  if not @accepted.add(number) { return none }
+  start = Start { id: [number], kind, build: @catalog.current }
+  @starts[start.id] = start
+  start
+}
+
+// Becomes the owner of a workflow. Returns false if it's a repeat.
+pub fn Ledger.admit(edit self, start: Start, now: Duration) -> Bool {
+  if not @admitted.add(start.id) { return false }
+  @workflows[start.id] = Workflow {
+    kind: start.kind,
+    started_by: start.build,
+    authors: [start.build],
+    home: start.build,
+    step: 0,
+    wakes_at: now,
+  }
+
+  true
+}
+
+// Lets go of a start, now that its owner has it on disk.
+pub fn Ledger.acknowledge(edit self, id: Id) { @starts.swap_remove(id) }
+
+// Whether a result is for the step that its workflow is waiting on. A step can run more than once,
+// and only the first result counts.
+pub fn Ledger.awaits(self, done: StepResult) -> Bool {
+  @workflows.get(done.id) is some(owned) and owned.step == done.step and owned.home == done.build
+}
+
+// Records a step, and returns the child that it starts, if any.
+pub fn Ledger.record(edit self, done: StepResult, now: Duration) -> Start? {
+  require @awaits(done)
+
+  if done.action is :finish {
+    @workflows.swap_remove(done.id)
+    return none
+  }
+
+  edit owned = @workflows[done.id]
+  owned.authors.push_unique(done.build)
+  owned.home = @catalog.best_home(owned.home, owned.authors)
+  owned.step += 1
+  owned.wakes_at = if done.action is :sleep(length) { now + length } else { now }
+
+  :child(kind) = done.action else return none
+  child = Start { id: done.id + [owned.step], kind, build: done.build }
+  @starts[child.id] = child
+  child
+}
+
+// Switches to a catalog if it's a later edition.
+pub fn Ledger.adopt(edit self, offered: Frozen<Catalog>, now: Duration) {
+  if offered.edition <= @catalog.edition { return }
+
+  // Only a new declaration can give a workflow a better home. One whose step is due may be running
+  // already, so it moves when that step is recorded.
+  if offered.declared.size != @catalog.declared.size {
+    for _, edit owned in @workflows {
+      if owned.wakes_at > now { owned.home = offered.best_home(owned.home, owned.authors) }
+    }
+  }
+
+  @catalog = offered
+}
