@@ -1,10 +1,12 @@
 // What a router keeps on disk: its catalog, the workflows that it owns, and the starts that it has
 // yet to hand over. Each method is one atomic write.
 import ./catalog { Catalog }
+import ./census { Entry, Tally }
 import ./workflow { Id, Kind, Start, StepResult, Workflow }
 
 pub type Ledger {
   pub readonly catalog: Frozen<Catalog>,
+  pub readonly tally: Frozen<Tally>,  // what it held when it adopted that catalog
   pub readonly workflows: Map<Id, Workflow> = Map(),
   pub readonly starts: Map<Id, Start> = Map(),  // not yet acknowledged by their owners
   // These two outlast the workflows, since a copy of an old message can arrive at any time.
@@ -12,7 +14,9 @@ pub type Ledger {
   admitted: Set<Id> = Set(),
 }
 
-pub fn Ledger.new() -> Ledger { Ledger { catalog: Frozen.of(Catalog.new()) } }
+pub fn Ledger.new() -> Ledger {
+  Ledger { catalog: Frozen.of(Catalog.new()), tally: Frozen.of(Tally.of([])) }
+}
 
 // Takes on a customer's request, under the current build. Returns none if it's a repeat.
 pub fn Ledger.accept(edit self, number: Size, kind: Kind) -> Start? {
@@ -67,7 +71,7 @@ pub fn Ledger.record(edit self, done: StepResult, now: Duration) -> Start? {
   child
 }
 
-// Switches to a catalog if it's a later edition.
+// Switches to a catalog if it's a later edition, and takes the tally for that edition's census.
 pub fn Ledger.adopt(edit self, offered: Frozen<Catalog>, now: Duration) {
   if offered.edition <= @catalog.edition { return }
 
@@ -80,4 +84,25 @@ pub fn Ledger.adopt(edit self, offered: Frozen<Catalog>, now: Duration) {
   }
 
   @catalog = offered
+  @tally = Frozen.of(Tally.of(@entries(now)))
+}
+
+fn Ledger.entries(self, now: Duration) -> List<Entry> {
+  var entries = List<Entry>()
+  for id, owned in @workflows {
+    entries.push(Entry {
+      id,
+      kind: owned.kind,
+      started_by: owned.started_by,
+      build: owned.home,
+      state: if owned.wakes_at > now { :asleep(owned.wakes_at) } else { :due },
+    })
+  }
+
+  for id, start in @starts {
+    build = start.build
+    entries.push(Entry { id, kind: start.kind, started_by: build, build, state: :starting })
+  }
+
+  entries
 }

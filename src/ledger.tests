@@ -80,3 +80,16 @@ test "an earlier edition is ignored" {
   ledger.adopt(Frozen.of(Catalog.new()), 1m)
   expect ledger.catalog.current == 1
 }
+
+test "the tally has the workflows and the starts, as they stood when the edition was adopted" {
+  var ledger = with_one_workflow()
+  _ = ledger.record(ledger.next_result(:sleep(1h)), 0s)
+  _ = ledger.accept(2, 5)
+  ledger.deploy([0], 1m)
+  ledger.acknowledge([2])
+  ledger.adopt(ledger.catalog, 2m)
+  expect ledger.tally.entries == [
+    Entry { id: first, kind: 0, started_by: 0, build: 1, state: :asleep(1h) },
+    Entry { id: [2], kind: 5, started_by: 0, build: 0, state: :starting },
+  ]
+}

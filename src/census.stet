@@ -1,0 +1,62 @@
+// A count of every workflow, put together from a tally that each router takes as it adopts an
+// edition of the catalog.
+import ./catalog { Build }
+import ./workflow { Id, Kind }
+
+pub type State =
+  | starting  // Its start is unacknowledged.
+  | due
+  | asleep(until: Duration)
+
+pub data Entry { id: Id, kind: Kind, started_by: Build, build: Build, state: State }
+
+// What one router held when it adopted an edition.
+pub type Tally { pub readonly entries: List<Entry>, pub readonly builds: Set<Build> }
+  claim every entry in @entries { @builds.has(entry.build) }
+
+pub fn Tally.of(take entries: List<Entry>) -> Tally {
+  claim result.entries == old entries
+
+  var builds = Set<Build>()
+  for entry in entries { builds.add(entry.build) }
+  Tally { entries, builds }
+}
+
+// Every router's tally for one edition.
+pub data Census { taken_at: Duration, current: Build, tallies: List<Frozen<Tally>> }
+
+// Whether any router held a workflow or a start on `build`.
+pub fn Census.mentions(self, build: Build) -> Bool {
+  @tallies.any(tally => tally.builds.has(build))
+}
+
+// Each workflow, once. One whose acknowledgment is still on its way is in two tallies, and its
+// owner's entry is the one that counts.
+pub fn Census.workflows(self) -> Map<Id, Entry> {
+  claim every tally in @tallies { every entry in tally.entries { result.has(entry.id) } }
+  claim every id, entry in result { entry.id == id }
+
+  var found = Map<Id, Entry>()
+  for tally in @tallies {
+    for entry in tally.entries {
+      if entry.state is not :starting or not found.has(entry.id) { found[entry.id] = entry }
+    }
+  }
+
+  found
+}
+
+// The workflows that are counted under each build, from the first build to the current one.
+pub fn Census.by_build(self) -> List<List<Entry>> {
+  group_by_build(@workflows().values(), @current)
+}
+
+fn group_by_build(entries: [Entry], current: Build) -> List<List<Entry>> {
+  claim result.size == current + 1
+  claim result.sum(group => group.size) == entries.size
+  claim every build, group in result { group == entries.filter(entry => entry.build == build) }
+
+  var groups = List.filled(current + 1, List<Entry>())
+  for entry in entries { groups[entry.build].push(entry) }
+  groups
+}
