@@ -23,7 +23,7 @@ pub fn Tally.of(take entries: List<Entry>) -> Tally {
 }
 
 // Every router's tally for one edition.
-pub data Census { taken_at: Duration, current: Build, tallies: List<Frozen<Tally>> }
+pub data Census { edition: Int, taken_at: Duration, current: Build, tallies: List<Frozen<Tally>> }
 
 // Whether any router held a workflow or a start on `build`.
 pub fn Census.mentions(self, build: Build) -> Bool {

@@ -2,8 +2,9 @@ fn entry(number: Size, build: Build, state: State) -> Entry {
   Entry { id: [number], kind: 0, started_by: 0, build, state }
 }
 
-fn census_of(tallies: [List<Entry>]) -> Census {
-  Census { taken_at: 0s, current: 2, tallies: tallies.map(entries => Frozen.of(Tally.of(entries))) }
+fn census_of(held: [List<Entry>]) -> Census {
+  tallies = held.map(entries => Frozen.of(Tally.of(entries)))
+  Census { edition: 1, taken_at: 0s, current: 2, tallies }
 }
 
 test "each workflow is counted under its own build" {

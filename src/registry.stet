@@ -1,0 +1,97 @@
+// The node that publishes the catalog, takes the census, and decides when a build can be removed.
+//
+// That takes two censuses. One that finds an old build empty only closes it, since a router may
+// have moved a workflow there since its tally. If a census of an edition in which the build is
+// closed finds it empty too, nothing can ever reach it again.
+import ./catalog { Build, Catalog, Declaration }
+import ./census { Census, Tally }
+import ./message { Envelope, Message }
+
+// How long after one census the next begins, if the catalog doesn't change first.
+const census_interval = 1h
+
+pub type Registry {
+  // On disk
+  pub readonly catalog: Frozen<Catalog>,
+  pub readonly census: Census,  // the latest that every router answered
+  pub readonly removable: Set<Build> = Set(),
+  // In memory
+  pub readonly tallies: List<Frozen<Tally>?>,  // each router's answer to the present edition
+}
+
+pub fn Registry.new(routers: Size) -> Registry {
+  Registry {
+    catalog: Frozen.of(Catalog.new()),
+    census: Census { edition: 0, taken_at: 0s, current: 0, tallies: [] },
+    tallies: no_tallies(routers),
+  }
+}
+
+fn no_tallies(routers: Size) -> List<Frozen<Tally>?> { List.filled(routers, none) }
+
+// Adds a build, which becomes the current one.
+pub fn Registry.deploy(edit self) {
+  var next = @catalog.value
+  next.deploy()
+  @publish(next)
+}
+
+pub fn Registry.declare(edit self, declaration: Declaration) {
+  var next = @catalog.value
+  next.declare(declaration)
+  @publish(next)
+}
+
+// Tallies of different editions are never mixed, so a new edition starts the census again.
+fn Registry.publish(edit self, take next: Catalog) {
+  @catalog = Frozen.of(next)
+  @tallies = no_tallies(@tallies.size)
+}
+
+fn Registry.is_counting(self) -> Bool { @census.edition < @catalog.edition }
+
+pub fn Registry.tick(edit self, now: Duration) -> List<Envelope> {
+  if not @is_counting() and now >= @census.taken_at + census_interval {
+    var next = @catalog.value
+    next.reissue()
+    @publish(next)
+  }
+
+  var out = List<Envelope>()
+  for router, tally in @tallies {
+    if @is_counting() and tally is none {
+      out.push(Envelope { to: :router(router), message: :edition(@catalog) })
+    }
+  }
+
+  out
+}
+
+pub fn Registry.receive(edit self, message: Message, now: Duration) {
+  match message {
+    :tally(router, edition, tally) => if edition == @catalog.edition and @is_counting() {
+      @tallies[router] = tally
+      if @tallies.all(answer => answer is not none) { @finish_census(now) }
+    }
+    else => panic("that message isn't for the registry")
+  }
+}
+
+fn Registry.finish_census(edit self, now: Duration) {
+  @census = Census {
+    edition: @catalog.edition,
+    taken_at: now,
+    current: @catalog.current,
+    tallies: @tallies.filter_map(answer => answer),
+  }
+
+  var next = @catalog.value
+  for build in 0..@catalog.current {
+    if @census.mentions(build) { continue }
+    if @catalog.closed.has(build) { @removable.add(build) } else { next.close(build) }
+  }
+
+  if next.edition > @catalog.edition { @publish(next) }
+}
+
+pub fn Registry.crash(edit self) { @tallies = no_tallies(@tallies.size) }

@@ -1,0 +1,69 @@
+import ./census { Entry }
+import ./message { Node }
+
+// A registry with two routers, where build 1 has replaced build 0.
+fn after_a_deploy() -> Registry {
+  var registry = Registry.new(2)
+  registry.deploy()
+  registry
+}
+
+fn tally_of(builds: [Build]) -> Frozen<Tally> {
+  entries = builds.map(build => Entry { id: [build], kind: 0, started_by: 0, build, state: :due })
+  Frozen.of(Tally.of(entries))
+}
+
+// The router answers the present edition, with a workflow on each of these builds.
+fn Registry.hear(edit self, router: Size, builds: [Build]) {
+  @receive(:tally(router, @catalog.edition, tally_of(builds)), 0s)
+}
+
+fn Registry.count(edit self, builds: [Build]) {
+  @hear(0, [])
+  @hear(1, builds)
+}
+
+fn Registry.asked(edit self, now: Duration) -> List<Node> {
+  @tick(now).filter(sent => sent.message is :edition(_)).map(sent => sent.to)
+}
+
+test "one empty census closes an old build, and a second makes it removable" {
+  var registry = after_a_deploy()
+  registry.count([])
+  expect registry.catalog.closed.keys() == [0] and registry.removable.is_empty()
+  registry.count([])
+  expect registry.catalog.closed.keys() == [0] and registry.removable.keys() == [0]
+}
+
+test "a workflow that reached a build as it closed keeps it" {
+  var registry = after_a_deploy()
+  registry.count([])
+  registry.count([0])
+  expect registry.removable.is_empty()
+  _ = registry.tick(1h)
+  registry.count([])
+  expect registry.removable.keys() == [0]
+}
+
+test "a silent router holds the census up, and a late answer to an old edition doesn't count" {
+  var registry = after_a_deploy()
+  earlier = registry.catalog.edition
+  registry.count([])
+  registry.hear(0, [])
+  registry.hear(0, [])
+  registry.receive(:tally(1, earlier, tally_of([])), 0s)
+  expect registry.removable.is_empty() and registry.asked(100h) == [:router(1)]
+}
+
+test "a new edition or a crash starts the census again" {
+  var registry = after_a_deploy()
+  registry.hear(0, [])
+  if each(true, false) { registry.crash() } else { registry.deploy() }
+  expect registry.asked(0s) == [:router(0), :router(1)]
+}
+
+test "the next census begins an hour after the last" {
+  var registry = after_a_deploy()
+  registry.count([0])
+  expect registry.asked(59m).is_empty() and registry.asked(60m).size == 2
+}
