@@ -2,7 +2,7 @@
 // yet to hand over. Each method is one atomic write.
 import ./catalog { Catalog }
 import ./census { Entry, Tally }
-import ./workflow { Id, Kind, Start, StepResult, Workflow }
+import ./workflow { Id, Kind, Start, StepResult, Task, Workflow }
 
 pub type Ledger {
   pub readonly catalog: Frozen<Catalog>,
@@ -43,6 +43,13 @@ pub fn Ledger.admit(edit self, start: Start, now: Duration) -> Bool {
 
 // Lets go of a start, now that its owner has it on disk.
 pub fn Ledger.acknowledge(edit self, id: Id) { @starts.swap_remove(id) }
+
+pub fn Ledger.next_task(self, id: Id) -> Task {
+  require @workflows.has(id)
+
+  owned = @workflows[id]
+  Task { id, kind: owned.kind, step: owned.step, build: owned.home, authors: owned.authors }
+}
 
 // Whether a result is for the step that its workflow is waiting on. A step can run more than once,
 // and only the first result counts.

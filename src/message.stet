@@ -1,10 +1,22 @@
 // What the nodes say to each other. Any message may be lost, delayed or repeated.
-import ./catalog { Catalog }
+import ./catalog { Build, Catalog }
 import ./census { Tally }
+import ./workflow { Id, Kind, Start, StepResult, Task }
 
-pub type Node = registry | router(Size)
+pub type Node = customers | registry | router(Size) | machine(Size)
 
 pub type Message =
+  // Customers ask a router for a workflow, until it accepts.
+  | request(number: Size, Kind)
+  | accepted(number: Size)
+  // A router hands a start to the workflow's owner, along with its catalog, until that's
+  // acknowledged.
+  | start(router: Size, Start, Frozen<Catalog>)
+  | started(Id)
+  // A machine asks a router for a step, and reports what the step did.
+  | poll(machine: Size, Build)
+  | task(router: Size, Task)
+  | done(StepResult)
   // The registry sends each edition to each router, until it has that router's tally.
   | edition(Frozen<Catalog>)
   | tally(router: Size, edition: Int, Frozen<Tally>)

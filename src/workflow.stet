@@ -28,5 +28,8 @@ pub data Workflow {
   wakes_at: Duration,
 }
 
+// A step for a worker to run on `build`, continuing the work of `authors`.
+pub data Task { id: Id, kind: Kind, step: Size, build: Build, authors: List<Build> }
+
 // A worker's report that it has run a step.
 pub data StepResult { id: Id, step: Size, build: Build, action: Action }

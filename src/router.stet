@@ -1,0 +1,90 @@
+// The node that accepts starts, owns a share of the workflows, and hands their steps to workers.
+import ./agenda { Agenda }
+import ./catalog { Build, Catalog }
+import ./ledger { Ledger }
+import ./message { Envelope, Message }
+import ./workflow { Id, Kind, Start, StepResult }
+
+pub type RouterCount = Size where it >= 1
+
+pub type Router {
+  pub readonly number: Size,
+  pub readonly routers: RouterCount,
+  pub readonly ledger: Ledger,  // on disk
+  agenda: Agenda,               // in memory
+}
+
+pub fn Router.new(number: Size, routers: RouterCount) -> Router {
+  Router { number, routers, ledger: Ledger.new(), agenda: Agenda.of(Map()) }
+}
+
+// The router that keeps a workflow. A child's is usually not its parent's.
+pub fn owner(id: Id, routers: RouterCount) -> Size { id.sum() % routers }
+
+pub fn Router.receive(edit self, message: Message, now: Duration) -> List<Envelope> {
+  match message {
+    :request(number, kind) => @on_request(number, kind)
+    :start(sender, start, catalog) => @on_start(sender, start, catalog, now)
+    :started(id) => {
+      @ledger.acknowledge(id)
+      []
+    }
+    :poll(machine, build) => @on_poll(machine, build, now)
+    :done(done) => @on_done(done, now)
+    :edition(catalog) => @on_edition(catalog, now)
+    else => panic("that message isn't for a router")
+  }
+}
+
+// Sends each unacknowledged start again.
+pub fn Router.tick(self) -> List<Envelope> { @ledger.starts.map((_, start) => @hand_over(start)) }
+
+pub fn Router.crash(edit self) { @agenda = Agenda.of(@ledger.workflows) }
+
+fn Router.hand_over(self, start: Start) -> Envelope {
+  Envelope {
+    to: :router(owner(start.id, @routers)),
+    message: :start(@number, start, @ledger.catalog),
+  }
+}
+
+fn Router.on_request(edit self, number: Size, kind: Kind) -> List<Envelope> {
+  reply = Envelope { to: :customers, message: :accepted(number) }
+  start = @ledger.accept(number, kind) else return [reply]
+  [reply, @hand_over(start)]
+}
+
+// A start passes only between routers that are on the same edition. Otherwise it could leave a
+// router that had yet to take its tally for one that already had, and the census would miss it.
+fn Router.on_start(
+  edit self,
+  sender: Size,
+  start: Start,
+  catalog: Frozen<Catalog>,
+  now: Duration,
+) -> List<Envelope> {
+  if catalog.edition < @ledger.catalog.edition {
+    return [Envelope { to: :router(sender), message: :edition(@ledger.catalog) }]
+  }
+
+  @ledger.adopt(catalog, now)
+  if @ledger.admit(start, now) { @agenda.schedule(start.id, @ledger.workflows[start.id]) }
+  [Envelope { to: :router(sender), message: :started(start.id) }]
+}
+
+fn Router.on_poll(edit self, machine: Size, build: Build, now: Duration) -> List<Envelope> {
+  id = @agenda.lease_next(build, @ledger.workflows, now) else return []
+  [Envelope { to: :machine(machine), message: :task(@number, @ledger.next_task(id)) }]
+}
+
+fn Router.on_done(edit self, done: StepResult, now: Duration) -> List<Envelope> {
+  if not @ledger.awaits(done) { return [] }
+  child = @ledger.record(done, now)
+  if @ledger.workflows.get(done.id) is some(owned) { @agenda.schedule(done.id, owned) }
+  if child is some(start) { [@hand_over(start)] } else { [] }
+}
+
+fn Router.on_edition(edit self, catalog: Frozen<Catalog>, now: Duration) -> List<Envelope> {
+  @ledger.adopt(catalog, now)
+  [Envelope { to: :registry, message: :tally(@number, @ledger.catalog.edition, @ledger.tally) }]
+}

@@ -1,0 +1,73 @@
+import ./workflow { Task }
+
+fn second_edition() -> Frozen<Catalog> {
+  var catalog = Catalog.new()
+  catalog.deploy()
+  Frozen.of(catalog)
+}
+
+// Router 0 of two, which has accepted workflow 1. That belongs to router 1.
+fn sender_and_start() -> (Router, Message) {
+  var sender = Router.new(0, 2)
+  [_, start] = sender.receive(:request(1, 0), 0s) else panic("a reply and a start")
+  expect start.to == :router(1)
+  (sender, start.message)
+}
+
+// Router 1 of two, which owns workflow 1.
+fn with_a_workflow() -> Router {
+  var router = Router.new(1, 2)
+  _ = router.receive(sender_and_start().1, 0s)
+  router
+}
+
+fn Router.resent(self) -> List<Message> {
+  @tick().map(sent => sent.message).filter(message => message is :start(_, _, _))
+}
+
+test "a start is sent again, even after a crash, until it's acknowledged" {
+  (first, start) = sender_and_start()
+  var sender = first, receiver = Router.new(1, 2)
+  sender.crash()
+  expect sender.resent() == [start]
+  for _ in 0..2 {
+    expect receiver.receive(start, 0s) == [Envelope { to: :router(0), message: :started([1]) }]
+  }
+
+  _ = sender.receive(:started([1]), 0s)
+  expect sender.resent().is_empty() and receiver.ledger.workflows.size == 1
+}
+
+test "a start from an earlier edition is refused, and its sender is told to catch up" {
+  var receiver = Router.new(1, 2)
+  _ = receiver.receive(:edition(second_edition()), 0s)
+  expect receiver.receive(sender_and_start().1, 0s)
+    == [Envelope { to: :router(0), message: :edition(second_edition()) }]
+  expect receiver.ledger.workflows.is_empty()
+}
+
+test "a start from a later edition is admitted after the tally, and keeps its build" {
+  var sender = sender_and_start().0, receiver = Router.new(1, 2)
+  _ = sender.receive(:edition(second_edition()), 0s)
+  _ = receiver.receive(sender.resent()[0], 0s)
+  expect receiver.ledger.catalog.edition == 1 and receiver.ledger.workflows[[1]].home == 0
+  expect sender.ledger.tally.entries.size == 1 and receiver.ledger.tally.entries.is_empty()
+}
+
+test "a step goes to a machine on its build, and again at once after a crash" {
+  var router = with_a_workflow()
+  task = Task { id: [1], kind: 0, step: 0, build: 0, authors: [0] }
+  expect router.receive(:poll(5, 1), 0s).is_empty()
+  expect router.receive(:poll(5, 0), 0s) == [Envelope { to: :machine(5), message: :task(1, task) }]
+  expect router.receive(:poll(6, 0), 0s).is_empty()
+  router.crash()
+  expect router.receive(:poll(6, 0), 0s).size == 1
+}
+
+test "a step that's reported twice starts one child" {
+  var router = with_a_workflow()
+  done = StepResult { id: [1], step: 0, build: 0, action: :child(3) }
+  [start] = router.receive(:done(done), 0s) else panic("the child's start")
+  expect start.to == :router(0)
+  expect router.receive(:done(done), 0s).is_empty() and router.ledger.workflows[[1]].step == 1
+}
