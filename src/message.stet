@@ -20,5 +20,8 @@ pub type Message =
   // The registry sends each edition to each router, until it has that router's tally.
   | edition(Frozen<Catalog>)
   | tally(router: Size, edition: Int, Frozen<Tally>)
+  // The registry tells each machine which build to run, and the machine answers.
+  | assign(Build, sent_at: Duration)
+  | alive(machine: Size)
 
 pub data Envelope { to: Node, message: Message }
