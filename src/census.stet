@@ -33,7 +33,10 @@ pub fn Census.mentions(self, build: Build) -> Bool {
 // Each workflow, once. One whose acknowledgment is still on its way is in two tallies, and its
 // owner's entry is the one that counts.
 pub fn Census.workflows(self) -> Map<Id, Entry> {
-  claim every tally in @tallies { every entry in tally.entries { result.has(entry.id) } }
+  claim every tally in @tallies {
+    every entry in tally.entries { result.has(entry.id) }
+  }
+
   claim every id, entry in result { entry.id == id }
 
   var found = Map<Id, Entry>()

@@ -19,7 +19,12 @@ test "each workflow is counted under its own build" {
 test "a workflow in two tallies is counted once, as its owner has it" {
   sent = entry(1, 0, :starting)
   owned = entry(1, 1, :asleep(1h))
-  census = if each(true, false) { census_of([[sent], [owned]]) } else { census_of([[owned], [sent]]) }
+  census = if each(true, false) {
+    census_of([[sent], [owned]])
+  } else {
+    census_of([[owned], [sent]])
+  }
+
   expect census.by_build() == [[], [owned], []]
   expect census.mentions(0)  // The sender may send that start again.
 }

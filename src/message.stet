@@ -1,6 +1,7 @@
 // What the nodes say to each other. Any message may be lost, delayed or repeated.
 import ./catalog { Build, Catalog }
 import ./census { Tally }
+import ./fleet { Backlog }
 import ./workflow { Id, Kind, Start, StepResult, Task }
 
 pub type Node = customers | registry | router(Size) | machine(Size)
@@ -20,7 +21,9 @@ pub type Message =
   // The registry sends each edition to each router, until it has that router's tally.
   | edition(Frozen<Catalog>)
   | tally(router: Size, edition: Int, Frozen<Tally>)
-  // The registry tells each machine which build to run, and the machine answers.
+  // Routers report their backlogs. The registry tells each machine which build to run, and the
+  // machine answers.
+  | backlog(router: Size, Backlog)
   | assign(Build, sent_at: Duration)
   | alive(machine: Size)
 

@@ -1,10 +1,11 @@
-// The node that publishes the catalog, takes the census, and decides when a build can be removed.
+// The node that publishes the catalog, assigns machines, and decides when a build can be removed.
 //
 // That takes two censuses. One that finds an old build empty only closes it, since a router may
 // have moved a workflow there since its tally. If a census of an edition in which the build is
 // closed finds it empty too, nothing can ever reach it again.
 import ./catalog { Build, Catalog, Declaration }
 import ./census { Census, Tally }
+import ./fleet { Fleet }
 import ./message { Envelope, Message }
 
 // How long after one census the next begins, if the catalog doesn't change first.
@@ -17,13 +18,15 @@ pub type Registry {
   pub readonly removable: Set<Build> = Set(),
   // In memory
   pub readonly tallies: List<Frozen<Tally>?>,  // each router's answer to the present edition
+  pub readonly fleet: Fleet,
 }
 
-pub fn Registry.new(routers: Size) -> Registry {
+pub fn Registry.new(routers: Size, machines: Size) -> Registry {
   Registry {
     catalog: Frozen.of(Catalog.new()),
     census: Census { edition: 0, taken_at: 0s, current: 0, tallies: [] },
     tallies: no_tallies(routers),
+    fleet: Fleet.new(machines),
   }
 }
 
@@ -64,6 +67,11 @@ pub fn Registry.tick(edit self, now: Duration) -> List<Envelope> {
     }
   }
 
+  @fleet.rebalance(@catalog.current, @removable, now)
+  for machine, build in @fleet.plan {
+    out.push(Envelope { to: :machine(machine), message: :assign(build, now) })
+  }
+
   out
 }
 
@@ -73,6 +81,8 @@ pub fn Registry.receive(edit self, message: Message, now: Duration) {
       @tallies[router] = tally
       if @tallies.all(answer => answer is not none) { @finish_census(now) }
     }
+    :backlog(router, backlog) => @fleet.hear_router(router, backlog, now)
+    :alive(machine) => @fleet.hear_machine(machine, now)
     else => panic("that message isn't for the registry")
   }
 }
@@ -94,4 +104,7 @@ fn Registry.finish_census(edit self, now: Duration) {
   if next.edition > @catalog.edition { @publish(next) }
 }
 
-pub fn Registry.crash(edit self) { @tallies = no_tallies(@tallies.size) }
+pub fn Registry.crash(edit self) {
+  @tallies = no_tallies(@tallies.size)
+  @fleet = Fleet.new(@fleet.plan.size)
+}

@@ -1,9 +1,11 @@
+import ./agenda { Demand }
 import ./census { Entry }
+import ./fleet { Backlog }
 import ./message { Node }
 
-// A registry with two routers, where build 1 has replaced build 0.
+// A registry with two routers and two machines, where build 1 has replaced build 0.
 fn after_a_deploy() -> Registry {
-  var registry = Registry.new(2)
+  var registry = Registry.new(2, 2)
   registry.deploy()
   registry
 }
@@ -66,4 +68,16 @@ test "the next census begins an hour after the last" {
   var registry = after_a_deploy()
   registry.count([0])
   expect registry.asked(59m).is_empty() and registry.asked(60m).size == 2
+}
+
+test "each machine is told its build on each tick" {
+  var registry = after_a_deploy()
+  registry.count([0])
+  backlog = Backlog { sent_at: 0s, demands: [Demand { build: 0, steps: 7, since: 0s }] }
+  registry.receive(:backlog(1, backlog), 0s)
+  registry.receive(:alive(1), 0s)
+  expect registry.tick(5m) == [
+    Envelope { to: :machine(0), message: :assign(1, 5m) },
+    Envelope { to: :machine(1), message: :assign(0, 5m) },
+  ]
 }

@@ -1,6 +1,7 @@
 // The node that accepts starts, owns a share of the workflows, and hands their steps to workers.
 import ./agenda { Agenda }
 import ./catalog { Build, Catalog }
+import ./fleet { Backlog }
 import ./ledger { Ledger }
 import ./message { Envelope, Message }
 import ./workflow { Id, Kind, Start, StepResult }
@@ -36,8 +37,13 @@ pub fn Router.receive(edit self, message: Message, now: Duration) -> List<Envelo
   }
 }
 
-// Sends each unacknowledged start again.
-pub fn Router.tick(self) -> List<Envelope> { @ledger.starts.map((_, start) => @hand_over(start)) }
+// Sends each unacknowledged start again, and reports the backlog.
+pub fn Router.tick(edit self, now: Duration) -> List<Envelope> {
+  var out = @ledger.starts.map((_, start) => @hand_over(start))
+  backlog = Backlog { sent_at: now, demands: @agenda.backlog(@ledger.workflows, now) }
+  out.push(Envelope { to: :registry, message: :backlog(@number, backlog) })
+  out
+}
 
 pub fn Router.crash(edit self) { @agenda = Agenda.of(@ledger.workflows) }
 

@@ -1,3 +1,4 @@
+import ./agenda { Demand }
 import ./workflow { Task }
 
 fn second_edition() -> Frozen<Catalog> {
@@ -21,8 +22,8 @@ fn with_a_workflow() -> Router {
   router
 }
 
-fn Router.resent(self) -> List<Message> {
-  @tick().map(sent => sent.message).filter(message => message is :start(_, _, _))
+fn Router.resent(edit self) -> List<Message> {
+  @tick(0s).map(sent => sent.message).filter(message => message is :start(_, _, _))
 }
 
 test "a start is sent again, even after a crash, until it's acknowledged" {
@@ -70,4 +71,10 @@ test "a step that's reported twice starts one child" {
   [start] = router.receive(:done(done), 0s) else panic("the child's start")
   expect start.to == :router(0)
   expect router.receive(:done(done), 0s).is_empty() and router.ledger.workflows[[1]].step == 1
+}
+
+test "a router reports its backlog on each tick" {
+  var router = with_a_workflow()
+  backlog = Backlog { sent_at: 5m, demands: [Demand { build: 0, steps: 1, since: 0s }] }
+  expect router.tick(5m) == [Envelope { to: :registry, message: :backlog(1, backlog) }]
 }

@@ -23,8 +23,8 @@ pub data Workflow {
   kind: Kind,
   started_by: Build,
   authors: List<Build>,  // `started_by`, and each other build that has run one of its steps
-  home: Build,  // runs its next step, and is the build that it's counted under
-  step: Size,  // the next to run, counting from 0
+  home: Build,           // runs its next step, and is the build that it's counted under
+  step: Size,            // the next to run, counting from 0
   wakes_at: Duration,
 }
 
