@@ -113,3 +113,5 @@ fn Ledger.entries(self, now: Duration) -> List<Entry> {
 
   entries
 }
+
+pub fn Ledger.finished(self) -> Int { @admitted.size - @workflows.size }
