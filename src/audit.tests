@@ -1,0 +1,136 @@
+// Checks the rules in NOTES.md from outside, by looking at a cluster after each thing that happens.
+// It keeps its own history of each workflow and its own list of declarations, and doesn't ask the
+// catalog what's allowed.
+import ./catalog { Build }
+import ./cluster { Cluster }
+import ./workflow { Id, Kind, Program }
+
+data History {
+  started_by: Build,
+  ran_on: List<Build> = [],  // the build that each step was run on
+  recorded: Int = 0,         // how many of those steps its owner has recorded
+  is_owned: Bool = false,
+  is_finished: Bool = false,
+}
+
+pub type Audit {
+  declared: List<(Build, Build)> = [],
+  histories: Map<Id, History> = Map(),
+  edition: Int = 0,
+  census_edition: Int = 0,
+  // The workflows that have existed at all times, and at any time, since the edition was published.
+  throughout: Set<Id> = Set(),
+  at_some_time: Set<Id> = Set(),
+}
+
+pub fn Audit.new() -> Audit { Audit {} }
+
+pub fn Audit.declare(edit self, build: Build, author: Build) { @declared.push((build, author)) }
+
+fn Audit.is_able(self, build: Build, history: History, step: Int) -> Bool {
+  earlier = history.ran_on[..step] + [history.started_by]
+  earlier.all(author => author == build or @declared.has((build, author)))
+}
+
+pub fn Audit.look_at(edit self, cluster: Cluster) {
+  present = @follow_workflows(cluster)
+  @check_running_steps(cluster)
+  @check_removable(cluster)
+  @check_census(cluster, present)
+}
+
+// Rule 4. Returns the workflows that are live or have an unacknowledged start.
+fn Audit.follow_workflows(edit self, cluster: Cluster) -> Set<Id> {
+  var live = Set<Id>(), starting = Set<Id>()
+  for router in cluster.routers {
+    for id, start in router.ledger.starts {
+      expect starting.add(id)
+      _ = @histories.get_or_insert(id, History { started_by: start.build })
+    }
+  }
+
+  for router in cluster.routers {
+    for id, owned in router.ledger.workflows {
+      edit history = @histories[id]
+      expect live.add(id) and not history.is_finished
+      expect owned.started_by == history.started_by
+      expect history.recorded <= owned.step <= min(history.recorded + 1, history.ran_on.size)
+      history.recorded = owned.step
+      history.is_owned = true
+    }
+  }
+
+  for id, edit history in @histories {
+    expect history.is_owned or starting.has(id)
+    history.is_finished = history.is_owned and not live.has(id)
+  }
+
+  live.union(starting)
+}
+
+// Rule 1
+fn Audit.check_running_steps(edit self, cluster: Cluster) {
+  for worker in cluster.workers {
+    job = worker.job else continue
+    step = job.task.step
+    expect @is_able(worker.build, @histories[job.task.id], step)
+
+    // A step that runs again does so on the same build, so it's clear whose work was recorded.
+    edit history = @histories[job.task.id]
+    if step == history.ran_on.size { history.ran_on.push(worker.build) }
+    expect history.ran_on[step] == worker.build
+  }
+}
+
+// Rule 2: the workflows could all carry on if every removable build were deleted now.
+fn Audit.check_removable(self, cluster: Cluster) {
+  removable = cluster.registry.removable
+  for router in cluster.routers {
+    expect not removable.has(router.ledger.catalog.current)
+    for _, start in router.ledger.starts { expect not removable.has(start.build) }
+    for id, owned in router.ledger.workflows {
+      expect not removable.has(owned.home) and @is_able(owned.home, @histories[id], owned.step)
+    }
+  }
+}
+
+// Rule 3
+fn Audit.check_census(edit self, cluster: Cluster, present: Set<Id>) {
+  @throughout.retain_all(present)
+  @at_some_time.add_all(present)
+
+  census = cluster.registry.census
+  if census.edition != @census_edition {
+    @census_edition = census.edition
+    ids = census.by_build().flat_map(group => group.map(entry => entry.id))
+    counted = Set.of(ids)
+    expect counted.size == ids.size
+    expect counted.has_all(@throughout) and @at_some_time.has_all(counted)
+  }
+
+  if cluster.registry.catalog.edition != @edition {
+    @edition = cluster.registry.catalog.edition
+    @throughout = present
+    @at_some_time = present
+  }
+}
+
+// Rules 4 and 6, once the cluster has had time to finish these requests.
+pub fn Audit.check_all_done(self, cluster: Cluster, requests: [Kind]) {
+  var expected = Map<Id, Int>()
+  for at, kind in requests { add_family(edit expected, cluster.programs, [at + 1], kind) }
+  expect @histories.size == expected.size and cluster.finished() == expected.size
+  for id, steps in expected {
+    expect @histories[id].is_finished and @histories[id].ran_on.size == steps
+  }
+
+  expect cluster.registry.removable.size == cluster.registry.catalog.current
+}
+
+// Notes how many steps a workflow and each of its descendants should take.
+fn add_family(edit steps: Map<Id, Int>, programs: [Program], id: Id, kind: Kind) {
+  steps[id] = programs[kind].actions.size + 1
+  for at, action in programs[kind].actions {
+    if action is :child(child) { add_family(edit steps, programs, id + [at + 1], child) }
+  }
+}

@@ -1,0 +1,105 @@
+// Plays a hostile network against a small cluster, in which any message that was ever sent may
+// arrive at any time, and audits every move.
+import random
+import ./audit { Audit }
+import ./catalog { Declaration }
+import ./cluster { Cluster }
+import ./message { Node }
+import ./workflow { Kind, Program }
+
+// Short lives and many children, so that builds often empty while a start is on its way.
+const programs: List<Program> = [
+  Program { name: "leaf", actions: [] },
+  Program { name: "relay", actions: [:child(0)] },
+  Program { name: "sleeper", actions: [:sleep(3h), :child(1)] },
+  Program { name: "busy", actions: [:child(2), :sleep(30m), :work, :sleep(2h), :child(0)] },
+]
+
+type Game {
+  cluster: Cluster,
+  audit: Audit,
+  rng: random.Rng,
+  now: Duration = 0s,
+  requests: List<Kind> = [],
+}
+
+fn Game.new(seed: Int) -> Game {
+  var rng = random.new(seed)
+  cluster = Cluster.new(programs, rng.between(1, 3), rng.between(1, 3))
+  Game { cluster, audit: Audit.new(), rng }
+}
+
+fn Game.any_of(edit self, nodes: [Node]) -> Node { nodes[@rng.below(nodes.size)] }
+
+fn Game.move_at_random(edit self) {
+  match @rng.below(1000) {
+    0..=3 => @deploy()
+    4..=6 => @declare(@rng.below(@cluster.registry.catalog.current + 1))
+    7..=11 => {
+      kind = @rng.below(programs.size)
+      @requests.push(kind)
+      @cluster.request(kind)
+    }
+    12..=24 => @cluster.crash(@any_of(@cluster.servers()))
+    25..=49 => @now += @rng.below(60) * 1m
+    50..=349 => @cluster.tick(@any_of(@cluster.servers() + [Node.customers]), @now)
+    else => @move_a_message()
+  }
+
+  @audit.look_at(@cluster)
+}
+
+fn Game.deploy(edit self) {
+  @cluster.deploy()
+  for _ in 0..@rng.below(3) { @declare(@cluster.registry.catalog.current) }
+}
+
+fn Game.declare(edit self, build: Size) {
+  author = @rng.below(@cluster.registry.catalog.current + 1)
+  @cluster.declare(Declaration { build, author })
+  @audit.declare(build, author)
+}
+
+// Mostly picks a recent message, so that the cluster gets somewhere.
+fn Game.move_a_message(edit self) {
+  count = @cluster.in_flight.size
+  if count == 0 { return }
+  reach = if @rng.chance(0.8) { min(count, 4) } else { count }
+  ticket = @cluster.in_flight.key_at(count - 1 - @rng.below(reach))
+  if @rng.chance(0.9) { @cluster.deliver(ticket, @now) }
+  if @rng.chance(0.6) { @cluster.discard(ticket) }
+}
+
+// Lets a few minutes pass with no faults, apart from the old messages that now arrive.
+fn Game.play_fair(edit self) {
+  @now += 4m
+  for node in @cluster.servers() + [Node.customers] {
+    for _ in 0..if node is :machine(_) { 4 } else { 1 } {
+      @cluster.tick(node, @now)
+      while not @cluster.in_flight.is_empty() {
+        ticket = @cluster.in_flight.key_at(0)
+        @cluster.deliver(ticket, @now)
+        @cluster.discard(ticket)
+        @audit.look_at(@cluster)
+      }
+    }
+  }
+}
+
+fn Game.is_over(self) -> Bool {
+  @cluster.customers.waiting.is_empty()
+    and @cluster.routers.all(router => {
+      router.ledger.workflows.is_empty() and router.ledger.starts.is_empty()
+    })
+    and @cluster.registry.removable.size == @cluster.registry.catalog.current
+}
+
+test "the rules hold whatever the network does, and everything finishes once it stops" (seed: Int) {
+  set_time_limit(120s)
+  var game = Game.new(seed)
+  for _ in 0..3000 { game.move_at_random() }
+
+  deadline = game.now + 24h
+  while not game.is_over() and game.now < deadline { game.play_fair() }
+  game.audit.check_all_done(game.cluster, game.requests)
+}
