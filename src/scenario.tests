@@ -1,0 +1,74 @@
+const every_kind_of_line = """
+  routers 2
+  machines 5  # a comment
+  build v1
+
+  workflow ping
+  workflow renewal: work, sleep 2d, child ping
+  at 0d faults delay 30s, lose 5%, repeat 2%, stall 1% for 6h, crash every 12h for 20m
+  at 0d start 10 renewal over 1h
+  at 1d deploy v2
+  at 2d deploy v3 continues v1, v2
+  at 2d declare v2 continues v1
+  at 3d crash router 2 for 1h
+  at 3d faults none
+  at 4d report
+  end 5d
+  """
+
+test "every kind of line is read" {
+  scenario = parse(every_kind_of_line)
+  expect scenario.routers == 2 and scenario.machines == 5 and scenario.end == 120h
+  expect scenario.builds == ["v1", "v2", "v3"]
+  expect scenario.programs.map(program => program.actions) == [[], [:work, :sleep(48h), :child(0)]]
+  expect scenario.cues.map(cue => cue.at / 24h) == [0, 0, 1, 2, 2, 3, 3, 4]
+  crashes = Crashes { average_gap: 12h, length: 20m }
+  expect scenario.cues.map(cue => cue.command) == [
+    :faults(Faults { delay: 30s, lose: 5, repeat: 2, stall: 1, stall_for: 6h, crashes }),
+    :start(10, 1, 1h),
+    :change(Change { is_deploy: true, build: 1, continues: [] }),
+    :change(Change { is_deploy: true, build: 2, continues: [0, 1] }),
+    :change(Change { is_deploy: false, build: 1, continues: [0] }),
+    :crash(:router(1), 1h),
+    :faults(Faults {}),
+    :report,
+  ]
+}
+
+// What's wrong with these lines, if they follow `build v1`.
+fn complaint(lines: Str) -> Text {
+  _ = parse("build v1\n{lines}") catch bad { return "{bad.line}: {bad.message}" }
+  "nothing"
+}
+
+test complaint {
+  "end 0s"                             => "nothing"
+  ""                                   => "2: `end` is missing"
+  "end 1d\nat 2d report"               => "3: nothing may follow `end`"
+  "at 2d report\nend 1d"               => "3: this is earlier than the `at` before it"
+  "at 1d report\nrouters 1"            => "3: expected `at`, `workflow` or `end`, but found `routers`"
+  "at 1d report now"                   => "2: expected the end of the line, but found `now`"
+  "routers 0"                          => "2: there has to be a router"
+  "build v2"                           => "2: use `deploy` for each build after the first"
+  "at 1d deploy v1"                    => "2: there's already a build called `v1`"
+  "at 1d deploy v2 continues v3"       => "2: expected a build that's been deployed, but found `v3`"
+  "at 1d declare v1"                   => "2: expected `continues`, but found the end of the line"
+  "workflow a\nworkflow a"             => "3: there's already a workflow called `a`"
+  "workflow a: child a"                => "2: expected a workflow that's defined above, but found `a`"
+  "at 1d crash router 4 for 1h"        => "2: there's no router 4"
+  "at 1d crash machine 0 for 1h"       => "2: there's no machine 0"
+  "at 1d faults crash every 0s for 1h" => "2: there has to be some time between crashes"
+}
+
+test "the first build has to be named" { expect parse("end 1d") fails BadScenario { line: 1, .. } }
+
+test "damaged text is read or refused, with no panic" (position: u16, new_byte: u8?) {
+  var bytes = copy every_kind_of_line.bytes
+  at = Int(position) % bytes.size
+  if new_byte is some(byte) { bytes[at] = byte } else { bytes.remove(at) }
+  text = bytes.utf8_lossy()
+  _ = parse(text) catch bad {
+    expect 1 <= bad.line <= text.lines().size + 1
+    return
+  }
+}
