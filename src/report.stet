@@ -1,0 +1,162 @@
+// The text that the command prints.
+import unicode
+import ./catalog { Build }
+import ./census { Entry }
+import ./message { Node }
+import ./registry { Registry }
+import ./scenario { Change, Scenario }
+import ./simulation { News, Simulation, Traffic }
+
+// As in `3d 04:05`
+fn clock(time: Duration) -> Text {
+  minutes = time / 1m
+  "{minutes / 1440}d {(minutes / 60 % 24).zero_pad(2)}:{(minutes % 60).zero_pad(2)}"
+}
+
+fn node_name(node: Node) -> Text {
+  match node {
+    :customers => "the customers"
+    :registry => "the registry"
+    :router(number) => "router {number + 1}"
+    :machine(number) => "machine {number + 1}"
+  }
+}
+
+fn names(story: Scenario, builds: [Build]) -> Text {
+  builds.map(build => story.builds[build]).join(", ")
+}
+
+// Whether news is worth printing without --verbose.
+pub fn is_headline(news: News) -> Bool {
+  match news {
+    :changed(_) | :removable(_) | :report_due => true
+    :crashed(_, is_scripted) | :restarted(_, is_scripted) => is_scripted
+    :moved(_, _, _) | :closed(_) => false
+  }
+}
+
+pub fn announce(story: Scenario, run: Simulation, news: News, listed: Size) -> Text {
+  what = match news {
+    :report_due => return builds(story, run, listed)
+    :changed(change) => describe_change(story, change)
+    :crashed(node, _) => "{node_name(node)} crashes"
+    :restarted(node, _) => "{node_name(node)} is back"
+    :moved(machine, from, to) => {
+      "{node_name(:machine(machine))} moves from {story.builds[from]} to {story.builds[to]}"
+    }
+    :closed(build) => "{story.builds[build]} looks unused, and is closed to other builds' workflows"
+    :removable(build) => "{story.builds[build]} is removable"
+  }
+
+  "{clock(run.now).pad_start(9)}  {what}\n"
+}
+
+fn describe_change(story: Scenario, change: Change) -> Text {
+  build = story.builds[change.build]
+  authors = names(story, change.continues)
+  if not change.is_deploy { return "{build} is declared to continue {authors}" }
+  if authors.is_empty() {
+    "{build} is deployed"
+  } else {
+    "{build} is deployed, and continues {authors}"
+  }
+}
+
+// `checking` means that nothing is counted under it, but no census has yet shown it safe to remove.
+type Status = current | needed | checking | removable
+
+fn status(registry: Registry, build: Build, counted: [Entry]) -> Status {
+  claim (result is :removable) == registry.removable.has(build)
+
+  if registry.removable.has(build) { return :removable }
+  if build == registry.catalog.current { return :current }
+  if counted.is_empty() { :checking } else { :needed }
+}
+
+// What the registry knows of each build, naming up to `listed` workflows for each old one.
+pub fn builds(story: Scenario, run: Simulation, listed: Size) -> Text {
+  registry = run.cluster.registry
+  var groups = registry.census.by_build()
+  groups.grow_to(registry.catalog.current + 1, [])  // for builds deployed since the census
+
+  var rows: List<List<Text>> = [["build", "status", "machines", "asleep", "due", "starting"]]
+  var removable = List<Build>(), details = ""
+  for build, group in groups {
+    standing = status(registry, build, group)
+    if standing is :removable {
+      removable.push(build)
+    } else {
+      rows.push([
+        story.builds[build],
+        standing.name,
+        "{machines_on(run, build)}",
+        "{group.count(entry => entry.state is :asleep(_))}",
+        "{group.count(entry => entry.state is :due)}",
+        "{group.count(entry => entry.state is :starting)}",
+      ])
+    }
+
+    if standing is :needed and listed > 0 { details.add(keepers(story, build, group, listed)) }
+  }
+
+  total = groups.sum(group => group.size).with_noun("workflow", "workflows")
+  heading =
+    "Report at {clock(run.now)}. The census of {clock(registry.census.taken_at)} found {total}."
+  table_text = unicode.format_table(rows, [:left, :left, :right, :right, :right, :right])
+  gone = if removable.is_empty() { "none" } else { names(story, removable) }
+  "\n{heading}\n{table_text}Removable: {gone}\n{details}\n"
+}
+
+fn machines_on(run: Simulation, build: Build) -> Int {
+  var count = 0
+  for number, worker in run.cluster.workers {
+    if worker.build == build and run.is_up(:machine(number)) { count += 1 }
+  }
+
+  count
+}
+
+// The workflows that keep an old build alive, beginning with the last to wake.
+fn keepers(story: Scenario, build: Build, group: [Entry], listed: Size) -> Text {
+  ranked = group.sorted_by(entry => {
+    (if entry.state is :asleep(until) { -until } else { 0s }, entry.id[..])
+  })
+
+  var text = "{story.builds[build]} is kept by {group.size.with_noun("workflow", "workflows")}:\n"
+  for entry in ranked.first_items(listed) { text.add("  {describe_workflow(story, entry)}\n") }
+  if group.size > listed {
+    text.add("  and {(group.size - listed).with_commas()} more\n")
+  }
+
+  text
+}
+
+fn describe_workflow(story: Scenario, entry: Entry) -> Text {
+  id = entry.id.map(part => "{part}").join(".")
+  state = match entry.state {
+    :starting => "has an unacknowledged start"
+    :due => "has a step due"
+    :asleep(until) => "sleeps until {clock(until)}"
+  }
+
+  "{story.programs[entry.kind].name} {id}, started by {story.builds[entry.started_by]}, {state}"
+}
+
+// What really happened, which no one node knows.
+pub fn totals(run: Simulation) -> Text {
+  requests = run.cluster.customers
+  Traffic { sent, lost, repeated, crashes } = run.traffic
+  live = run.cluster.routers.sum(router => router.ledger.workflows.size)
+  rows = [
+    ("requests made", requests.requested),
+    ("requests unanswered", requests.waiting.size),
+    ("workflows finished", run.cluster.finished()),
+    ("workflows live", live),
+    ("messages sent", sent),
+    ("messages lost", lost),
+    ("messages repeated", repeated),
+    ("crashes", crashes),
+  ]
+
+  unicode.format_table(rows.map(((label, count)) => [label, count.with_commas()]), [:left, :right])
+}
