@@ -7,6 +7,11 @@ pub type Build = Size
 // Says that `build` can continue work that `author` has done.
 pub data Declaration { build: Build, author: Build }
 
+// Whether it takes this declaration for `build` to continue the work of `authors`.
+pub spec fn Declaration.is_needed(self, build: Build, authors: [Build]) -> Bool {
+  @build == build and @author != build and authors.has(@author)
+}
+
 pub type Catalog {
   pub readonly edition: Int = 0,    // Every change makes a new edition.
   pub readonly current: Build = 0,  // the newest build, which gets the customers' new workflows

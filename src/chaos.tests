@@ -62,10 +62,10 @@ fn Game.declare(edit self, build: Size) {
 
 // Mostly picks a recent message, so that the cluster gets somewhere.
 fn Game.move_a_message(edit self) {
-  count = @cluster.in_flight.size
+  count = @cluster.network.in_flight.size
   if count == 0 { return }
   reach = if @rng.chance(0.8) { min(count, 4) } else { count }
-  ticket = @cluster.in_flight.key_at(count - 1 - @rng.below(reach))
+  ticket = @cluster.network.in_flight.key_at(count - 1 - @rng.below(reach))
   if @rng.chance(0.9) { @cluster.deliver(ticket, @now) }
   if @rng.chance(0.6) { @cluster.discard(ticket) }
 }
@@ -76,8 +76,8 @@ fn Game.play_fair(edit self) {
   for node in @cluster.servers() + [Node.customers] {
     for _ in 0..if node is :machine(_) { 4 } else { 1 } {
       @cluster.tick(node, @now)
-      while not @cluster.in_flight.is_empty() {
-        ticket = @cluster.in_flight.key_at(0)
+      while not @cluster.network.in_flight.is_empty() {
+        ticket = @cluster.network.in_flight.key_at(0)
         @cluster.deliver(ticket, @now)
         @cluster.discard(ticket)
         @audit.look_at(@cluster)

@@ -3,13 +3,11 @@
 import ./catalog { Declaration }
 import ./customers { Customers }
 import ./message { Envelope, Node }
+import ./network { Network, Ticket }
 import ./registry { Registry }
 import ./router { Router, RouterCount }
 import ./worker { Worker }
 import ./workflow { Kind, Program }
-
-// Messages are numbered from 0, in the order that they were sent.
-pub type Ticket = Int
 
 pub type Cluster {
   pub readonly programs: List<Program>,
@@ -17,9 +15,21 @@ pub type Cluster {
   pub readonly registry: Registry,
   pub readonly routers: List<Router>,
   pub readonly workers: List<Worker>,
-  pub readonly in_flight: Map<Ticket, Envelope> = Map(),
-  pub readonly next_ticket: Ticket = 0,
+  pub readonly network: Network,
 }
+  // Rule 1: a step runs only on a build declared able to continue its workflow.
+  claim every worker in @workers {
+    if worker.job is some(job) {
+      @registry.catalog.can_continue(worker.build, job.task.authors)
+    }
+  }
+  // It stays true because nothing anywhere relies on a declaration that the registry doesn't have.
+  claim every declaration: Declaration {
+    if not @registry.catalog.declared.has(declaration) {
+      (every router in @routers { router.ledger.does_without(declaration) })
+        and every _, sent in @network.in_flight { sent.message.does_without(declaration) }
+    }
+  }
 
 pub fn Cluster.new(take programs: List<Program>, routers: RouterCount, machines: Size) -> Cluster {
   Cluster {
@@ -28,6 +38,7 @@ pub fn Cluster.new(take programs: List<Program>, routers: RouterCount, machines:
     registry: Registry.new(routers, machines),
     routers: List.filled_by(routers, number => Router.new(number, routers)),
     workers: List.filled_by(machines, number => Worker.new(number, routers)),
+    network: Network.new(),
   }
 }
 
@@ -43,29 +54,29 @@ pub fn Cluster.deploy(edit self) { @registry.deploy() }
 
 pub fn Cluster.declare(edit self, declaration: Declaration) { @registry.declare(declaration) }
 
-pub fn Cluster.request(edit self, kind: Kind) { @send([@customers.request(kind)]) }
+pub fn Cluster.request(edit self, kind: Kind) { @network.send([@customers.request(kind)]) }
 
 // The message stays in flight, and can arrive again, until it's discarded.
 pub fn Cluster.deliver(edit self, ticket: Ticket, now: Duration) {
-  require @in_flight.has(ticket)
+  require @network.in_flight.has(ticket)
 
-  Envelope { to, message } = @in_flight[ticket]
+  Envelope { to, message } = @network.in_flight[ticket]
   match to {
     :customers => @customers.receive(message)
     :registry => @registry.receive(message, now)
-    :router(number) => @send(@routers[number].receive(message, now))
-    :machine(number) => @send(@workers[number].receive(message))
+    :router(number) => @network.send(@routers[number].receive(message, now))
+    :machine(number) => @network.send(@workers[number].receive(message))
   }
 }
 
-pub fn Cluster.discard(edit self, ticket: Ticket) { @in_flight.swap_remove(ticket) }
+pub fn Cluster.discard(edit self, ticket: Ticket) { @network.discard(ticket) }
 
 pub fn Cluster.tick(edit self, node: Node, now: Duration) {
   match node {
-    :customers => @send(@customers.tick())
-    :registry => @send(@registry.tick(now))
-    :router(number) => @send(@routers[number].tick(now))
-    :machine(number) => @send(@workers[number].tick(@programs))
+    :customers => @network.send(@customers.tick())
+    :registry => @network.send(@registry.tick(now))
+    :router(number) => @network.send(@routers[number].tick(now))
+    :machine(number) => @network.send(@workers[number].tick(@programs))
   }
 }
 
@@ -76,13 +87,6 @@ pub fn Cluster.crash(edit self, node: Node) {
     :registry => @registry.crash()
     :router(number) => @routers[number].crash()
     :machine(number) => @workers[number].crash()
-  }
-}
-
-fn Cluster.send(edit self, take envelopes: List<Envelope>) {
-  for envelope in take envelopes {
-    @in_flight[@next_ticket] = envelope
-    @next_ticket += 1
   }
 }
 

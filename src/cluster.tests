@@ -9,7 +9,8 @@ const programs: List<Program> = [
 
 // Delivers each message once, and the replies too, but leaves those that are `held` in flight.
 fn Cluster.flush(edit self, now: Duration, held: fn(Message) -> Bool) {
-  while @in_flight.filter((_, sent) => not held(sent.message)).keys().min() is some(ticket) {
+  while @network.in_flight.filter((_, sent) => not held(sent.message)).keys().min()
+      is some(ticket) {
     @deliver(ticket, now)
     @discard(ticket)
   }
@@ -70,7 +71,7 @@ test "a start can't slip between two routers' tallies" {
   cluster.tick(:registry, 0s)
 
   // Router 1 takes an empty tally, and then gets the start that router 0 sent before its own.
-  [(edition, _)] = cluster.in_flight
+  [(edition, _)] = cluster.network.in_flight
       .filter((_, sent) => { sent.to == :router(1) and sent.message is :edition(_) })
       .into_list()
     else panic("one edition for each router")

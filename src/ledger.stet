@@ -1,6 +1,6 @@
 // What a router keeps on disk: its catalog, the workflows that it owns, and the starts that it has
 // yet to hand over. Each method is one atomic write.
-import ./catalog { Catalog }
+import ./catalog { Catalog, Declaration }
 import ./census { Entry, Tally }
 import ./workflow { Id, Kind, Start, StepResult, Task, Workflow }
 
@@ -12,6 +12,13 @@ pub type Ledger {
   // These two outlast the workflows, since a copy of an old message can arrive at any time.
   accepted: Set<Size> = Set(),
   admitted: Set<Id> = Set(),
+}
+  claim every _, owned in @workflows { owned.authors.has(owned.started_by) }
+
+// Whether it has never heard of a declaration, and none of its workflows needs it.
+pub spec fn Ledger.does_without(self, declaration: Declaration) -> Bool {
+  not @catalog.declared.has(declaration)
+    and every _, owned in @workflows { not declaration.is_needed(owned.home, owned.authors) }
 }
 
 pub fn Ledger.new() -> Ledger {
@@ -61,6 +68,16 @@ pub fn Ledger.awaits(self, done: StepResult) -> Bool {
 pub fn Ledger.record(edit self, done: StepResult, now: Duration) -> Start? {
   require @awaits(done)
 
+  // A workflow's authors are never forgotten, and gain each build whose step is recorded.
+  claim if @workflows.get(done.id) is some(after) {
+    after.authors.has(done.build)
+      and every author in (old @workflows)[done.id].authors { after.authors.has(author) }
+  }
+
+  claim every declaration: Declaration {
+    if (old self).does_without(declaration) { @does_without(declaration) }
+  }
+
   if done.action is :finish {
     @workflows.swap_remove(done.id)
     return none
@@ -80,6 +97,12 @@ pub fn Ledger.record(edit self, done: StepResult, now: Duration) -> Start? {
 
 // Switches to a catalog if it's a later edition, and takes the tally for that edition's census.
 pub fn Ledger.adopt(edit self, offered: Frozen<Catalog>, now: Duration) {
+  claim every declaration: Declaration {
+    if (old self).does_without(declaration) and not offered.declared.has(declaration) {
+      @does_without(declaration)
+    }
+  }
+
   if offered.edition <= @catalog.edition { return }
 
   // Only a new declaration can give a workflow a better home. One whose step is due may be running

@@ -1,5 +1,5 @@
 // What the nodes say to each other. Any message may be lost, delayed or repeated.
-import ./catalog { Build, Catalog }
+import ./catalog { Build, Catalog, Declaration }
 import ./census { Tally }
 import ./fleet { Backlog }
 import ./workflow { Id, Kind, Start, StepResult, Task }
@@ -28,3 +28,12 @@ pub type Message =
   | alive(machine: Size)
 
 pub data Envelope { to: Node, message: Message }
+
+// Whether a message neither brings news of a declaration nor asks for a step that needs it.
+pub spec fn Message.does_without(self, declaration: Declaration) -> Bool {
+  match self {
+    :start(_, _, catalog) | :edition(catalog) => not catalog.declared.has(declaration)
+    :task(_, task) => not declaration.is_needed(task.build, task.authors)
+    else => true
+  }
+}

@@ -54,6 +54,12 @@ fn Registry.publish(edit self, take next: Catalog) {
 fn Registry.is_counting(self) -> Bool { @census.edition < @catalog.edition }
 
 pub fn Registry.tick(edit self, now: Duration) -> List<Envelope> {
+  claim identical(@catalog.declared, (old @catalog).declared)
+  claim every sent in result {
+    sent.message is :assign(_, _)
+      or (sent.message is :edition(catalog) and identical(catalog, @catalog))
+  }
+
   if not @is_counting() and now >= @census.taken_at + census_interval {
     var next = @catalog.value
     next.reissue()
@@ -76,6 +82,8 @@ pub fn Registry.tick(edit self, now: Duration) -> List<Envelope> {
 }
 
 pub fn Registry.receive(edit self, message: Message, now: Duration) {
+  claim identical(@catalog.declared, (old @catalog).declared)
+
   match message {
     :tally(router, edition, tally) => if edition == @catalog.edition and @is_counting() {
       @tallies[router] = tally

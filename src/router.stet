@@ -1,6 +1,6 @@
 // The node that accepts starts, owns a share of the workflows, and hands their steps to workers.
 import ./agenda { Agenda }
-import ./catalog { Build, Catalog }
+import ./catalog { Build, Catalog, Declaration }
 import ./fleet { Backlog }
 import ./ledger { Ledger }
 import ./message { Envelope, Message }
@@ -23,6 +23,13 @@ pub fn Router.new(number: Size, routers: RouterCount) -> Router {
 pub fn owner(id: Id, routers: RouterCount) -> Size { id.sum() % routers }
 
 pub fn Router.receive(edit self, message: Message, now: Duration) -> List<Envelope> {
+  claim every declaration: Declaration {
+    if (old @ledger).does_without(declaration) and message.does_without(declaration) {
+      @ledger.does_without(declaration)
+        and every sent in result { sent.message.does_without(declaration) }
+    }
+  }
+
   match message {
     :request(number, kind) => @on_request(number, kind)
     :start(sender, start, catalog) => @on_start(sender, start, catalog, now)

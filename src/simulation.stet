@@ -1,8 +1,9 @@
 // Plays a scenario on a cluster, with a simulated clock and network. The seed decides every fault.
 import random
 import ./catalog { Build, Declaration }
-import ./cluster { Cluster, Ticket }
+import ./cluster { Cluster }
 import ./message { Node }
+import ./network { Ticket }
 import ./scenario { Change, Command, Crashes, Faults, Scenario }
 import ./words { Percent }
 import ./workflow { Kind }
@@ -77,7 +78,7 @@ pub fn Simulation.advance(edit self) -> List<News>? {
 
   next = @events.pop(is_earlier) else panic("the nodes always have another tick")
   @now = next.at
-  first_new = @cluster.next_ticket
+  first_new = @cluster.network.next_ticket
   match next.event {
     :cue(command) => @obey(command)
     :request(kind, left, gap) => @request(kind, left, gap)
@@ -91,7 +92,7 @@ pub fn Simulation.advance(edit self) -> List<News>? {
     :restart(node, is_scripted) => @restart(node, is_scripted)
   }
 
-  for ticket in first_new..@cluster.next_ticket { @transmit(ticket) }
+  for ticket in first_new..@cluster.network.next_ticket { @transmit(ticket) }
   replace(edit @news, [])
 }
 
@@ -173,7 +174,7 @@ fn Simulation.travel_time(edit self) -> Duration {
 }
 
 fn Simulation.arrive(edit self, ticket: Ticket, is_last_copy: Bool) {
-  if @is_up(@cluster.in_flight[ticket].to) {
+  if @is_up(@cluster.network.in_flight[ticket].to) {
     closed_before = @cluster.registry.catalog.closed.size
     removable_before = @cluster.registry.removable.size
     @cluster.deliver(ticket, @now)
