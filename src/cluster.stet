@@ -1,8 +1,11 @@
 // All the nodes, and the messages between them. The caller decides what happens next: which message
 // arrives, and how often, which is lost, whose timer fires and who crashes.
-import ./catalog { Declaration }
+part cluster_proof
+
+import ./catalog { Build, Declaration }
+import ./census { Tally }
 import ./customers { Customers }
-import ./message { Envelope, Node }
+import ./message { Envelope, Message, Node }
 import ./network { Network, Ticket }
 import ./registry { Registry }
 import ./router { Router, RouterCount }
@@ -23,13 +26,25 @@ pub type Cluster {
       @registry.catalog.can_continue(worker.build, job.task.authors)
     }
   }
-  // It stays true because nothing anywhere relies on a declaration that the registry doesn't have.
-  claim every declaration: Declaration {
-    if not @registry.catalog.declared.has(declaration) {
-      (every router in @routers { router.ledger.does_without(declaration) })
-        and every _, sent in @network.in_flight { sent.message.does_without(declaration) }
+  // Rule 2: no live workflow or unacknowledged start is on a removable build, and no router would
+  // give it a new request.
+  claim every build in @registry.removable {
+    every router in @routers {
+      router.ledger.is_clear_of(build) and router.ledger.catalog.current != build
     }
   }
+  // So deleting every removable build strands nobody.
+  claim every router in @routers {
+    every _, owned in router.ledger.workflows {
+      not @registry.removable.has(owned.home)
+        and @registry.catalog.can_continue(owned.home, owned.authors)
+    }
+  }
+  // The rest say why those stay true, and are explained in cluster_proof.stet.
+  claim relies_only_on_declarations(@registry, @routers, @network)
+  claim editions_are_in_order(@registry, @routers, @network)
+  claim tallies_are_genuine(@registry, @routers, @network)
+  claim empty_builds_stay_empty(@registry, @routers, @network)
 
 pub fn Cluster.new(take programs: List<Program>, routers: RouterCount, machines: Size) -> Cluster {
   Cluster {

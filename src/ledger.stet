@@ -1,6 +1,6 @@
 // What a router keeps on disk: its catalog, the workflows that it owns, and the starts that it has
 // yet to hand over. Each method is one atomic write.
-import ./catalog { Catalog, Declaration }
+import ./catalog { Build, Catalog, Declaration }
 import ./census { Entry, Tally }
 import ./workflow { Id, Kind, Start, StepResult, Task, Workflow }
 
@@ -14,6 +14,17 @@ pub type Ledger {
   admitted: Set<Id> = Set(),
 }
   claim every _, owned in @workflows { owned.authors.has(owned.started_by) }
+
+// Whether none of its workflows and unacknowledged starts is on `build`.
+pub spec fn Ledger.is_clear_of(self, build: Build) -> Bool {
+  (every _, owned in @workflows { owned.home != build })
+    and every _, start in @starts { start.build != build }
+}
+
+// Whether it knows that `build` is closed and is clear of it, once it has reached edition `since`.
+pub spec fn Ledger.shuns(self, build: Build, since: Int) -> Bool {
+  @catalog.edition < since or (@catalog.closed.has(build) and @is_clear_of(build))
+}
 
 // Whether it has never heard of a declaration, and none of its workflows needs it.
 pub spec fn Ledger.does_without(self, declaration: Declaration) -> Bool {
@@ -78,6 +89,10 @@ pub fn Ledger.record(edit self, done: StepResult, now: Duration) -> Start? {
     if (old self).does_without(declaration) { @does_without(declaration) }
   }
 
+  claim every build: Build {
+    if @catalog.closed.has(build) and (old self).is_clear_of(build) { @is_clear_of(build) }
+  }
+
   if done.action is :finish {
     @workflows.swap_remove(done.id)
     return none
@@ -103,6 +118,17 @@ pub fn Ledger.adopt(edit self, offered: Frozen<Catalog>, now: Duration) {
     }
   }
 
+  claim if offered.edition <= old @catalog.edition {
+    identical(self, old self)
+  } else {
+    identical(@catalog, offered) and every build: Build {
+      if not @tally.builds.has(build)
+          or (offered.closed.has(build) and (old self).is_clear_of(build)) {
+        @is_clear_of(build)
+      }
+    }
+  }
+
   if offered.edition <= @catalog.edition { return }
 
   // Only a new declaration can give a workflow a better home. One whose step is due may be running
@@ -118,6 +144,14 @@ pub fn Ledger.adopt(edit self, offered: Frozen<Catalog>, now: Duration) {
 }
 
 fn Ledger.entries(self, now: Duration) -> List<Entry> {
+  claim every id, owned in @workflows {
+    any entry in result { entry.id == id and entry.build == owned.home }
+  }
+
+  claim every id, start in @starts {
+    any entry in result { entry.id == id and entry.build == start.build }
+  }
+
   var entries = List<Entry>()
   for id, owned in @workflows {
     entries.push(Entry {

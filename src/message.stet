@@ -37,3 +37,23 @@ pub spec fn Message.does_without(self, declaration: Declaration) -> Bool {
     else => true
   }
 }
+
+// Whether a message from edition `since` or later says that `build` is closed, and starts nothing
+// on it.
+pub spec fn Message.shuns(self, build: Build, since: Int) -> Bool {
+  match self {
+    :start(_, start, catalog) => {
+      catalog.edition < since or (catalog.closed.has(build) and start.build != build)
+    }
+    :edition(catalog) => catalog.edition < since or catalog.closed.has(build)
+    else => true
+  }
+}
+
+// Whether any catalog that a message carries is of this edition or an earlier one.
+pub spec fn Message.is_no_later_than(self, edition: Int) -> Bool {
+  match self {
+    :start(_, _, catalog) | :edition(catalog) => catalog.edition <= edition
+    else => true
+  }
+}

@@ -20,6 +20,16 @@ pub type Registry {
   pub readonly tallies: List<Frozen<Tally>?>,  // each router's answer to the present edition
   pub readonly fleet: Fleet,
 }
+  claim @census.edition <= @catalog.edition
+  claim every build in @removable { @catalog.closed.has(build) }
+
+// Whether this is `earlier` with the same catalog, or with a later one that nobody has answered.
+pub spec fn Registry.follows(self, earlier: Registry) -> Bool {
+  @tallies.size == earlier.tallies.size
+    and (identical(@catalog, earlier.catalog)
+      or (@catalog.edition > earlier.catalog.edition
+        and every answer in @tallies { answer is none }))
+}
 
 pub fn Registry.new(routers: Size, machines: Size) -> Registry {
   Registry {
@@ -47,6 +57,9 @@ pub fn Registry.declare(edit self, declaration: Declaration) {
 
 // Tallies of different editions are never mixed, so a new edition starts the census again.
 fn Registry.publish(edit self, take next: Catalog) {
+  proved require next.edition > @catalog.edition,
+    every build in @catalog.closed { next.closed.has(build) }
+
   @catalog = Frozen.of(next)
   @tallies = no_tallies(@tallies.size)
 }
@@ -55,6 +68,9 @@ fn Registry.is_counting(self) -> Bool { @census.edition < @catalog.edition }
 
 pub fn Registry.tick(edit self, now: Duration) -> List<Envelope> {
   claim identical(@catalog.declared, (old @catalog).declared)
+  claim @follows(old self)
+  claim identical(@census, old @census) and identical(@removable, old @removable)
+  claim identical(@tallies, old @tallies) or every answer in @tallies { answer is none }
   claim every sent in result {
     sent.message is :assign(_, _)
       or (sent.message is :edition(catalog) and identical(catalog, @catalog))
@@ -81,8 +97,38 @@ pub fn Registry.tick(edit self, now: Duration) -> List<Envelope> {
   out
 }
 
+// The tally that it has from a router, counting one that's in `message`.
+pub spec fn Registry.tally_after(self, message: Message, router: Int) -> Frozen<Tally>? {
+  if message is :tally(sender, edition, tally)
+      and sender == router
+      and edition == @catalog.edition {
+    return tally
+  }
+
+  if 0 <= router < @tallies.size { @tallies[router] } else { none }
+}
+
 pub fn Registry.receive(edit self, message: Message, now: Duration) {
   claim identical(@catalog.declared, (old @catalog).declared)
+  claim @follows(old self)
+  claim every router, answer in @tallies {
+    answer is none
+      or identical(answer, (old @tallies)[router])
+      or identical(answer, (old self).tally_after(message, router))
+  }
+
+  // Nothing becomes removable unless it was closed already, and is in no router's tally.
+  spec before = old self
+  claim if @census.edition == before.census.edition {
+    identical(@removable, before.removable)
+  } else {
+    @census.edition == before.catalog.edition and every router in 0..before.tallies.size {
+      before.tally_after(message, router) is some(tally) and every build in @removable {
+        before.removable.has(build)
+          or (before.catalog.closed.has(build) and not tally.builds.has(build))
+      }
+    }
+  }
 
   match message {
     :tally(router, edition, tally) => if edition == @catalog.edition and @is_counting() {

@@ -22,11 +22,46 @@ pub fn Router.new(number: Size, routers: RouterCount) -> Router {
 // The router that keeps a workflow. A child's is usually not its parent's.
 pub fn owner(id: Id, routers: RouterCount) -> Size { id.sum() % routers }
 
+// Whether a message carries only this router's own catalog, tally and starts.
+pub spec fn Router.vouches_for(self, message: Message) -> Bool {
+  match message {
+    :start(_, start, catalog) => {
+      identical(catalog, @ledger.catalog) and not @ledger.is_clear_of(start.build)
+    }
+    :edition(catalog) => identical(catalog, @ledger.catalog)
+    :tally(router, edition, tally) => {
+      router == @number and edition == @ledger.catalog.edition and identical(tally, @ledger.tally)
+    }
+    else => true
+  }
+}
+
 pub fn Router.receive(edit self, message: Message, now: Duration) -> List<Envelope> {
   claim every declaration: Declaration {
     if (old @ledger).does_without(declaration) and message.does_without(declaration) {
       @ledger.does_without(declaration)
         and every sent in result { sent.message.does_without(declaration) }
+    }
+  }
+
+  claim every sent in result { @vouches_for(sent.message) }
+
+  // It takes a new tally only for a later edition, which the message brought.
+  spec was = old @ledger.catalog.edition
+  claim if @ledger.catalog.edition == was {
+    identical(@ledger.tally, old @ledger.tally)
+  } else {
+    @ledger.catalog.edition > was and not message.is_no_later_than(@ledger.catalog.edition - 1)
+  }
+
+  // A closed build that its tally left out stays out, unless a message breaks that rule first.
+  claim every build: Build {
+    every since: Int {
+      if (old @ledger).shuns(build, since)
+          and message.shuns(build, since)
+          and (was >= since or not @ledger.tally.builds.has(build)) {
+        @ledger.shuns(build, since)
+      }
     }
   }
 
@@ -46,6 +81,8 @@ pub fn Router.receive(edit self, message: Message, now: Duration) -> List<Envelo
 
 // Sends each unacknowledged start again, and reports the backlog.
 pub fn Router.tick(edit self, now: Duration) -> List<Envelope> {
+  claim every sent in result { @vouches_for(sent.message) }
+
   var out = @ledger.starts.map((_, start) => @hand_over(start))
   backlog = Backlog { sent_at: now, demands: @agenda.backlog(@ledger.workflows, now) }
   out.push(Envelope { to: :registry, message: :backlog(@number, backlog) })

@@ -1,0 +1,73 @@
+// Why a cluster keeps rules 1 and 2. Each of these facts holds at first, and everything that can
+// happen to a cluster preserves it.
+part of cluster
+
+// Nothing anywhere relies on a declaration that the registry doesn't have.
+spec fn relies_only_on_declarations(
+  registry: Registry,
+  routers: [Router],
+  network: Network,
+) -> Bool {
+  every declaration: Declaration {
+    if not registry.catalog.declared.has(declaration) {
+      (every router in routers { router.ledger.does_without(declaration) })
+        and every _, sent in network.in_flight { sent.message.does_without(declaration) }
+    }
+  }
+}
+
+// Nothing is ahead of the registry, and every router has reached the last census's edition.
+spec fn editions_are_in_order(registry: Registry, routers: [Router], network: Network) -> Bool {
+  latest = registry.catalog.edition
+  (every router in routers {
+    registry.census.edition <= router.ledger.catalog.edition <= latest
+  }) and every _, sent in network.in_flight { sent.message.is_no_later_than(latest) }
+}
+
+// Each tally that's on its way or has arrived is the one that its router took for that edition.
+spec fn tallies_are_genuine(registry: Registry, routers: [Router], network: Network) -> Bool {
+  registry.tallies.size == routers.size
+    and (every number, router in routers { router.number == number })
+    and (every _, sent in network.in_flight {
+      if sent.message is :tally(router, edition, tally) {
+        is_genuine(routers, router, edition, tally)
+      }
+    })
+    and every router, answer in registry.tallies {
+      if answer is some(tally) { is_genuine(routers, router, registry.catalog.edition, tally) }
+    }
+}
+
+// Whether a router has this tally for this edition, or else has gone on to a later one.
+spec fn is_genuine(routers: [Router], number: Size, edition: Int, tally: Frozen<Tally>) -> Bool {
+  if number >= routers.size { return false }
+  ledger = routers[number].ledger
+  edition < ledger.catalog.edition
+    or (edition == ledger.catalog.edition and identical(tally, ledger.tally))
+}
+
+// This is the heart of it. While no tally of the latest edition has a closed build, the routers
+// that have taken theirs stay clear of it: no workflow moves to it, and they admit only each
+// other's starts. Once that's all of the routers, the build is removable, and stays empty for good.
+spec fn empty_builds_stay_empty(registry: Registry, routers: [Router], network: Network) -> Bool {
+  latest = registry.catalog.edition
+  (every build in registry.catalog.closed {
+    if is_uncounted(routers, build, latest) { is_shunned(routers, network, build, latest) }
+  })
+    and every build in registry.removable {
+      is_shunned(routers, network, build, registry.census.edition)
+    }
+}
+
+// Whether `build` is in none of the tallies that have been taken for an edition so far.
+spec fn is_uncounted(routers: [Router], build: Build, edition: Int) -> Bool {
+  every router in routers {
+    router.ledger.catalog.edition != edition or not router.ledger.tally.builds.has(build)
+  }
+}
+
+// Whether no router and no message, from edition `since` on, has anything on `build`.
+spec fn is_shunned(routers: [Router], network: Network, build: Build, since: Int) -> Bool {
+  (every router in routers { router.ledger.shuns(build, since) })
+    and every _, sent in network.in_flight { sent.message.shuns(build, since) }
+}
