@@ -102,7 +102,9 @@ fn Audit.check_census(edit self, cluster: Cluster, present: Set<Id>) {
   census = cluster.registry.census
   if census.edition != @census_edition {
     @census_edition = census.edition
-    ids = census.by_build().flat_map(group => group.map(entry => entry.id))
+    groups = census.by_build()
+    expect cluster.registry.removable.all(build => groups[build].is_empty())
+    ids = groups.flat_map(group => group.map(entry => entry.id))
     counted = Set.of(ids)
     expect counted.size == ids.size
     expect counted.has_all(@throughout) and @at_some_time.has_all(counted)

@@ -37,7 +37,9 @@ pub fn Census.workflows(self) -> Map<Id, Entry> {
     every entry in tally.entries { result.has(entry.id) }
   }
 
-  claim every id, entry in result { entry.id == id }
+  claim every id, entry in result {
+    entry.id == id and any tally in @tallies { tally.entries.has(entry) }
+  }
 
   var found = Map<Id, Entry>()
   for tally in @tallies {
@@ -51,15 +53,14 @@ pub fn Census.workflows(self) -> Map<Id, Entry> {
 
 // The workflows that are counted under each build, from the first build to the current one.
 pub fn Census.by_build(self) -> List<List<Entry>> {
-  group_by_build(@workflows().values(), @current)
-}
+  // Rule 3: each workflow is under its own build and no other, and none is counted twice.
+  claim result.size == @current + 1
+  claim result.sum(group => group.size) == @workflows().size
+  claim every build, group in result {
+    group == @workflows().values().filter(entry => entry.build == build)
+  }
 
-fn group_by_build(entries: [Entry], current: Build) -> List<List<Entry>> {
-  claim result.size == current + 1
-  claim result.sum(group => group.size) == entries.size
-  claim every build, group in result { group == entries.filter(entry => entry.build == build) }
-
-  var groups = List.filled(current + 1, List<Entry>())
-  for entry in entries { groups[entry.build].push(entry) }
+  var groups = List.filled(@current + 1, List<Entry>())
+  for entry in @workflows().values() { groups[entry.build].push(entry) }
   groups
 }

@@ -129,6 +129,12 @@ pub fn Ledger.adopt(edit self, offered: Frozen<Catalog>, now: Duration) {
     }
   }
 
+  // The new tally leaves nothing out.
+  claim if offered.edition > old @catalog.edition {
+    (every id, owned in @workflows { is_listed(@tally.entries, id, owned.home) })
+      and every id, start in @starts { is_listed(@tally.entries, id, start.build) }
+  }
+
   if offered.edition <= @catalog.edition { return }
 
   // Only a new declaration can give a workflow a better home. One whose step is due may be running
@@ -143,14 +149,13 @@ pub fn Ledger.adopt(edit self, offered: Frozen<Catalog>, now: Duration) {
   @tally = Frozen.of(Tally.of(@entries(now)))
 }
 
-fn Ledger.entries(self, now: Duration) -> List<Entry> {
-  claim every id, owned in @workflows {
-    any entry in result { entry.id == id and entry.build == owned.home }
-  }
+spec fn is_listed(entries: [Entry], id: Id, build: Build) -> Bool {
+  any entry in entries { entry.id == id and entry.build == build }
+}
 
-  claim every id, start in @starts {
-    any entry in result { entry.id == id and entry.build == start.build }
-  }
+fn Ledger.entries(self, now: Duration) -> List<Entry> {
+  claim every id, owned in @workflows { is_listed(result, id, owned.home) }
+  claim every id, start in @starts { is_listed(result, id, start.build) }
 
   var entries = List<Entry>()
   for id, owned in @workflows {
