@@ -58,6 +58,15 @@ test "a report names a workflow whose start is unacknowledged" with scenarios {
   })
 }
 
+test "a report says which routers are holding up the census" with scenarios {
+  with_tool(() => {
+    output = output_of("", ["build a", "at 0h crash router 2 for 9h", "at 1h deploy b", "end 5h"])
+    expect output.contains(
+      "The census of 0d 00:00 found 0 workflows.\nThe next census is waiting for router 2.\n"
+    )
+  })
+}
+
 test "--list says how many workflows are named, and --verbose adds the details" with scenarios {
   with_tool(() => {
     lines = ["build a", "workflow nap: sleep 1d", "at 0m start 2 nap", "at 1h deploy b", "end 3h"]

@@ -1,12 +1,12 @@
 // The node that publishes the catalog, assigns machines, and decides when a build can be removed.
 //
-// That takes two censuses. One that finds an old build empty only closes it, since a router may
+// Removal takes two censuses. One that finds an old build empty only closes it, since a router may
 // have moved a workflow there since its tally. If a census of an edition in which the build is
 // closed finds it empty too, nothing can ever reach it again.
 import ./catalog { Build, Catalog, Declaration }
 import ./census { Census, Tally }
 import ./fleet { Fleet }
-import ./message { Envelope, Message }
+import ./message { Envelope, Message, Node }
 
 // How long after one census the next begins, if the catalog doesn't change first.
 const census_interval = 1h
@@ -66,6 +66,16 @@ fn Registry.publish(edit self, take next: Catalog) {
 
 fn Registry.is_counting(self) -> Bool { @census.edition < @catalog.edition }
 
+// The routers that have yet to answer the census that's under way.
+pub fn Registry.awaited(self) -> List<Node> {
+  var routers = List<Node>()
+  for router, tally in @tallies {
+    if @is_counting() and tally is none { routers.push(:router(router)) }
+  }
+
+  routers
+}
+
 pub fn Registry.tick(edit self, now: Duration) -> List<Envelope> {
   claim identical(@catalog.declared, (old @catalog).declared)
   claim @follows(old self)
@@ -82,13 +92,7 @@ pub fn Registry.tick(edit self, now: Duration) -> List<Envelope> {
     @publish(next)
   }
 
-  var out = List<Envelope>()
-  for router, tally in @tallies {
-    if @is_counting() and tally is none {
-      out.push(Envelope { to: :router(router), message: :edition(@catalog) })
-    }
-  }
-
+  var out = @awaited().map(router => Envelope { to: router, message: :edition(@catalog) })
   @fleet.rebalance(@catalog.current, @removable, now)
   for machine, build in @fleet.plan {
     out.push(Envelope { to: :machine(machine), message: :assign(build, now) })

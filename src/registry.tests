@@ -1,7 +1,6 @@
 import ./agenda { Demand }
 import ./census { Entry }
 import ./fleet { Backlog }
-import ./message { Node }
 
 // A registry with two routers and two machines, where build 1 has replaced build 0.
 fn after_a_deploy() -> Registry {

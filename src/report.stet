@@ -102,9 +102,11 @@ pub fn builds(story: Scenario, run: Simulation, listed: Size) -> Text {
   total = groups.sum(group => group.size).with_noun("workflow", "workflows")
   heading =
     "Report at {clock(run.now)}. The census of {clock(registry.census.taken_at)} found {total}."
+  awaited = registry.awaited().map(node_name).join(", ")
+  delay = if awaited.is_empty() { "" } else { "The next census is waiting for {awaited}.\n" }
   table_text = unicode.format_table(rows, [:left, :left, :right, :right, :right, :right])
   gone = if removable.is_empty() { "none" } else { names(story, removable) }
-  "\n{heading}\n{table_text}Removable: {gone}\n{details}\n"
+  "\n{heading}\n{delay}{table_text}Removable: {gone}\n{details}\n"
 }
 
 fn machines_on(run: Simulation, build: Build) -> Int {
