@@ -23,3 +23,27 @@
 5. Machines are divided by backlog: none is given out twice, and no build with work waiting goes
    without one while there are enough to go round.
 6. Once the faults stop, every workflow finishes, and every old build becomes removable.
+
+## Other rules that a user would notice
+
+- A step takes a machine one minute, and so does loading another build.
+- A step that isn't reported within 5 minutes is offered again. So a step can run more than once,
+  even after its workflow has finished, and only its first result counts.
+- Starts are resent, backlogs reported and machines divided every 5 minutes.
+- A census begins when the catalog changes, or an hour after the last one ended. It needs every
+  router, so nothing becomes removable while one is down.
+- A report's counts come from the last census that ended, and its machines are those that are up and
+  running the build at the time of the report.
+- A sleeping workflow moves to a newer build as soon as its router hears of the declaration. One
+  with a step due runs that step first.
+- Workflows never move to an older build, or to a closed or removable one. Such a declaration is
+  accepted, and changes nothing.
+- The current build is never removable.
+- A request has no build until a router accepts it, and then gets the newest that router knows of.
+- A parent doesn't wait for its child. A child's kind has to be defined above its parent's.
+- No build gets more machines for its backlog than it has steps due. Spare machines run the current
+  build. With too few to go round, the builds whose steps have waited longest go first.
+- The registry leaves out a machine or a router that has been silent for 15 minutes.
+- A deploy or a declaration waits while the registry is down.
+- Routers remember the id of every workflow for good, to refuse late copies of its start.
+- A number in a scenario is below 2^32, and a time is below about 36,000 years.
