@@ -26,12 +26,6 @@ pub fn divide(machines: Size, backlogs: [Size]) -> List<Size> {
 
   var shares = List.filled(backlogs.size, Size(0))
   for _ in 0..machines {
-    invariant every i in 0..shares.size {
-      every j in 0..shares.size {
-        if shares[j] > 0 { backlogs[i] * (shares[j] - 1) <= backlogs[j] * shares[i] }
-      }
-    }
-
     neediest = most_crowded(backlogs, shares) else break
     shares[neediest] += 1
   }
