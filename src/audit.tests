@@ -6,11 +6,22 @@ import ./cluster { Cluster }
 import ./workflow { Id, Kind, Program }
 
 data History {
+  kind: Kind,
   started_by: Build,
   ran_on: List<Build> = [],  // the build that each step was run on
   recorded: Int = 0,         // how many of those steps its owner has recorded
+  wakes_at: Duration = 0s,   // when the next one is due, going by its program
   is_owned: Bool = false,
   is_finished: Bool = false,
+}
+
+// Notes that its owner has recorded the next step, which mustn't have been early.
+fn History.record_step(edit self, programs: [Program], now: Duration) {
+  expect @recorded < @ran_on.size and @wakes_at <= now
+  action = programs[@kind].actions.get(@recorded)
+  @wakes_at = if action is some(:sleep(length)) { now + length } else { now }
+  @is_finished = action is none
+  @recorded += 1
 }
 
 pub type Audit {
@@ -32,20 +43,20 @@ fn Audit.is_able(self, build: Build, history: History, step: Int) -> Bool {
   earlier.all(author => author == build or @declared.has((build, author)))
 }
 
-pub fn Audit.look_at(edit self, cluster: Cluster) {
-  present = @follow_workflows(cluster)
-  @check_running_steps(cluster)
+pub fn Audit.look_at(edit self, cluster: Cluster, now: Duration) {
+  present = @follow_workflows(cluster, now)
+  @check_running_steps(cluster, now)
   @check_removable(cluster)
   @check_census(cluster, present)
 }
 
 // Rule 4. Returns the workflows that are live or have an unacknowledged start.
-fn Audit.follow_workflows(edit self, cluster: Cluster) -> Set<Id> {
+fn Audit.follow_workflows(edit self, cluster: Cluster, now: Duration) -> Set<Id> {
   var live = Set<Id>(), starting = Set<Id>()
   for router in cluster.routers {
     for id, start in router.ledger.starts {
       expect starting.add(id)
-      _ = @histories.get_or_insert(id, History { started_by: start.build })
+      _ = @histories.get_or_insert(id, History { kind: start.kind, started_by: start.build })
     }
   }
 
@@ -53,23 +64,26 @@ fn Audit.follow_workflows(edit self, cluster: Cluster) -> Set<Id> {
     for id, owned in router.ledger.workflows {
       edit history = @histories[id]
       expect live.add(id) and not history.is_finished
-      expect owned.started_by == history.started_by
-      expect history.recorded <= owned.step <= min(history.recorded + 1, history.ran_on.size)
-      history.recorded = owned.step
+      if not history.is_owned { history.wakes_at = now }
       history.is_owned = true
+      if owned.step != history.recorded { history.record_step(cluster.programs, now) }
+      expect owned.started_by == history.started_by and owned.kind == history.kind
+      expect owned.step == history.recorded and owned.wakes_at == history.wakes_at
     }
   }
 
   for id, edit history in @histories {
     expect history.is_owned or starting.has(id)
-    history.is_finished = history.is_owned and not live.has(id)
+    is_gone = history.is_owned and not live.has(id)
+    if is_gone and not history.is_finished { history.record_step(cluster.programs, now) }
+    expect history.is_finished == is_gone
   }
 
   live.union(starting)
 }
 
-// Rule 1
-fn Audit.check_running_steps(edit self, cluster: Cluster) {
+// Rule 1, and that a step waits for the one before it, and for any sleep to be over.
+fn Audit.check_running_steps(edit self, cluster: Cluster, now: Duration) {
   for worker in cluster.workers {
     job = worker.job else continue
     step = job.task.step
@@ -79,6 +93,7 @@ fn Audit.check_running_steps(edit self, cluster: Cluster) {
     edit history = @histories[job.task.id]
     if step == history.ran_on.size { history.ran_on.push(worker.build) }
     expect history.ran_on[step] == worker.build
+    expect step < history.recorded or (step == history.recorded and history.wakes_at <= now)
   }
 }
 

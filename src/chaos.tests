@@ -46,7 +46,7 @@ fn Game.move_at_random(edit self) {
     else => @move_a_message()
   }
 
-  @audit.look_at(@cluster)
+  @audit.look_at(@cluster, @now)
 }
 
 fn Game.deploy(edit self) {
@@ -80,7 +80,7 @@ fn Game.play_fair(edit self) {
         ticket = @cluster.network.in_flight.key_at(0)
         @cluster.deliver(ticket, @now)
         @cluster.discard(ticket)
-        @audit.look_at(@cluster)
+        @audit.look_at(@cluster, @now)
       }
     }
   }

@@ -38,7 +38,7 @@ test "the rules hold through a storm, and everything finishes after it" (seed: I
       for author in change.continues { audit.declare(change.build, author) }
     }
 
-    audit.look_at(simulation.cluster)
+    audit.look_at(simulation.cluster, simulation.now)
   }
 
   audit.check_all_done(simulation.cluster, List.filled(10, Kind(1)))
