@@ -1,8 +1,10 @@
 // Checks the rules in NOTES.md from outside, by looking at a cluster after each thing that happens.
-// It keeps its own history of each workflow and its own list of declarations, and doesn't ask the
-// catalog what's allowed.
-import ./catalog { Build }
+// It keeps its own history of each workflow, its own tallies and its own list of declarations, and
+// doesn't ask the catalog what's allowed.
+import ./catalog { Build, Declaration }
+import ./census { Entry, State }
 import ./cluster { Cluster }
+import ./ledger { Ledger }
 import ./workflow { Id, Kind, Program }
 
 data History {
@@ -15,6 +17,8 @@ data History {
   is_finished: Bool = false,
 }
 
+fn History.authors_before(self, step: Int) -> List<Build> { @ran_on[..step] + [@started_by] }
+
 // Notes that its owner has recorded the next step, which mustn't have been early.
 fn History.record_step(edit self, programs: [Program], now: Duration) {
   expect @recorded < @ran_on.size and @wakes_at <= now
@@ -24,9 +28,13 @@ fn History.record_step(edit self, programs: [Program], now: Duration) {
   @recorded += 1
 }
 
+// What a router held when it reached an edition.
+data Snapshot { edition: Int, entries: List<Entry> }
+
 pub type Audit {
   declared: List<(Build, Build)> = [],
   histories: Map<Id, History> = Map(),
+  snapshots: Map<Size, Snapshot> = Map(),  // by router
   edition: Int = 0,
   census_edition: Int = 0,
   // The workflows that have existed at all times, and at any time, since the edition was published.
@@ -39,14 +47,15 @@ pub fn Audit.new() -> Audit { Audit {} }
 pub fn Audit.declare(edit self, build: Build, author: Build) { @declared.push((build, author)) }
 
 fn Audit.is_able(self, build: Build, history: History, step: Int) -> Bool {
-  earlier = history.ran_on[..step] + [history.started_by]
-  earlier.all(author => author == build or @declared.has((build, author)))
+  history.authors_before(step).all(author => author == build or @declared.has((build, author)))
 }
 
 pub fn Audit.look_at(edit self, cluster: Cluster, now: Duration) {
+  @take_snapshots(cluster, now)
   present = @follow_workflows(cluster, now)
   @check_running_steps(cluster, now)
   @check_removable(cluster)
+  for router in cluster.routers { @check_sleepers(router.ledger, now) }
   @check_census(cluster, present)
 }
 
@@ -109,6 +118,53 @@ fn Audit.check_removable(self, cluster: Cluster) {
   }
 }
 
+// A sleeping workflow is on the newest open build that its router knows can continue it.
+fn Audit.check_sleepers(self, ledger: Ledger, now: Duration) {
+  for id, owned in ledger.workflows {
+    history = @histories[id]
+    if history.wakes_at <= now { continue }
+    for build in owned.home + 1..=ledger.catalog.current {
+      expect ledger.catalog.closed.has(build)
+        or history.authors_before(history.recorded).any(author => {
+          not ledger.catalog.declared.has(Declaration { build, author })
+        })
+    }
+  }
+}
+
+fn Audit.take_snapshots(edit self, cluster: Cluster, now: Duration) {
+  for number, router in cluster.routers {
+    edition = router.ledger.catalog.edition
+    if edition == (@snapshots.get(number)?.edition else 0) { continue }
+    @snapshots[number] = Snapshot { edition, entries: @entries_of(router.ledger, now) }
+  }
+}
+
+// This leaves out a workflow that has only just arrived, since its start brought the edition.
+fn Audit.entries_of(self, ledger: Ledger, now: Duration) -> List<Entry> {
+  var entries = List<Entry>()
+  for id, history in @histories {
+    History { kind, started_by, wakes_at, .. } = history
+    starting = Entry { id, kind, started_by, build: started_by, state: :starting }
+    if ledger.starts.has(id) { entries.push(starting) }
+    if history.is_owned and ledger.workflows.get(id) is some(owned) {
+      state: State = if now < wakes_at { :asleep(wakes_at) } else { :due }
+      entries.push(Entry { ..starting, build: owned.home, state })
+    }
+  }
+
+  entries
+}
+
+// Each workflow as its owner had it, or else as a start.
+fn Audit.expected_census(self, edition: Int) -> List<Entry> {
+  expect @snapshots.all((_, snapshot) => snapshot.edition == edition)
+  held = @snapshots.values().flat_map(snapshot => snapshot.entries)
+  held.filter(entry => {
+    entry.state is not :starting or held.count(other => other.id == entry.id) == 1
+  })
+}
+
 // Rule 3
 fn Audit.check_census(edit self, cluster: Cluster, present: Set<Id>) {
   @throughout.retain_all(present)
@@ -123,6 +179,9 @@ fn Audit.check_census(edit self, cluster: Cluster, present: Set<Id>) {
     counted = Set.of(ids)
     expect counted.size == ids.size
     expect counted.has_all(@throughout) and @at_some_time.has_all(counted)
+
+    expected = @expected_census(census.edition)
+    expect expected.size == ids.size and expected.all(entry => groups[entry.build].has(entry))
   }
 
   if cluster.registry.catalog.edition != @edition {
