@@ -5,6 +5,7 @@ import ./catalog { Build, Declaration }
 import ./census { Entry, State }
 import ./cluster { Cluster }
 import ./ledger { Ledger }
+import ./simulation { News, Simulation }
 import ./workflow { Id, Kind, Program }
 
 data History {
@@ -57,6 +58,16 @@ pub fn Audit.look_at(edit self, cluster: Cluster, now: Duration) {
   @check_removable(cluster)
   for router in cluster.routers { @check_sleepers(router.ledger, now) }
   @check_census(cluster, present)
+}
+
+// Looks at a simulation after one of its events.
+pub fn Audit.follow(edit self, run: Simulation, news: [News]) {
+  for item in news {
+    :changed(change) = item else continue
+    for author in change.continues { @declare(change.build, author) }
+  }
+
+  @look_at(run.cluster, run.now)
 }
 
 // Rule 4. Returns the workflows that are live or have an unacknowledged start.

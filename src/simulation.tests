@@ -32,14 +32,7 @@ const stormy = """
 test "the rules hold through a storm, and everything finishes after it" (seed: Int) {
   set_time_limit(120s)
   var simulation = Simulation.new(scenario.parse(stormy), seed), audit = Audit.new()
-  while simulation.advance() is some(items) {
-    for item in items {
-      :changed(change) = item else continue
-      for author in change.continues { audit.declare(change.build, author) }
-    }
-
-    audit.look_at(simulation.cluster, simulation.now)
-  }
+  while simulation.advance() is some(news) { audit.follow(simulation, news) }
 
   audit.check_all_done(simulation.cluster, List.filled(10, Kind(1)))
   traffic = simulation.traffic

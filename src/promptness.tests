@@ -1,0 +1,70 @@
+// Plays scenarios drawn from a seed, and checks how soon things happen once a storm has passed.
+import random
+import ./audit { Audit }
+import ./catalog { Build }
+import ./cluster { Cluster }
+import ./scenario
+import ./simulation { Simulation }
+
+// The faults stop at 4h, and whoever crashed last is back by this time.
+const calm = 4h + 15m
+
+// A census that's under way takes up to a tick to end, and the next begins an hour and up to a tick
+// later. That closes the build, and one more a tick later frees it. The rest is for the messages.
+const time_to_remove = 5m + 1h + 5m + 5m + 1m
+
+// Five builds, each with workflows of its own. One `lease` outlasts the run, on any of them.
+fn draw_scenario(seed: Int) -> Text {
+  var rng = random.new(seed), cues = List<(Int, Text)>()
+  cues.push((0, "faults delay 2m, lose 15%, repeat 15%, stall 5% for 3h, crash every 30m for 15m"))
+  cues.push((240, "faults none"))
+  cues.push((rng.below(400), "start 1 lease"))
+  for build in 0..5 {
+    at = build * 90
+    if build > 0 {
+      continues = if rng.chance(0.4) { " continues v{rng.below(build)}" } else { "" }
+      cues.push((at, "deploy v{build}{continues}"))
+      cues.push((rng.between(at, 900), "declare v{build} continues v{rng.below(build)}"))
+    }
+
+    cues.push((at + rng.below(60), "start {rng.below(3)} order over 30m"))
+  }
+
+  lines = [
+    "routers {rng.between(1, 4)}",
+    "machines {rng.between(1, 4)}",
+    "build v0",
+    "workflow lease: sleep 1w",
+    "workflow receipt: sleep {rng.below(120)}m",
+    "workflow order: work, sleep {rng.below(480)}m, child receipt",
+  ]
+  timeline = cues.sorted_by(cue => cue.0).map(((minute, command)) => "at {minute}m {command}")
+  (lines + timeline + ["end 24h"]).join("\n")
+}
+
+fn is_in_use(cluster: Cluster, build: Build) -> Bool {
+  cluster.routers.any(router => {
+    router.ledger.catalog.current <= build
+      or router.ledger.workflows.any((_, owned) => owned.home == build)
+      or router.ledger.starts.any((_, start) => start.build == build)
+  })
+}
+
+test "a build is removable soon after its own last workflow has left, while others live on" (
+  seed: Int,
+) {
+  set_time_limit(120s)
+  var run = Simulation.new(scenario.parse(draw_scenario(seed)), seed), audit = Audit.new()
+  var last_used = List.filled(5, calm)
+  while run.advance() is some(news) {
+    audit.follow(run, news)
+    for build, edit used in last_used {
+      if is_in_use(run.cluster, build) { used = max(used, run.now) }
+      expect run.cluster.registry.removable.has(build) or run.now <= used + time_to_remove
+    }
+  }
+
+  // Only the lease is left, so it keeps one old build at most.
+  expect run.cluster.routers.sum(router => router.ledger.workflows.size) == 1
+  expect run.cluster.registry.removable.size >= 3
+}
