@@ -18,8 +18,23 @@ fn Alarm.is_wanted(self, workflows: Map<Id, Workflow>) -> Bool {
   workflows.get(@id) is some(owned) and owned.step == @step
 }
 
+// A step's result can arrive while it's queued to be offered again. Its alarm then stays until it's
+// first in the queue, and is counted in `recorded`.
+type Queue { alarms: Deque<Alarm> = Deque(), recorded: Size = 0 }
+
+fn Queue.skip_recorded(edit self, workflows: Map<Id, Workflow>) {
+  while @alarms.first() is some(alarm) and not alarm.is_wanted(workflows) {
+    @alarms.pop_front()
+    @recorded -= 1
+  }
+}
+
 // A workflow doesn't change its home while a step is due, so that step stays in one queue.
-pub type Agenda { alarms: Heap<Alarm> = Heap(), queues: Map<Build, Deque<Alarm>> = Map() }
+pub type Agenda {
+  alarms: Heap<Alarm> = Heap(),
+  queues: Map<Build, Queue> = Map(),
+  leased: Set<Id> = Set(),  // A due step is in no queue while it's here.
+}
 
 pub fn Agenda.of(workflows: Map<Id, Workflow>) -> Agenda {
   var agenda = Agenda {}
@@ -35,7 +50,8 @@ fn Agenda.wake(edit self, workflows: Map<Id, Workflow>, now: Duration) {
   while @alarms.peek() is some(first) and first.at <= now {
     alarm = @alarms.pop(is_earlier) else panic("the heap has a first alarm")
     if alarm.is_wanted(workflows) {
-      @queues.get_or_insert(workflows[alarm.id].home, Deque()).push_back(alarm)
+      @leased.swap_remove(alarm.id)
+      @queues.get_or_insert(workflows[alarm.id].home, Queue {}).alarms.push_back(alarm)
     }
   }
 }
@@ -49,20 +65,26 @@ pub fn Agenda.lease_next(
 ) -> Id? {
   @wake(workflows, now)
   edit queue = @queues.get(build) else return none
-  skip_recorded(edit queue, workflows)
-  alarm = try queue.pop_front()
+  queue.skip_recorded(workflows)
+  alarm = try queue.alarms.pop_front()
+  @leased.add(alarm.id)
   @alarms.push(Alarm { ..alarm, at: now + lease }, is_earlier)
   alarm.id
 }
 
-// A step that's recorded after its lease ran out is counted until it's first in its queue.
-pub fn Agenda.backlog(edit self, workflows: Map<Id, Workflow>, now: Duration) -> List<Demand> {
+// Takes a workflow's due step out of the backlog, just before its result is recorded.
+pub fn Agenda.cross_off(edit self, id: Id, workflows: Map<Id, Workflow>, now: Duration) {
+  if @leased.swap_remove(id) { return }
   @wake(workflows, now)
-  for _, edit queue in @queues { skip_recorded(edit queue, workflows) }
-  @queues.retain((_, queue) => not queue.is_empty())
-  @queues.map((build, queue) => Demand { build, steps: queue.size, since: queue[0].at })
+  @queues[workflows[id].home].recorded += 1
 }
 
-fn skip_recorded(edit queue: Deque<Alarm>, workflows: Map<Id, Workflow>) {
-  while queue.first() is some(alarm) and not alarm.is_wanted(workflows) { queue.pop_front() }
+// The steps that are due and not leased out.
+pub fn Agenda.backlog(edit self, workflows: Map<Id, Workflow>, now: Duration) -> List<Demand> {
+  @wake(workflows, now)
+  for _, edit queue in @queues { queue.skip_recorded(workflows) }
+  @queues.retain((_, queue) => not queue.alarms.is_empty())
+  @queues.map((build, queue) => {
+    Demand { build, steps: queue.alarms.size - queue.recorded, since: queue.alarms[0].at }
+  })
 }

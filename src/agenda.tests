@@ -33,6 +33,7 @@ test "a step is offered again when its lease runs out, until it's recorded" {
   expect agenda.lease_next(0, workflows, 4m) is none
   expect agenda.lease_next(0, workflows, 5m) == [0]
   expect agenda.backlog(workflows, 10m).size == 1
+  agenda.cross_off([0], workflows, 10m)
   workflows[[0]].step = 1
   expect agenda.backlog(workflows, 10m).is_empty() and agenda.lease_next(0, workflows, 1h) is none
 }

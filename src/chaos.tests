@@ -4,7 +4,9 @@ import random
 import ./audit { Audit }
 import ./catalog { Declaration }
 import ./cluster { Cluster }
-import ./message { Node }
+import ./machine_audit { MachineAudit }
+import ./message { Envelope, Node }
+import ./network { Ticket }
 import ./workflow { Kind, Program }
 
 // Short lives and many children, so that builds often empty while a start is on its way.
@@ -18,15 +20,44 @@ const programs: List<Program> = [
 type Game {
   cluster: Cluster,
   audit: Audit,
+  machine_audit: MachineAudit,
   rng: random.Rng,
   now: Duration = 0s,
   requests: List<Kind> = [],
 }
 
-fn Game.new(seed: Int) -> Game {
+fn Game.new(seed: Int, most_machines: Size) -> Game {
   var rng = random.new(seed)
-  cluster = Cluster.new(programs, rng.between(1, 3), rng.between(1, 3))
-  Game { cluster, audit: Audit.new(), rng }
+  cluster = Cluster.new(programs, rng.between(1, 3), rng.between(1, most_machines))
+  Game { cluster, audit: Audit.new(), machine_audit: MachineAudit.new(), rng }
+}
+
+fn Game.sent_since(self, first: Ticket) -> List<Envelope> {
+  network = @cluster.network
+  List.filled_by(network.next_ticket - first, at => network.in_flight[first + at])
+}
+
+fn Game.deliver(edit self, ticket: Ticket) {
+  first = @cluster.network.next_ticket
+  @cluster.deliver(ticket, @now)
+  @machine_audit.delivered(@cluster.network.in_flight[ticket], @sent_since(first), @now)
+}
+
+fn Game.tick(edit self, node: Node) {
+  first = @cluster.network.next_ticket
+  @cluster.tick(node, @now)
+  @machine_audit.ticked(@cluster, node, @sent_since(first), @now)
+}
+
+fn Game.crash(edit self, node: Node) {
+  @cluster.crash(node)
+  @machine_audit.crashed(node)
+}
+
+fn Game.request(edit self) {
+  kind = @rng.below(programs.size)
+  @requests.push(kind)
+  @cluster.request(kind)
 }
 
 fn Game.any_of(edit self, nodes: [Node]) -> Node { nodes[@rng.below(nodes.size)] }
@@ -35,14 +66,10 @@ fn Game.move_at_random(edit self) {
   match @rng.below(1000) {
     0..=3 => @deploy()
     4..=6 => @declare(@rng.below(@cluster.registry.catalog.current + 1))
-    7..=11 => {
-      kind = @rng.below(programs.size)
-      @requests.push(kind)
-      @cluster.request(kind)
-    }
-    12..=24 => @cluster.crash(@any_of(@cluster.servers()))
+    7..=11 => @request()
+    12..=24 => @crash(@any_of(@cluster.servers()))
     25..=49 => @now += @rng.below(60) * 1m
-    50..=349 => @cluster.tick(@any_of(@cluster.servers() + [Node.customers]), @now)
+    50..=349 => @tick(@any_of(@cluster.servers() + [Node.customers]))
     else => @move_a_message()
   }
 
@@ -66,7 +93,7 @@ fn Game.move_a_message(edit self) {
   if count == 0 { return }
   reach = if @rng.chance(0.8) { min(count, 4) } else { count }
   ticket = @cluster.network.in_flight.key_at(count - 1 - @rng.below(reach))
-  if @rng.chance(0.9) { @cluster.deliver(ticket, @now) }
+  if @rng.chance(0.9) { @deliver(ticket) }
   if @rng.chance(0.6) { @cluster.discard(ticket) }
 }
 
@@ -75,10 +102,10 @@ fn Game.play_fair(edit self) {
   @now += 4m
   for node in @cluster.servers() + [Node.customers] {
     for _ in 0..if node is :machine(_) { 4 } else { 1 } {
-      @cluster.tick(node, @now)
+      @tick(node)
       while not @cluster.network.in_flight.is_empty() {
         ticket = @cluster.network.in_flight.key_at(0)
-        @cluster.deliver(ticket, @now)
+        @deliver(ticket)
         @cluster.discard(ticket)
         @audit.look_at(@cluster, @now)
       }
@@ -94,12 +121,28 @@ fn Game.is_over(self) -> Bool {
     and @cluster.registry.removable.size == @cluster.registry.catalog.current
 }
 
+fn Game.play_out(edit self) {
+  deadline = @now + 24h
+  while not @is_over() and @now < deadline { @play_fair() }
+  @audit.check_all_done(@cluster, @requests)
+}
+
 test "the rules hold whatever the network does, and everything finishes once it stops" (seed: Int) {
   set_time_limit(120s)
-  var game = Game.new(seed)
+  var game = Game.new(seed, most_machines: 3)
   for _ in 0..3000 { game.move_at_random() }
+  game.play_out()
+}
 
-  deadline = game.now + 24h
-  while not game.is_over() and game.now < deadline { game.play_fair() }
-  game.audit.check_all_done(game.cluster, game.requests)
+test "the rules hold while several builds with long backlogs compete for the machines" (seed: Int) {
+  set_time_limit(120s)
+  var game = Game.new(seed, most_machines: 6)
+  for _ in 0..3 {
+    for _ in 0..game.rng.between(1, 10) { game.request() }
+    for _ in 0..300 { game.move_at_random() }
+    game.play_fair()
+    game.deploy()
+  }
+
+  game.play_out()
 }

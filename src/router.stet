@@ -129,6 +129,7 @@ fn Router.on_poll(edit self, machine: Size, build: Build, now: Duration) -> List
 
 fn Router.on_done(edit self, done: StepResult, now: Duration) -> List<Envelope> {
   if not @ledger.awaits(done) { return [] }
+  @agenda.cross_off(done.id, @ledger.workflows, now)
   child = @ledger.record(done, now)
   if @ledger.workflows.get(done.id) is some(owned) { @agenda.schedule(done.id, owned) }
   if child is some(start) { [@hand_over(start)] } else { [] }

@@ -78,3 +78,14 @@ test "a router reports its backlog on each tick" {
   backlog = Backlog { sent_at: 5m, demands: [Demand { build: 0, steps: 1, since: 0s }] }
   expect router.tick(5m) == [Envelope { to: :registry, message: :backlog(1, backlog) }]
 }
+
+test "a step whose result comes late leaves the backlog, even from the middle of its queue" {
+  var router = with_a_workflow()
+  _ = router.receive(:poll(5, 0), 0s)
+  _ = router.receive(:start(0, Start { id: [3], kind: 0, build: 0 }, router.ledger.catalog), 0s)
+  if each(true, false) { router.crash() }
+  _ = router.tick(5m)
+  _ = router.receive(:done(StepResult { id: [1], step: 0, build: 0, action: :finish }), 6m)
+  backlog = Backlog { sent_at: 10m, demands: [Demand { build: 0, steps: 1, since: 0s }] }
+  expect router.tick(10m) == [Envelope { to: :registry, message: :backlog(1, backlog) }]
+}

@@ -1,0 +1,130 @@
+// Checks rule 5 from outside, all the way from the steps that are due to the builds that machines
+// load. It's told of each delivery, tick and crash, and keeps its own notes of who has heard what.
+import ./agenda { Demand }
+import ./catalog { Build }
+import ./cluster { Cluster }
+import ./fleet { Backlog }
+import ./ledger { Ledger }
+import ./message { Envelope, Message, Node }
+import ./workflow { Id }
+
+data Offer { router: Size, id: Id, step: Size, at: Duration }
+data Heard { router: Size, backlog: Backlog, at: Duration }
+data Order { build: Build, sent_at: Duration }
+
+pub type MachineAudit {
+  // What the routers have sent, and the registry has heard, since each last crashed
+  offers: List<Offer> = [],
+  backlogs: List<Heard> = [],
+  signs_of_life: Map<Size, Duration> = Map(),  // by machine
+  orders: Map<Size, Order> = Map(),            // the newest that has reached each machine
+}
+
+pub fn MachineAudit.new() -> MachineAudit { MachineAudit {} }
+
+pub fn MachineAudit.crashed(edit self, node: Node) {
+  @offers.retain(offer => node != :router(offer.router))
+  if node is :registry {
+    @backlogs.clear()
+    @signs_of_life.clear()
+  }
+}
+
+pub fn MachineAudit.delivered(edit self, envelope: Envelope, replies: [Envelope], now: Duration) {
+  match (envelope.to, envelope.message) {
+    (:registry, :backlog(router, backlog)) => {
+      if @backlogs.all(
+        heard => heard.router != router or heard.backlog.sent_at <= backlog.sent_at
+      ) {
+        @backlogs.retain(heard => heard.router != router)
+        @backlogs.push(Heard { router, backlog, at: now })
+      }
+    }
+    (:registry, :alive(machine)) => @signs_of_life[machine] = now
+    (:machine(machine), :assign(build, sent_at)) => {
+      expect replies == [Envelope { to: :registry, message: :alive(machine) }]
+      if sent_at >= @order_for(machine).sent_at { @orders[machine] = Order { build, sent_at } }
+    }
+    (:router(router), :poll(_, _)) => if replies is [Envelope { message: :task(_, task), .. }] {
+      @offers.retain(offer => offer.id != task.id)
+      @offers.push(Offer { router, id: task.id, step: task.step, at: now })
+    }
+    else => {}
+  }
+}
+
+pub fn MachineAudit.ticked(self, cluster: Cluster, node: Node, sent: [Envelope], now: Duration) {
+  match node {
+    :customers => {}
+    :registry => @check_plan(cluster, sent, now)
+    :router(number) => {
+      [.., Envelope { to: :registry, message: :backlog(router, backlog) }] =
+        sent else panic("a router's tick ends with its backlog")
+      expect router == number and backlog.sent_at == now
+      expect backlog.demands.sorted_by(demand => demand.build)
+        == @waiting_steps(cluster.routers[number].ledger, now)
+    }
+    :machine(number) => expect cluster.workers[number].build == @order_for(number).build
+  }
+}
+
+fn MachineAudit.order_for(self, machine: Size) -> Order {
+  @orders.get(machine) else Order { build: 0, sent_at: 0s }
+}
+
+// One demand for each build, in the order that they were deployed.
+fn totals(demands: [Demand]) -> List<Demand> {
+  demands.sorted_by(demand => demand.build).chunks_by(demand => demand.build).map(group => {
+    first = group.min_by(demand => demand.since) else panic("no group is empty")
+    Demand { ..first, steps: group.sum(demand => demand.steps) }
+  })
+}
+
+// The steps that are due, and haven't been offered in the last 5 minutes.
+fn MachineAudit.waiting_steps(self, ledger: Ledger, now: Duration) -> List<Demand> {
+  each_step = ledger.workflows.map((id, owned) => {
+    offered = @offers.first_where(offer => offer.id == id and offer.step == owned.step)
+    since = if offered is some(offer) { offer.at + 5m } else { owned.wakes_at }
+    Demand { build: owned.home, steps: 1, since }
+  })
+
+  totals(each_step.filter(demand => demand.since <= now))
+}
+
+fn MachineAudit.check_plan(self, cluster: Cluster, sent: [Envelope], now: Duration) {
+  var given = List<Build>()  // to each machine that the registry has heard from lately
+  current = cluster.registry.catalog.current
+  for machine in 0..cluster.workers.size {
+    [Envelope { message: :assign(build, sent_at), .. }] = sent.filter(
+      envelope => envelope.to == :machine(machine)
+    ) else panic("each machine is given out exactly once")
+    expect sent_at == now
+    is_up = @signs_of_life.get(machine) is some(at) and now - at <= 15m
+    if is_up { given.push(build) } else { expect build == current }
+  }
+
+  recent = @backlogs.filter(heard => now - heard.at <= 15m)
+  demands = totals(recent.flat_map(heard => heard.backlog.demands))
+  check_shares(
+    given,
+    demands.filter(each => not cluster.registry.removable.has(each.build)),
+    current,
+  )
+}
+
+fn check_shares(given: [Build], demands: [Demand], current: Build) {
+  expect given.all(build => build == current or demands.any(demand => demand.build == build))
+  has_spare = given.size > demands.sum(demand => demand.steps)
+  for demand in demands {
+    share = given.count(build => build == demand.build)
+    expect share <= demand.steps or (has_spare and demand.build == current)
+    expect share >= demand.steps or not has_spare
+    expect share > 0 or given.size < demands.size
+    if has_spare { continue }
+    for other in demands {
+      others = given.count(build => build == other.build)
+      expect share > 0 or others == 0 or other.since <= demand.since
+      expect demand.steps * (others - 1) <= other.steps * share
+    }
+  }
+}
