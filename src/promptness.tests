@@ -68,3 +68,26 @@ test "a build is removable soon after its own last workflow has left, while othe
   expect run.cluster.routers.sum(router => router.ledger.workflows.size) == 1
   expect run.cluster.registry.removable.size >= 3
 }
+
+// A lease runs out, the router reports, the registry assigns, and the machine loads the build. The
+// rest is for the messages.
+const time_to_staff = 5m + 5m + 5m + 1m + 1m
+
+test "a build with a step due soon has a machine, if there are enough to go round" (seed: Int) {
+  set_time_limit(120s)
+  var run = Simulation.new(scenario.parse(draw_scenario(seed)), seed)
+  var last_served = List.filled(5, calm)
+  while run.advance() is not none {
+    workflows = run.cluster.routers.flat_map(router => router.ledger.workflows.values())
+    busy = Set.of(workflows.filter(owned => owned.wakes_at <= run.now).map(owned => owned.home))
+    workers = run.cluster.workers
+    for build, edit served in last_served {
+      is_owed = busy.has(build) and busy.size <= workers.size
+      if not is_owed or workers.any(worker => worker.build == build) {
+        served = max(served, run.now)
+      }
+
+      expect run.now <= served + time_to_staff
+    }
+  }
+}
