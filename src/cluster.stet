@@ -78,10 +78,41 @@ pub fn Cluster.deliver(edit self, ticket: Ticket, now: Duration) {
   Envelope { to, message } = @network.in_flight[ticket]
   match to {
     :customers => @customers.receive(message)
-    :registry => @registry.receive(message, now)
-    :router(number) => @network.send(@routers[number].receive(message, now))
+    :registry => @deliver_to_registry(ticket, now)
+    :router(number) => @deliver_to_router(ticket, number, now)
     :machine(number) => @network.send(@workers[number].receive(message))
   }
+}
+
+fn Cluster.deliver_to_registry(edit self, ticket: Ticket, now: Duration) {
+  proved require @network.in_flight.has(ticket)
+
+  spec before = @registry
+  spec message = @network.in_flight[ticket].message
+  @registry.receive(@network.in_flight[ticket].message, now)
+  proof {
+    if @registry.census.edition != before.census.edition {
+      prove every number, router in @routers {
+        router.ledger.catalog.edition == before.catalog.edition
+          and identical(before.tally_after(message, number), some(router.ledger.tally))
+      }
+
+      prove every build in @registry.removable {
+        before.removable.has(build) or is_uncounted(@routers, build, before.catalog.edition)
+      }
+    }
+
+    prove editions_are_in_order(@registry, @routers, @network)
+    prove every build in @registry.removable {
+      is_shunned(@routers, @network, build, @registry.census.edition)
+    }
+  }
+}
+
+fn Cluster.deliver_to_router(edit self, ticket: Ticket, number: Size, now: Duration) {
+  proved require @network.in_flight.has(ticket), @network.in_flight[ticket].to == :router(number)
+
+  @network.send(@routers[number].receive(@network.in_flight[ticket].message, now))
 }
 
 pub fn Cluster.discard(edit self, ticket: Ticket) { @network.discard(ticket) }

@@ -2,6 +2,7 @@
 // yet to hand over. Each method is one atomic write.
 import ./catalog { Build, Catalog, Declaration }
 import ./census { Entry, Tally }
+import ./journal { Journal }
 import ./workflow { Id, Kind, Start, StepResult, Task, Workflow }
 
 pub type Ledger {
@@ -12,8 +13,30 @@ pub type Ledger {
   // These two outlast the workflows, since a copy of an old message can arrive at any time.
   accepted: Set<Size> = Set(),
   admitted: Set<Id> = Set(),
+  pub readonly journal: ProofOnly<Journal> = proof_only(Journal {}),
 }
   claim every _, owned in @workflows { owned.authors.has(owned.started_by) }
+  // Rule 4, for one router: no workflow begins twice, no step is recorded twice, and a workflow is
+  // live until its last step is recorded.
+  claim @journal.begins_each_once()
+  claim @journal.has_each_step_once()
+  claim every start in @journal.begun {
+    @workflows.has(start.id) != @journal.has_finished(start.id)
+  }
+  claim every method { @journal.extends(old @journal) }
+  // What it really keeps agrees with the journal.
+  claim every id: Id { @admitted.has(id) == @journal.has_begun(id) }
+  claim every id, owned in @workflows { @journal.has_reached(id, owned.step) }
+  claim every start in @journal.begun {
+    if @workflows.get(start.id) is some(owned) {
+      owned.kind == start.kind and owned.started_by == start.build
+    }
+  }
+  claim every done in @journal.steps {
+    if @workflows.get(done.id) is some(owned) {
+      done.step < owned.step and owned.authors.has(done.build)
+    }
+  }
 
 // Whether none of its workflows and unacknowledged starts is on `build`.
 pub spec fn Ledger.is_clear_of(self, build: Build) -> Bool {
@@ -46,7 +69,11 @@ pub fn Ledger.accept(edit self, number: Size, kind: Kind) -> Start? {
 
 // Becomes the owner of a workflow. Returns false if it's a repeat.
 pub fn Ledger.admit(edit self, start: Start, now: Duration) -> Bool {
+  claim result == not (old @journal).has_begun(start.id)
+  claim @journal.begun == if result { old @journal.begun + [start] } else { old @journal.begun }
+
   if not @admitted.add(start.id) { return false }
+  @journal = proof_only(Journal { ..@journal, begun: @journal.begun + [start] })
   @workflows[start.id] = Workflow {
     kind: start.kind,
     started_by: start.build,
@@ -79,6 +106,8 @@ pub fn Ledger.awaits(self, done: StepResult) -> Bool {
 pub fn Ledger.record(edit self, done: StepResult, now: Duration) -> Start? {
   require @awaits(done)
 
+  claim @journal.steps == old @journal.steps + [done]
+
   // A workflow's authors are never forgotten, and gain each build whose step is recorded.
   claim if @workflows.get(done.id) is some(after) {
     after.authors.has(done.build)
@@ -93,6 +122,7 @@ pub fn Ledger.record(edit self, done: StepResult, now: Duration) -> Start? {
     if @catalog.closed.has(build) and (old self).is_clear_of(build) { @is_clear_of(build) }
   }
 
+  @journal = proof_only(Journal { ..@journal, steps: @journal.steps + [done] })
   if done.action is :finish {
     @workflows.swap_remove(done.id)
     return none
