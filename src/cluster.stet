@@ -2,15 +2,16 @@
 // arrives, and how often, which is lost, whose timer fires and who crashes.
 part cluster_proof
 
-import ./catalog { Build, Declaration }
+import ./catalog { Build, Catalog, Declaration }
 import ./census { Tally }
 import ./customers { Customers }
+import ./journal { Journal }
 import ./message { Envelope, Message, Node }
 import ./network { Network, Ticket }
 import ./registry { Registry }
 import ./router { Router, RouterCount }
-import ./worker { Worker }
-import ./workflow { Kind, Program }
+import ./worker { Job, Worker }
+import ./workflow { Id, Kind, Program, Task }
 
 pub type Cluster {
   pub readonly programs: List<Program>,
@@ -24,6 +25,25 @@ pub type Cluster {
   claim every worker in @workers {
     if worker.job is some(job) {
       @registry.catalog.can_continue(worker.build, job.task.authors)
+    }
+  }
+  // The same, going by all that the router has ever recorded of the workflow.
+  claim every worker in @workers {
+    if worker.job is some(Job { router, task }) {
+      router < @routers.size
+        and may_run(
+          @registry.catalog,
+          @routers[router].ledger.journal,
+          task.id,
+          task.step,
+          worker.build,
+        )
+    }
+  }
+  // No step has ever been recorded from a build that wasn't able to run it.
+  claim every router in @routers {
+    every done in router.ledger.journal.steps {
+      may_run(@registry.catalog, router.ledger.journal, done.id, done.step, done.build)
     }
   }
   // Rule 2: no live workflow or unacknowledged start is on a removable build, and no router would
@@ -42,9 +62,20 @@ pub type Cluster {
   }
   // The rest say why those stay true, and are explained in cluster_proof.stet.
   claim relies_only_on_declarations(@registry, @routers, @network)
+  claim tasks_are_genuine(@routers, @workers, @network)
   claim editions_are_in_order(@registry, @routers, @network)
   claim tallies_are_genuine(@registry, @routers, @network)
   claim empty_builds_stay_empty(@registry, @routers, @network)
+
+// Whether a workflow has reached this step, and `build` is declared able to continue the build that
+// started it and each one that ran an earlier step.
+spec fn may_run(catalog: Catalog, journal: Journal, id: Id, step: Size, build: Build) -> Bool {
+  journal.has_reached(id, step) and every author: Build {
+    if journal.is_author(author, id, step) {
+      author == build or catalog.declared.has(Declaration { build, author })
+    }
+  }
+}
 
 pub fn Cluster.new(take programs: List<Program>, routers: RouterCount, machines: Size) -> Cluster {
   Cluster {
@@ -105,6 +136,10 @@ fn Cluster.deliver_to_registry(edit self, ticket: Ticket, now: Duration) {
     prove editions_are_in_order(@registry, @routers, @network)
     prove every build in @registry.removable {
       is_shunned(@routers, @network, build, @registry.census.edition)
+    }
+
+    prove every build in @registry.removable {
+      every router in @routers { router.ledger.is_clear_of(build) }
     }
   }
 }

@@ -16,6 +16,20 @@ spec fn relies_only_on_declarations(
   }
 }
 
+// Each step that's on its way to a machine, or has arrived, has its whole history with it.
+spec fn tasks_are_genuine(routers: [Router], workers: [Worker], network: Network) -> Bool {
+  (every _, sent in network.in_flight {
+    if sent.message is :task(router, task) { is_backed(routers, router, task) }
+  })
+    and every worker in workers {
+      if worker.job is some(job) { is_backed(routers, job.router, job.task) }
+    }
+}
+
+spec fn is_backed(routers: [Router], number: Size, task: Task) -> Bool {
+  number < routers.size and routers[number].ledger.journal.backs(task)
+}
+
 // Nothing is ahead of the registry, and every router has reached the last census's edition.
 spec fn editions_are_in_order(registry: Registry, routers: [Router], network: Network) -> Bool {
   latest = registry.catalog.edition

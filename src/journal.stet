@@ -1,7 +1,7 @@
 // All that a router has ever written about its workflows, in order. It exists only in proofs, so
 // that claims can speak of the past, which the ledger itself mostly forgets.
-import ./catalog { Build }
-import ./workflow { Id, Start, StepResult }
+import ./catalog { Build, Declaration }
+import ./workflow { Id, Start, StepResult, Task }
 
 pub spec data Journal {
   begun: List<Start> = [],       // the workflows that it became the owner of
@@ -26,6 +26,24 @@ pub spec fn Journal.has_reached(self, id: Id, step: Int) -> Bool {
 pub spec fn Journal.is_author(self, build: Build, id: Id, step: Int) -> Bool {
   (any start in @begun { start.id == id and start.build == build })
     or any done in @steps { done.id == id and done.step < step and done.build == build }
+}
+
+// Whether a task is for a step that its workflow has reached, and names all of that step's authors.
+pub spec fn Journal.backs(self, task: Task) -> Bool {
+  opaque
+  @has_reached(task.id, task.step) and every author: Build {
+    if @is_author(author, task.id, task.step) { task.authors.has(author) }
+  }
+}
+
+// Whether none of the steps that it has recorded needed this declaration.
+pub spec fn Journal.does_without(self, declaration: Declaration) -> Bool {
+  opaque
+  every done in @steps {
+    done.build != declaration.build
+      or done.build == declaration.author
+      or not @is_author(declaration.author, done.id, done.step)
+  }
 }
 
 pub spec fn Journal.begins_each_once(self) -> Bool {

@@ -24,6 +24,12 @@ pub type Ledger {
     @workflows.has(start.id) != @journal.has_finished(start.id)
   }
   claim every method { @journal.extends(old @journal) }
+  // A step that has been reached gains no more authors.
+  claim every method {
+    every task: Task {
+      if (old @journal).backs(task) { @journal.backs(task) }
+    }
+  }
   // What it really keeps agrees with the journal.
   claim every id: Id { @admitted.has(id) == @journal.has_begun(id) }
   claim every id, owned in @workflows { @journal.has_reached(id, owned.step) }
@@ -49,9 +55,10 @@ pub spec fn Ledger.shuns(self, build: Build, since: Int) -> Bool {
   @catalog.edition < since or (@catalog.closed.has(build) and @is_clear_of(build))
 }
 
-// Whether it has never heard of a declaration, and none of its workflows needs it.
+// Whether it has never heard of a declaration, and none of its workflows needs it or ever did.
 pub spec fn Ledger.does_without(self, declaration: Declaration) -> Bool {
   not @catalog.declared.has(declaration)
+    and @journal.does_without(declaration)
     and every _, owned in @workflows { not declaration.is_needed(owned.home, owned.authors) }
 }
 
@@ -71,6 +78,9 @@ pub fn Ledger.accept(edit self, number: Size, kind: Kind) -> Start? {
 pub fn Ledger.admit(edit self, start: Start, now: Duration) -> Bool {
   claim result == not (old @journal).has_begun(start.id)
   claim @journal.begun == if result { old @journal.begun + [start] } else { old @journal.begun }
+  claim every declaration: Declaration {
+    if (old self).does_without(declaration) { @does_without(declaration) }
+  }
 
   if not @admitted.add(start.id) { return false }
   @journal = proof_only(Journal { ..@journal, begun: @journal.begun + [start] })
@@ -91,6 +101,7 @@ pub fn Ledger.acknowledge(edit self, id: Id) { @starts.swap_remove(id) }
 
 pub fn Ledger.next_task(self, id: Id) -> Task {
   require @workflows.has(id)
+  claim @journal.backs(result)
 
   owned = @workflows[id]
   Task { id, kind: owned.kind, step: owned.step, build: owned.home, authors: owned.authors }

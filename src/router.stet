@@ -4,7 +4,7 @@ import ./catalog { Build, Catalog, Declaration }
 import ./fleet { Backlog }
 import ./ledger { Ledger }
 import ./message { Envelope, Message }
-import ./workflow { Id, Kind, Start, StepResult }
+import ./workflow { Id, Kind, Start, StepResult, Task }
 
 pub type RouterCount = Size where it >= 1
 
@@ -22,13 +22,14 @@ pub fn Router.new(number: Size, routers: RouterCount) -> Router {
 // The router that keeps a workflow. A child's is usually not its parent's.
 pub fn owner(id: Id, routers: RouterCount) -> Size { id.sum() % routers }
 
-// Whether a message carries only this router's own catalog, tally and starts.
+// Whether a message carries only this router's own catalog, tally, starts and steps.
 pub spec fn Router.vouches_for(self, message: Message) -> Bool {
   match message {
     :start(_, start, catalog) => {
       identical(catalog, @ledger.catalog) and not @ledger.is_clear_of(start.build)
     }
     :edition(catalog) => identical(catalog, @ledger.catalog)
+    :task(router, task) => router == @number and @ledger.journal.backs(task)
     :tally(router, edition, tally) => {
       router == @number and edition == @ledger.catalog.edition and identical(tally, @ledger.tally)
     }
@@ -45,6 +46,10 @@ pub fn Router.receive(edit self, message: Message, now: Duration) -> List<Envelo
   }
 
   claim every sent in result { @vouches_for(sent.message) }
+
+  claim every task: Task {
+    if (old @ledger).journal.backs(task) { @ledger.journal.backs(task) }
+  }
 
   // It takes a new tally only for a later edition, which the message brought.
   spec was = old @ledger.catalog.edition

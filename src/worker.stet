@@ -46,6 +46,18 @@ pub fn Worker.receive(edit self, message: Message) -> List<Envelope> {
 
 // Finishes the step in hand, and then loads its assigned build, or asks the next router for more.
 pub fn Worker.tick(edit self, programs: [Program]) -> List<Envelope> {
+  // A result is for the step in hand, and names the build that really ran it.
+  claim every sent in result {
+    if sent.message is :done(done) {
+      old @job is some(Job { router, task })
+        and sent.to == :router(router)
+        and done.id == task.id
+        and done.step == task.step
+        and done.build == old @build
+        and done.action == (programs[task.kind].actions.get(task.step) else :finish)
+    }
+  }
+
   var out = List<Envelope>()
   if @job is some(Job { router, task }) {
     action = programs[task.kind].action_at(task.step)
