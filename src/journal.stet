@@ -3,9 +3,25 @@
 import ./catalog { Build, Declaration }
 import ./workflow { Id, Start, StepResult, Task }
 
+// A start, and the edition that its router was on when it made it.
+pub spec data Made { start: Start, edition: Int }
+
 pub spec data Journal {
+  made: List<Made> = [],         // the starts for the requests that it accepted, and for children
   begun: List<Start> = [],       // the workflows that it became the owner of
   steps: List<StepResult> = [],  // the steps that it recorded
+}
+
+pub spec fn Journal.with_start(self, start: Start, edition: Int) -> Journal {
+  Journal { ..self, made: @made + [Made { start, edition }] }
+}
+
+pub spec fn Journal.has_made(self, id: Id) -> Bool {
+  any made in @made { made.start.id == id }
+}
+
+pub spec fn Journal.has_start(self, start: Start) -> Bool {
+  any made in @made { made.start == start }
 }
 
 pub spec fn Journal.has_begun(self, id: Id) -> Bool {
@@ -46,7 +62,37 @@ pub spec fn Journal.does_without(self, declaration: Declaration) -> Bool {
   }
 }
 
+pub spec fn Journal.makes_each_once(self) -> Bool {
+  opaque
+  every j, later in @made {
+    every i in 0..j { @made[i].start.id != later.start.id }
+  }
+}
+
+// Whether each step that asked for a child has made one, of that kind and on that step's build.
+pub spec fn Journal.has_every_child(self) -> Bool {
+  opaque
+  every done in @steps {
+    if done.action is :child(kind) {
+      any made in @made {
+        made.start.id == done.id + [done.step + 1]
+          and made.start.kind == kind
+          and made.start.build == done.build
+      }
+    }
+  }
+}
+
+// Whether each child that it has made comes from a step that it has recorded.
+pub spec fn Journal.has_every_parent(self) -> Bool {
+  opaque
+  every made in @made {
+    made.start.id.size == 1 or any done in @steps { made.start.id == done.id + [done.step + 1] }
+  }
+}
+
 pub spec fn Journal.begins_each_once(self) -> Bool {
+  opaque
   every j, later in @begun {
     every i in 0..j { @begun[i].id != later.id }
   }
@@ -54,6 +100,7 @@ pub spec fn Journal.begins_each_once(self) -> Bool {
 
 // Whether each workflow's steps are in order, with none repeated and none skipped.
 pub spec fn Journal.has_each_step_once(self) -> Bool {
+  opaque
   every j, later in @steps {
     @has_reached(later.id, later.step)
       and every i in 0..j { @steps[i].id != later.id or @steps[i].step < later.step }
@@ -61,5 +108,7 @@ pub spec fn Journal.has_each_step_once(self) -> Bool {
 }
 
 pub spec fn Journal.extends(self, earlier: Journal) -> Bool {
-  earlier.begun.is_prefix_of(@begun) and earlier.steps.is_prefix_of(@steps)
+  earlier.made.is_prefix_of(@made)
+    and earlier.begun.is_prefix_of(@begun)
+    and earlier.steps.is_prefix_of(@steps)
 }

@@ -2,7 +2,7 @@
 // yet to hand over. Each method is one atomic write.
 import ./catalog { Build, Catalog, Declaration }
 import ./census { Entry, Tally }
-import ./journal { Journal }
+import ./journal { Journal, Made }
 import ./workflow { Id, Kind, Start, StepResult, Task, Workflow }
 
 pub type Ledger {
@@ -16,8 +16,10 @@ pub type Ledger {
   pub readonly journal: ProofOnly<Journal> = proof_only(Journal {}),
 }
   claim every _, owned in @workflows { owned.authors.has(owned.started_by) }
-  // Rule 4, for one router: no workflow begins twice, no step is recorded twice, and a workflow is
-  // live until its last step is recorded.
+  // Rule 4, for one router: no start is made twice, no workflow begins twice, no step is recorded
+  // twice, no child is left out, and a workflow is live until its last step is recorded.
+  claim @journal.makes_each_once()
+  claim @journal.has_every_child() and @journal.has_every_parent()
   claim @journal.begins_each_once()
   claim @journal.has_each_step_once()
   claim every start in @journal.begun {
@@ -31,6 +33,8 @@ pub type Ledger {
     }
   }
   // What it really keeps agrees with the journal.
+  claim every number: Size { @accepted.has(number) == @journal.has_made([number]) }
+  claim every id, start in @starts { start.id == id and @journal.has_start(start) }
   claim every id: Id { @admitted.has(id) == @journal.has_begun(id) }
   claim every id, owned in @workflows { @journal.has_reached(id, owned.step) }
   claim every start in @journal.begun {
@@ -68,9 +72,17 @@ pub fn Ledger.new() -> Ledger {
 
 // Takes on a customer's request, under the current build. Returns none if it's a repeat.
 pub fn Ledger.accept(edit self, number: Size, kind: Kind) -> Start? {
+  claim (result is none) == (old @journal).has_made([number])
+  claim if result is some(start) {
+    start == Start { id: [number], kind, build: @catalog.current }
+      and @starts.get(start.id) == start
+      and @journal.made == old @journal.made + [Made { start, edition: @catalog.edition }]
+  }
+
   if not @accepted.add(number) { return none }
   start = Start { id: [number], kind, build: @catalog.current }
   @starts[start.id] = start
+  @journal = proof_only(@journal.with_start(start, @catalog.edition))
   start
 }
 
@@ -148,6 +160,7 @@ pub fn Ledger.record(edit self, done: StepResult, now: Duration) -> Start? {
   :child(kind) = done.action else return none
   child = Start { id: done.id + [owned.step], kind, build: done.build }
   @starts[child.id] = child
+  @journal = proof_only(@journal.with_start(child, @catalog.edition))
   child
 }
 
@@ -178,16 +191,28 @@ pub fn Ledger.adopt(edit self, offered: Frozen<Catalog>, now: Duration) {
 
   if offered.edition <= @catalog.edition { return }
 
-  // Only a new declaration can give a workflow a better home. One whose step is due may be running
-  // already, so it moves when that step is recorded.
+  // Only a new declaration can give a workflow a better home.
   if offered.declared.size != @catalog.declared.size {
-    for _, edit owned in @workflows {
-      if owned.wakes_at > now { owned.home = offered.best_home(owned.home, owned.authors) }
-    }
+    move_sleepers(edit @workflows, offered, now)
   }
 
   @catalog = offered
   @tally = Frozen.of(Tally.of(@entries(now)))
+}
+
+// A workflow whose step is due may be running already, so it moves when that step is recorded.
+fn move_sleepers(edit workflows: Map<Id, Workflow>, catalog: Catalog, now: Duration) {
+  claim every id: Id { workflows.has(id) == (old workflows).has(id) }
+  claim every id, owned in workflows {
+    (old workflows).get(id) is some(was)
+      and owned == Workflow { ..was, home: owned.home }
+      and (owned.home == was.home
+        or (not catalog.closed.has(owned.home) and catalog.can_continue(owned.home, owned.authors)))
+  }
+
+  for _, edit owned in workflows {
+    if owned.wakes_at > now { owned.home = catalog.best_home(owned.home, owned.authors) }
+  }
 }
 
 spec fn is_listed(entries: [Entry], id: Id, build: Build) -> Bool {

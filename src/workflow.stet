@@ -3,7 +3,7 @@ import ./catalog { Build }
 
 // [17] is the 17th workflow that customers started, and [17, 2] is the child of its step 2. A step
 // that runs twice therefore names the same child both times.
-pub type Id = List<Size>
+pub type Id = List<Size> where it.size > 0
 
 // A kind of workflow, as its position in the list of programs.
 pub type Kind = Size
