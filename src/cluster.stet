@@ -4,14 +4,14 @@ part cluster_proof
 
 import ./catalog { Build, Catalog, Declaration }
 import ./census { Tally }
-import ./customers { Customers }
+import ./customers { Customers, gateway_of }
 import ./journal { Journal }
 import ./message { Envelope, Message, Node }
 import ./network { Network, Ticket }
 import ./registry { Registry }
-import ./router { Router, RouterCount }
+import ./router { Router, RouterCount, owner_of }
 import ./worker { Job, Worker }
-import ./workflow { Id, Kind, Program, Task }
+import ./workflow { Id, Kind, Program, Start, Task }
 
 pub type Cluster {
   pub readonly programs: List<Program>,
@@ -60,9 +60,38 @@ pub type Cluster {
         and @registry.catalog.can_continue(owned.home, owned.authors)
     }
   }
+  // Rule 4, with the claims on Ledger. Nothing is lost: a request is repeated until a router has
+  // made its start, and that router keeps the start until its workflow has begun.
+  claim every number in 1..=@customers.requested {
+    @customers.waiting.has(number) or is_made(@routers, [number])
+  }
+  claim every router in @routers {
+    every made in router.ledger.journal.made {
+      router.ledger.starts.has(made.start.id) or has_begun(@routers, made.start.id)
+    }
+  }
+  // No two routers make a start for the same workflow.
+  claim every number, router in @routers {
+    every made in router.ledger.journal.made { number == maker_of(made.start.id, router.routers) }
+  }
+  // No two routers begin the same workflow, and each begins just as its start was made.
+  claim every number, router in @routers {
+    every start in router.ledger.journal.begun {
+      number == owner_of(start.id, router.routers) and has_start(@routers, start)
+    }
+  }
+  claim @customers.routers == @routers.size
+    and every router in @routers { router.routers == @routers.size }
+  // No crash, or anything else, takes back what a router has written.
+  claim every method {
+    @routers.size == old @routers.size and every number, router in @routers {
+      router.ledger.journal.extends((old @routers)[number].ledger.journal)
+    }
+  }
   // The rest say why those stay true, and are explained in cluster_proof.stet.
   claim relies_only_on_declarations(@registry, @routers, @network)
   claim tasks_are_genuine(@routers, @workers, @network)
+  claim handovers_are_genuine(@routers, @network)
   claim editions_are_in_order(@registry, @routers, @network)
   claim tallies_are_genuine(@registry, @routers, @network)
   claim empty_builds_stay_empty(@registry, @routers, @network)
@@ -75,6 +104,11 @@ spec fn may_run(catalog: Catalog, journal: Journal, id: Id, step: Size, build: B
       author == build or catalog.declared.has(Declaration { build, author })
     }
   }
+}
+
+// A request's start is made by the router that it was sent to, and a child's by its parent's owner.
+spec fn maker_of(id: Id, routers: RouterCount) -> Int {
+  if id.size == 1 { gateway_of(id[0], routers) } else { owner_of(id[..id.size - 1], routers) }
 }
 
 pub fn Cluster.new(take programs: List<Program>, routers: RouterCount, machines: Size) -> Cluster {
@@ -133,14 +167,7 @@ fn Cluster.deliver_to_registry(edit self, ticket: Ticket, now: Duration) {
       }
     }
 
-    prove editions_are_in_order(@registry, @routers, @network)
-    prove every build in @registry.removable {
-      is_shunned(@routers, @network, build, @registry.census.edition)
-    }
-
-    prove every build in @registry.removable {
-      every router in @routers { router.ledger.is_clear_of(build) }
-    }
+    removable_builds_are_empty(@registry, @routers, @network)
   }
 }
 
@@ -148,6 +175,7 @@ fn Cluster.deliver_to_router(edit self, ticket: Ticket, number: Size, now: Durat
   proved require @network.in_flight.has(ticket), @network.in_flight[ticket].to == :router(number)
 
   @network.send(@routers[number].receive(@network.in_flight[ticket].message, now))
+  proof removable_builds_are_empty(@registry, @routers, @network)
 }
 
 pub fn Cluster.discard(edit self, ticket: Ticket) { @network.discard(ticket) }

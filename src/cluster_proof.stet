@@ -30,6 +30,36 @@ spec fn is_backed(routers: [Router], number: Size, task: Task) -> Bool {
   number < routers.size and routers[number].ledger.journal.backs(task)
 }
 
+spec fn is_made(routers: [Router], id: Id) -> Bool {
+  any router in routers { router.ledger.journal.has_made(id) }
+}
+
+spec fn has_start(routers: [Router], start: Start) -> Bool {
+  any router in routers { router.ledger.journal.has_start(start) }
+}
+
+spec fn has_begun(routers: [Router], id: Id) -> Bool {
+  any router in routers { router.ledger.journal.has_begun(id) }
+}
+
+// Each start is on its way to its owner, and each acknowledgment is for something that's on disk.
+spec fn handovers_are_genuine(routers: [Router], network: Network) -> Bool {
+  routers.size > 0 and every _, sent in network.in_flight { is_genuine_handover(routers, sent) }
+}
+
+spec fn is_genuine_handover(routers: [Router], sent: Envelope) -> Bool {
+  count = RouterCount.of(routers.size) else return false
+  match sent.message {
+    :request(number, _) => sent.to is :router(to) and to == gateway_of(number, count)
+    :accepted(number) => is_made(routers, [number])
+    :start(_, start, _) => {
+      has_start(routers, start) and sent.to is :router(to) and to == owner_of(start.id, count)
+    }
+    :started(id) => has_begun(routers, id)
+    else => true
+  }
+}
+
 // Nothing is ahead of the registry, and every router has reached the last census's edition.
 spec fn editions_are_in_order(registry: Registry, routers: [Router], network: Network) -> Bool {
   latest = registry.catalog.edition
@@ -84,4 +114,19 @@ spec fn is_uncounted(routers: [Router], build: Build, edition: Int) -> Bool {
 spec fn is_shunned(routers: [Router], network: Network, build: Build, since: Int) -> Bool {
   (every router in routers { router.ledger.shuns(build, since) })
     and every _, sent in network.in_flight { sent.message.shuns(build, since) }
+}
+
+// Rule 2 follows, since every router has reached the last census's edition.
+proof fn removable_builds_are_empty(registry: Registry, routers: [Router], network: Network) {
+  require editions_are_in_order(registry, routers, network)
+  require empty_builds_stay_empty(registry, routers, network)
+  claim every build in registry.removable {
+    every router in routers {
+      router.ledger.is_clear_of(build) and router.ledger.catalog.current != build
+    }
+  }
+
+  claim every router in routers {
+    every _, owned in router.ledger.workflows { not registry.removable.has(owned.home) }
+  }
 }

@@ -4,7 +4,7 @@ import ./router { RouterCount }
 import ./workflow { Kind }
 
 pub type Customers {
-  routers: RouterCount,
+  pub readonly routers: RouterCount,
   pub readonly requested: Size = 0,
   pub readonly waiting: Map<Size, Kind> = Map(),  // by the request's number
 }
@@ -27,5 +27,12 @@ pub fn Customers.receive(edit self, message: Message) {
 // A request always goes to the same router, which can then tell a repeat. That's seldom the router
 // that will own the workflow.
 fn Customers.ask(self, number: Size, kind: Kind) -> Envelope {
+  claim result.to is :router(to) and to == gateway_of(number, @routers)
+
   Envelope { to: :router(number / @routers % @routers), message: :request(number, kind) }
+}
+
+pub spec fn gateway_of(number: Size, routers: RouterCount) -> Int {
+  opaque
+  number / routers % routers
 }

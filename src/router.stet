@@ -20,7 +20,55 @@ pub fn Router.new(number: Size, routers: RouterCount) -> Router {
 }
 
 // The router that keeps a workflow. A child's is usually not its parent's.
-pub fn owner(id: Id, routers: RouterCount) -> Size { id.sum() % routers }
+pub fn owner(id: Id, routers: RouterCount) -> Size {
+  claim result == owner_of(id, routers)
+
+  id.sum() % routers
+}
+
+pub spec fn owner_of(id: [Size], routers: RouterCount) -> Int {
+  opaque
+  id.sum() % routers
+}
+
+// Whether it has on disk each start that it sends or acknowledges, and sends a start to its owner.
+pub spec fn Router.stands_behind(self, sent: Envelope) -> Bool {
+  match sent.message {
+    :request(_, _) => false
+    :accepted(number) => @ledger.journal.has_made([number])
+    :start(_, start, _) => {
+      @ledger.journal.has_start(start)
+        and sent.to is :router(to)
+        and to == owner_of(start.id, @routers)
+    }
+    :started(id) => @ledger.journal.has_begun(id)
+    else => true
+  }
+}
+
+// Whether it differs from `earlier` only by starts that `message` gave it reason to make, begin or
+// let go of.
+pub spec fn Router.has_acted_on(self, earlier: Router, message: Message) -> Bool {
+  (journal, past) = (@ledger.journal, earlier.ledger.journal)
+  journal.extends(past)
+    and (every start in journal.begun {
+      past.begun.has(start) or (message is :start(_, offered, _) and offered == start)
+    })
+    and (every made in journal.made {
+      past.made.has(made)
+        or (@ledger.starts.has(made.start.id)
+          and if made.start.id.size == 1 {
+            message is :request(number, _) and made.start.id[0] == number
+          } else {
+            message is :done(done)
+              and past.has_begun(done.id)
+              and made.start.id[..made.start.id.size - 1] == done.id
+          })
+    })
+    and every id, _ in earlier.ledger.starts {
+      @ledger.starts.has(id) or (message is :started(acknowledged) and acknowledged == id)
+    }
+}
 
 // Whether a message carries only this router's own catalog, tally, starts and steps.
 pub spec fn Router.vouches_for(self, message: Message) -> Bool {
@@ -47,6 +95,8 @@ pub fn Router.receive(edit self, message: Message, now: Duration) -> List<Envelo
 
   claim every sent in result { @vouches_for(sent.message) }
 
+  claim every sent in result { @stands_behind(sent) }
+  claim @has_acted_on(old self, message)
   claim every task: Task {
     if (old @ledger).journal.backs(task) { @ledger.journal.backs(task) }
   }
@@ -87,6 +137,7 @@ pub fn Router.receive(edit self, message: Message, now: Duration) -> List<Envelo
 // Sends each unacknowledged start again, and reports the backlog.
 pub fn Router.tick(edit self, now: Duration) -> List<Envelope> {
   claim every sent in result { @vouches_for(sent.message) }
+  claim every sent in result { @stands_behind(sent) }
 
   var out = @ledger.starts.map((_, start) => @hand_over(start))
   backlog = Backlog { sent_at: now, demands: @agenda.backlog(@ledger.workflows, now) }
