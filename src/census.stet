@@ -22,12 +22,20 @@ pub fn Tally.of(take entries: List<Entry>) -> Tally {
   Tally { entries, builds }
 }
 
+pub spec fn Tally.lists(self, id: Id) -> Bool {
+  any entry in @entries { entry.id == id }
+}
+
 // Every router's tally for one edition.
 pub data Census { edition: Int, taken_at: Duration, current: Build, tallies: List<Frozen<Tally>> }
 
 // Whether any router held a workflow or a start on `build`.
 pub fn Census.mentions(self, build: Build) -> Bool {
   @tallies.any(tally => tally.builds.has(build))
+}
+
+pub spec fn Census.lists(self, id: Id) -> Bool {
+  any tally in @tallies { tally.lists(id) }
 }
 
 // Each workflow, once. One whose acknowledgment is still on its way is in two tallies, and its

@@ -3,7 +3,7 @@
 part cluster_proof
 
 import ./catalog { Build, Catalog, Declaration }
-import ./census { Tally }
+import ./census { Census, Tally }
 import ./customers { Customers, gateway_of }
 import ./journal { Journal }
 import ./message { Envelope, Message, Node }
@@ -60,6 +60,15 @@ pub type Cluster {
         and @registry.catalog.can_continue(owned.home, owned.authors)
     }
   }
+  // Rule 3, with the claims on Census. The last census has every workflow that's live or starting,
+  // apart from those whose start a router made after its own tally.
+  claim every router in @routers {
+    every id: Id {
+      if router.ledger.holds(id) {
+        @registry.census.lists(id) or is_made_since(@routers, id, @registry.census.edition)
+      }
+    }
+  }
   // Rule 4, with the claims on Ledger. Nothing is lost: a request is repeated until a router has
   // made its start, and that router keeps the start until its workflow has begun.
   claim every number in 1..=@customers.requested {
@@ -95,6 +104,8 @@ pub type Cluster {
   claim editions_are_in_order(@registry, @routers, @network)
   claim tallies_are_genuine(@registry, @routers, @network)
   claim empty_builds_stay_empty(@registry, @routers, @network)
+  claim nothing_slips_between_tallies(@routers, @network, @registry.catalog.edition)
+  claim uncounted_workflows_are_gone(@registry.census, @routers, @network)
 
 // Whether a workflow has reached this step, and `build` is declared able to continue the build that
 // started it and each one that ran an earlier step.
@@ -160,6 +171,10 @@ fn Cluster.deliver_to_registry(edit self, ticket: Ticket, now: Duration) {
       prove every number, router in @routers {
         router.ledger.catalog.edition == before.catalog.edition
           and identical(before.tally_after(message, number), some(router.ledger.tally))
+      }
+
+      prove every id: Id {
+        @registry.census.lists(id) or is_unlisted(@routers, id, before.catalog.edition)
       }
 
       prove every build in @registry.removable {

@@ -130,3 +130,39 @@ proof fn removable_builds_are_empty(registry: Registry, routers: [Router], netwo
     every _, owned in router.ledger.workflows { not registry.removable.has(owned.home) }
   }
 }
+
+// Rule 3 has the same argument. While no tally of the latest edition has a workflow, the routers
+// that have taken theirs can't come to hold it, unless one of them makes its start.
+spec fn nothing_slips_between_tallies(routers: [Router], network: Network, latest: Int) -> Bool {
+  every id: Id {
+    if is_unlisted(routers, id, latest) and not is_made_since(routers, id, latest) {
+      is_absent(routers, network, id, latest)
+    }
+  }
+}
+
+// Once that's all of the routers, the workflow is nowhere, and no late message can bring it back.
+spec fn uncounted_workflows_are_gone(census: Census, routers: [Router], network: Network) -> Bool {
+  every id: Id {
+    if not census.lists(id) and not is_made_since(routers, id, census.edition) {
+      is_absent(routers, network, id, census.edition)
+    }
+  }
+}
+
+spec fn is_made_since(routers: [Router], id: Id, edition: Int) -> Bool {
+  any router in routers { router.ledger.journal.has_made_since(id, edition) }
+}
+
+// Whether a workflow is in none of the tallies that have been taken for an edition so far.
+spec fn is_unlisted(routers: [Router], id: Id, edition: Int) -> Bool {
+  every router in routers {
+    router.ledger.catalog.edition != edition or not router.ledger.tally.lists(id)
+  }
+}
+
+// Whether no router and no message, from edition `since` on, has a workflow.
+spec fn is_absent(routers: [Router], network: Network, id: Id, since: Int) -> Bool {
+  (every router in routers { router.ledger.lacks(id, since) })
+    and every _, sent in network.in_flight { sent.message.lacks(id, since) }
+}

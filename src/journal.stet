@@ -20,6 +20,11 @@ pub spec fn Journal.has_made(self, id: Id) -> Bool {
   any made in @made { made.start.id == id }
 }
 
+// Whether it made a workflow's start only after taking its tally for this edition.
+pub spec fn Journal.has_made_since(self, id: Id, edition: Int) -> Bool {
+  any made in @made { made.start.id == id and made.edition >= edition }
+}
+
 pub spec fn Journal.has_start(self, start: Start) -> Bool {
   any made in @made { made.start == start }
 }

@@ -26,6 +26,7 @@ pub type Ledger {
     @workflows.has(start.id) != @journal.has_finished(start.id)
   }
   claim every method { @journal.extends(old @journal) }
+  claim every made in @journal.made { made.edition <= @catalog.edition }
   // A step that has been reached gains no more authors.
   claim every method {
     every task: Task {
@@ -57,6 +58,14 @@ pub spec fn Ledger.is_clear_of(self, build: Build) -> Bool {
 // Whether it knows that `build` is closed and is clear of it, once it has reached edition `since`.
 pub spec fn Ledger.shuns(self, build: Build, since: Int) -> Bool {
   @catalog.edition < since or (@catalog.closed.has(build) and @is_clear_of(build))
+}
+
+// Whether it has a workflow, either live or as an unacknowledged start.
+pub spec fn Ledger.holds(self, id: Id) -> Bool { @workflows.has(id) or @starts.has(id) }
+
+// Whether it doesn't hold a workflow, once it has reached edition `since`.
+pub spec fn Ledger.lacks(self, id: Id, since: Int) -> Bool {
+  @catalog.edition < since or not @holds(id)
 }
 
 // Whether it has never heard of a declaration, and none of its workflows needs it or ever did.
@@ -188,6 +197,8 @@ pub fn Ledger.adopt(edit self, offered: Frozen<Catalog>, now: Duration) {
     (every id, owned in @workflows { is_listed(@tally.entries, id, owned.home) })
       and every id, start in @starts { is_listed(@tally.entries, id, start.build) }
   }
+
+  claim every id: Id { @holds(id) == (old self).holds(id) }
 
   if offered.edition <= @catalog.edition { return }
 

@@ -50,6 +50,11 @@ pub spec fn Message.shuns(self, build: Build, since: Int) -> Bool {
   }
 }
 
+// Whether a message from edition `since` or later isn't the start of this workflow.
+pub spec fn Message.lacks(self, id: Id, since: Int) -> Bool {
+  if self is :start(_, start, catalog) { catalog.edition < since or start.id != id } else { true }
+}
+
 // Whether any catalog that a message carries is of this edition or an earlier one.
 pub spec fn Message.is_no_later_than(self, edition: Int) -> Bool {
   match self {

@@ -134,6 +134,16 @@ pub fn Registry.receive(edit self, message: Message, now: Duration) {
     }
   }
 
+  // A census has every router's tally.
+  claim if @census.edition == before.census.edition {
+    identical(@census, before.census)
+  } else {
+    every router in 0..before.tallies.size {
+      before.tally_after(message, router) is some(tally)
+        and any kept in @census.tallies { identical(kept, tally) }
+    }
+  }
+
   match message {
     :tally(router, edition, tally) => if edition == @catalog.edition and @is_counting() {
       @tallies[router] = tally

@@ -74,7 +74,9 @@ pub spec fn Router.has_acted_on(self, earlier: Router, message: Message) -> Bool
 pub spec fn Router.vouches_for(self, message: Message) -> Bool {
   match message {
     :start(_, start, catalog) => {
-      identical(catalog, @ledger.catalog) and not @ledger.is_clear_of(start.build)
+      identical(catalog, @ledger.catalog)
+        and not @ledger.is_clear_of(start.build)
+        and @ledger.holds(start.id)
     }
     :edition(catalog) => identical(catalog, @ledger.catalog)
     :task(router, task) => router == @number and @ledger.journal.backs(task)
@@ -116,6 +118,18 @@ pub fn Router.receive(edit self, message: Message, now: Duration) -> List<Envelo
           and message.shuns(build, since)
           and (was >= since or not @ledger.tally.builds.has(build)) {
         @ledger.shuns(build, since)
+      }
+    }
+  }
+
+  // So does a workflow that its tally left out, unless the router has made its start since.
+  claim every id: Id {
+    every since: Int {
+      if (old @ledger).lacks(id, since)
+          and message.lacks(id, since)
+          and (was >= since or not @ledger.tally.lists(id))
+          and not @ledger.journal.has_made_since(id, since) {
+        @ledger.lacks(id, since)
       }
     }
   }
