@@ -49,6 +49,13 @@ pub fn Census.workflows(self) -> Map<Id, Entry> {
     entry.id == id and any tally in @tallies { tally.entries.has(entry) }
   }
 
+  claim every tally in @tallies {
+    every entry in tally.entries {
+      entry.state is :starting
+        or (result.get(entry.id) is some(kept) and kept.state is not :starting)
+    }
+  }
+
   var found = Map<Id, Entry>()
   for tally in @tallies {
     for entry in tally.entries {

@@ -192,11 +192,7 @@ pub fn Ledger.adopt(edit self, offered: Frozen<Catalog>, now: Duration) {
     }
   }
 
-  // The new tally leaves nothing out.
-  claim if offered.edition > old @catalog.edition {
-    (every id, owned in @workflows { is_listed(@tally.entries, id, owned.home) })
-      and every id, start in @starts { is_listed(@tally.entries, id, start.build) }
-  }
+  claim if offered.edition > old @catalog.edition { @is_tallied(@tally.entries, now) }
 
   claim every id: Id { @holds(id) == (old self).holds(id) }
 
@@ -226,13 +222,36 @@ fn move_sleepers(edit workflows: Map<Id, Workflow>, catalog: Catalog, now: Durat
   }
 }
 
-spec fn is_listed(entries: [Entry], id: Id, build: Build) -> Bool {
-  any entry in entries { entry.id == id and entry.build == build }
+// Whether these entries leave nothing out, make nothing up, and have each workflow as it stands.
+spec fn Ledger.is_tallied(self, entries: [Entry], now: Duration) -> Bool {
+  (every id, owned in @workflows { is_listed(entries, id, owned.home, is_start: false) })
+    and (every id, start in @starts { is_listed(entries, id, start.build, is_start: true) })
+    and every entry in entries { @agrees_with(entry, now) }
+}
+
+spec fn is_listed(entries: [Entry], id: Id, build: Build, is_start: Bool) -> Bool {
+  any entry in entries {
+    entry.id == id and entry.build == build and (entry.state is :starting) == is_start
+  }
+}
+
+spec fn Ledger.agrees_with(self, entry: Entry, now: Duration) -> Bool {
+  Entry { id, kind, started_by, build, state } = entry
+  if state is :starting {
+    return @starts.get(id) == Start { id, kind, build } and started_by == build
+  }
+
+  owned = @workflows.get(id) else return false
+  (owned.kind, owned.started_by, owned.home) == (kind, started_by, build)
+    and if state is :asleep(until) {
+      now < until and until == owned.wakes_at
+    } else {
+      owned.wakes_at <= now
+    }
 }
 
 fn Ledger.entries(self, now: Duration) -> List<Entry> {
-  claim every id, owned in @workflows { is_listed(result, id, owned.home) }
-  claim every id, start in @starts { is_listed(result, id, start.build) }
+  claim @is_tallied(result, now)
 
   var entries = List<Entry>()
   for id, owned in @workflows {

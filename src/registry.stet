@@ -134,13 +134,12 @@ pub fn Registry.receive(edit self, message: Message, now: Duration) {
     }
   }
 
-  // A census has every router's tally.
+  // A census has every router's tally, and no other.
   claim if @census.edition == before.census.edition {
     identical(@census, before.census)
   } else {
-    every router in 0..before.tallies.size {
-      before.tally_after(message, router) is some(tally)
-        and any kept in @census.tallies { identical(kept, tally) }
+    @census.tallies.size == before.tallies.size and every router, kept in @census.tallies {
+      before.tally_after(message, router) is some(tally) and identical(kept, tally)
     }
   }
 
