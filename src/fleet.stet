@@ -46,22 +46,115 @@ spec fn has_one_per_build(demands: [Demand]) -> Bool {
   }
 }
 
+spec fn Fleet.waiting(self, build: Build, removable: Set<Build>, now: Duration) -> Int {
+  if removable.has(build) { 0 } else { reported_steps(@reports.values(), build, now) }
+}
+
+// The machines that have answered in the last 15 minutes.
+spec fn heard_lately(heard_at: Map<Size, Duration>, machines: Size, now: Duration) -> [Int] {
+  claim every machine in result { 0 <= machine < machines }
+
+  range_list(0, machines).filter(machine => {
+    Size.of(machine) is some(key) and heard_at.get(key) is some(at) and now - at <= 15m
+  })
+}
+
+pub spec fn Fleet.has_fair_plan(
+  self,
+  current: Build,
+  removable: Set<Build>,
+  now: Duration,
+) -> Bool {
+  opaque
+  up = heard_lately(@heard_at, @plan.size, now)
+  (every machine, build in @plan { up.has(machine) or build == current })
+    and is_fair(
+      up.map(machine => @plan[machine]),
+      current,
+      build => @waiting(build, removable, now),
+    )
+}
+
+// Rule 5, where `given` has a build for each machine, and `steps` is each build's backlog.
+spec fn is_fair(given: [Build], current: Build, steps: fn(Build) -> Int) -> Bool {
+  every build: Build {
+    (build == current or given.count_of(build) <= steps(build)) and every other: Build {
+      (mine, theirs) = (given.count_of(build), given.count_of(other))
+
+      // While a build is short of machines, none is spare, and moving one to it from another build
+      // would leave that one at least as crowded. If it has none, no other build has two.
+      if mine < steps(build) {
+        theirs <= steps(other)
+          and steps(build) * (theirs - 1) <= steps(other) * mine
+          and (mine > 0 or theirs <= 1)
+      }
+    }
+  }
+}
+
 // Divides the machines that are up by backlog. Those that are spare or down get the current build.
 pub fn Fleet.rebalance(edit self, current: Build, removable: Set<Build>, now: Duration) {
-  up = range_of(@plan.size).filter(machine => @is_up(machine, now))
+  spec before = old self
+  claim @plan.size == before.plan.size
+  claim identical(self, Fleet { ..before, plan: @plan })
+  claim @has_fair_plan(current, removable, now)
+
+  up = @machines_up(now)
 
   // A late report can still name a build that's gone.
   demands = add_up(@reports.values(), now).filter(demand => not removable.has(demand.build))
+  prove every build: Build {
+    steps_in(demands, build) == before.waiting(build, removable, now)
+  }
 
+  placed = place(up.map(machine => @plan[machine]), apportion(up.size, demands, current))
+  @plan = List.filled(@plan.size, current)
+  for i, machine in up {
+    invariant @plan.size == before.plan.size
+    invariant every j in 0..i { @plan[up[j]] == placed[j] }
+    invariant every other, build in @plan { up.has(other) or build == current }
+
+    @plan[machine] = placed[i]
+  }
+
+  prove up.map(machine => @plan[machine]) == placed
+}
+
+// A build for each of the machines, in no particular order.
+fn apportion(machines: Size, demands: [Demand], current: Build) -> List<Build> {
+  proved require has_one_per_build(demands)
+  claim result.size == machines
+  claim is_fair(result, current, build => steps_in(demands, build))
+
+  divided = shares.divide(machines, demands.map(demand => demand.steps))
   var wanted = List<Build>()
-  for i, share in shares.divide(up.size, demands.map(demand => demand.steps)) {
+  for i, share in divided {
+    invariant wanted.size == divided[..i].sum()
+    invariant every j in 0..i { wanted.count_of(demands[j].build) == divided[j] }
+    invariant every build: Build {
+      wanted.count_of(build) == 0 or any j in 0..i { demands[j].build == build }
+    }
+
     wanted.grow_by(share, demands[i].build)
   }
 
-  wanted.grow_to(up.size, current)
-  placed = place(up.map(machine => @plan[machine]), wanted)
-  @plan = List.filled(@plan.size, current)
-  for i, machine in up { @plan[machine] = placed[i] }
+  prove every demand in demands { steps_in(demands, demand.build) == demand.steps }
+  prove every build: Build {
+    steps_in(demands, build) == 0 or any demand in demands { demand.build == build }
+  }
+
+  prove wanted.size == machines or every i, share in divided { share == demands[i].steps }
+  wanted.grow_to(machines, current)
+  wanted
+}
+
+fn Fleet.machines_up(self, now: Duration) -> List<Size> {
+  claim result == heard_lately(@heard_at, @plan.size, now)
+  claim every j, later in result {
+    every i in 0..j { result[i] < later }
+  }
+
+  range_of(@plan.size).filter(machine => @is_up(machine, now))
 }
 
 fn range_of(count: Size) -> List<Size> { List.filled_by(count, i => Size(i)) }

@@ -86,6 +86,22 @@ pub fn Registry.tick(edit self, now: Duration) -> List<Envelope> {
       or (sent.message is :edition(catalog) and identical(catalog, @catalog))
   }
 
+  // Rule 5: its messages end with one for each machine, and together those are a fair plan.
+  claim @fleet.has_fair_plan(@catalog.current, @removable, now)
+  claim @fleet.plan.size == old @fleet.plan.size <= result.size
+  claim every at, sent in result {
+    machine = at - (result.size - @fleet.plan.size)
+    if machine < 0 {
+      sent.message is :edition(_)
+    } else {
+      sent.to is :machine(to)
+        and to == machine
+        and sent.message is :assign(build, sent_at)
+        and build == @fleet.plan[machine]
+        and sent_at == now
+    }
+  }
+
   if not @is_counting() and now >= @census.taken_at + census_interval {
     var next = @catalog.value
     next.reissue()

@@ -26,6 +26,12 @@ pub fn Worker.new(number: Size, routers: RouterCount) -> Worker {
 }
 
 pub fn Worker.receive(edit self, message: Message) -> List<Envelope> {
+  claim if message is :assign(build, sent_at) and sent_at >= old @assigned_at {
+    @assigned == build and @assigned_at == sent_at
+  } else {
+    @assigned == old @assigned and @assigned_at == old @assigned_at
+  }
+
   match message {
     // The router offers a step again if it's dropped here.
     :task(router, task) => {
@@ -46,6 +52,8 @@ pub fn Worker.receive(edit self, message: Message) -> List<Envelope> {
 
 // Finishes the step in hand, and then loads its assigned build, or asks the next router for more.
 pub fn Worker.tick(edit self, programs: [Program]) -> List<Envelope> {
+  claim @build == old @assigned
+
   // A result is for the step in hand, and names the build that really ran it.
   claim every sent in result {
     if sent.message is :done(done) {
