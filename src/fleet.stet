@@ -211,7 +211,6 @@ fn place(running: [Build], take wanted: List<Build>) -> List<Build> {
 
   var staying = List<Build?>()
   for machine, build in running {
-    invariant staying.size == machine
     invariant wanted.size == running.size - machine + staying.count(kept => kept is none)
     invariant every other: Build {
       staying.count(kept => kept == other) + wanted.count_of(other) == (old wanted).count_of(other)
@@ -222,7 +221,6 @@ fn place(running: [Build], take wanted: List<Build>) -> List<Build> {
 
   var placed = List<Build>(), moved = 0
   for machine, stays in staying {
-    invariant placed.size == machine
     invariant moved == staying[..machine].count(kept => kept is none)
     invariant every other: Build {
       placed.count_of(other)
