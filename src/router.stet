@@ -46,11 +46,14 @@ pub spec fn Router.stands_behind(self, sent: Envelope) -> Bool {
   }
 }
 
-// Whether it differs from `earlier` only by starts that `message` gave it reason to make, begin or
-// let go of.
+// Whether it differs from `earlier` only by the steps and starts that `message` gave it reason to
+// record, make, begin or let go of.
 pub spec fn Router.has_acted_on(self, earlier: Router, message: Message) -> Bool {
   (journal, past) = (@ledger.journal, earlier.ledger.journal)
   journal.extends(past)
+    and (every done in journal.steps {
+      past.steps.has(done) or (message is :done(sent) and sent == done)
+    })
     and (every start in journal.begun {
       past.begun.has(start) or (message is :start(_, offered, _) and offered == start)
     })
