@@ -89,8 +89,6 @@ pub type Cluster {
       number == owner_of(start.id, router.routers) and has_start(@routers, start)
     }
   }
-  claim @customers.routers == @routers.size
-    and every router in @routers { router.routers == @routers.size }
   // No crash, or anything else, takes back what a router has written.
   claim every method {
     @routers.size == old @routers.size and every number, router in @routers {
@@ -98,6 +96,8 @@ pub type Cluster {
     }
   }
   // The rest say why those stay true, and are explained in cluster_proof.stet.
+  claim @customers.routers == @routers.size
+    and every router in @routers { router.routers == @routers.size }
   claim relies_only_on_declarations(@registry, @routers, @network)
   claim tasks_are_genuine(@routers, @workers, @network)
   claim handovers_are_genuine(@routers, @network)

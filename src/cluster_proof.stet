@@ -1,4 +1,4 @@
-// Why a cluster keeps rules 1 and 2. Each of these facts holds at first, and everything that can
+// Why a cluster keeps rules 1 to 4. Each of these facts holds at first, and everything that can
 // happen to a cluster preserves it.
 part of cluster
 
