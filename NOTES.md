@@ -32,6 +32,8 @@
 - Starts are resent, backlogs reported and machines divided every 5 minutes.
 - A census begins when the catalog changes, or an hour after the last one ended. It needs every
   router, so nothing becomes removable while one is down.
+- With no faults, an old build is removable about an hour and a quarter at most after its last
+  workflow has finished or moved, whatever is live on other builds.
 - A report's counts come from the last census that ended, and its machines are those that are up and
   running the build at the time of the report.
 - A sleeping workflow moves to a newer build as soon as its router hears of the declaration. One
@@ -41,9 +43,12 @@
 - The current build is never removable.
 - A request has no build until a router accepts it, and then gets the newest that router knows of.
 - A parent doesn't wait for its child. A child's kind has to be defined above its parent's.
+- A build's backlog is its steps that are due and not out with a machine, as the routers last
+  reported them.
 - No build gets more machines for its backlog than it has steps due. Spare machines run the current
   build. With too few to go round, the builds whose steps have waited longest go first.
-- The registry leaves out a machine or a router that has been silent for 15 minutes.
+- The registry leaves out a machine or a router that has been silent for 15 minutes. After a crash
+  it has heard from none, so its first assignments put every machine on the current build.
 - A deploy or a declaration waits while the registry is down.
 - Routers remember the id of every workflow for good, to refuse late copies of its start.
 - A number in a scenario is below 2^32, and a time is below about 36,000 years.

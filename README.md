@@ -66,31 +66,63 @@ loses a node's memory but not its disk, and a node handles each message in one a
 
 ## What's proved
 
-These two hold for any number of routers and machines, any order of deliveries, losses, repeats and
-crashes, and any clocks (src/cluster.stet, with the argument in src/cluster_proof.stet):
+The rules are numbered as in NOTES.md. These hold for any number of routers and machines, any order
+of deliveries, losses, repeats and crashes, and any clocks (src/cluster.stet and src/ledger.stet,
+with the argument in src/cluster_proof.stet). They speak of the past through a journal of all that
+each router has written, which exists only in proofs (src/journal.stet).
 
-- A worker only ever holds a step if its build is declared able to continue each build in the
-  history that came with the step. A workflow's history has the build that started it, and recording
-  a step adds that step's build. That the step is sent with the whole history is only tested.
-- No live workflow or unacknowledged start is on a removable build, and no router would give one a
-  new request. Every live workflow is on a build that's declared able to continue it, and that isn't
-  removable.
+- **Rule 1.** A worker only ever holds a step, and a step is only ever recorded, if its build is
+  declared able to continue the build that started the workflow and each one whose earlier step was
+  recorded.
+- **Rule 2.** No live workflow or unacknowledged start is on a removable build, and no router would
+  give one a new request. Every live workflow is on a build that's declared able to continue it, and
+  that isn't removable.
+- **Rule 3.** The last census has every workflow that's live or has an unacknowledged start, apart
+  from those whose start a router made after taking its own tally.
+- **Rule 4.** A request stays with the customers until a router has made its start, and a recorded
+  step that asks for a child has made that child's. The router keeps a start until its workflow has
+  begun, and the workflow is live until a step that finishes it is recorded. No start is made twice
+  and no workflow begins twice, on one router or on two. Its steps are recorded in order, with none
+  repeated or skipped.
 
 These hold for single functions:
 
-- A router's tally lists every workflow and start that it holds. Merging tallies loses none and
-  invents none, and puts each workflow under exactly one build. That the tallies together miss no
-  workflow while starts are moving between routers is only tested.
-- Dividing machines among backlogs gives out all of them, or one for each step if that's fewer. No
-  backlog goes without while another has two, and the shares are proportional by Adams's method.
-  Gathering the backlogs and moving the machines is only tested.
+- **Rules 1 and 4.** A worker's result names the step that it held, the build that it ran it on, and
+  what the program does at that step. A router records a step only as it was reported.
+- **Rule 3.** A router's tally lists every workflow and start that it holds and no others, each with
+  its build, state and wake time. A census is made of one tally for each router. Merging those loses
+  none and invents none, takes the owner's entry over an unacknowledged start, and puts each
+  workflow under exactly one build.
+- **Rule 5.** Each time that the registry divides the machines, it sends each of them one
+  assignment. Going by the reports and the machines that it has heard in the last 15 minutes:
+  - No old build gets more machines than it has steps waiting, and a removable one gets none.
+  - While a build is short of machines, none is spare, and the shares are proportional by Adams's
+    method.
+  - A build with steps waiting goes without only if each machine is the only one on another such
+    build.
+
+  A worker keeps an assignment unless it has a newer one, and a tick leaves it on the build that it
+  has kept.
 
 ## What's only tested
 
-An auditor with its own history of each workflow checks rules 1 to 4 in NOTES.md after every event,
-under a hostile network and in simulated storms. It then checks that, once the faults stop, every
-workflow finishes and every old build becomes removable. Reading scenarios and printing reports are
-only tested too. test/daily.sh runs 60 daily deploys and 100,000 workflows with their children,
-which takes about 4 seconds.
+The proofs say what never happens, and a cluster that did nothing would keep rules 1 to 4. So all
+progress is only tested, and so are the other things here.
 
-Indexes, arithmetic, and that a message reaches the right kind of node are checked at run time.
+- **An auditor** (src/audit.tests) keeps its own history of each workflow and its own tallies, and
+  checks rules 1 to 4 after every event, under a hostile network and in simulated storms. It also
+  checks that a step waits until its sleep is over, that a workflow takes exactly its program's
+  steps, and that a sleeping one moves to the newest build that it can.
+- **Rule 5's inputs and ties.** Under the hostile network, a second auditor
+  (src/machine_audit.tests) checks that a router reports exactly the steps that are waiting, that
+  the registry goes by the latest reports, that the longest-waiting build goes first, and that each
+  machine loads the newest assignment to reach it.
+- **Rule 6.** Once the faults stop, every workflow finishes and every old build becomes removable.
+  In scenarios drawn from a seed (src/promptness.tests), an old build is then removable within 76
+  minutes of its own last workflow finishing or moving, while others are still live. A build with a
+  step due has a machine within 17 minutes, if there are enough to go round.
+- **Reading scenarios and printing reports.** test/daily.sh runs 60 daily deploys and 100,000
+  workflows with their children, which takes 4 to 12 seconds, depending on the computer.
+
+Indexes, arithmetic, and that a message reaches the right kind of node are checked at run time. The
+proofs don't rule out a panic there.
