@@ -23,7 +23,7 @@ fn Alarm.is_wanted(self, workflows: Map<Id, Workflow>) -> Bool {
 type Queue { alarms: Deque<Alarm> = Deque(), recorded: Size = 0 }
 
 fn Queue.skip_recorded(edit self, workflows: Map<Id, Workflow>) {
-  while @alarms.first() is some(alarm) and not alarm.is_wanted(workflows) {
+  while @recorded > 0 and not @alarms[0].is_wanted(workflows) {
     @alarms.pop_front()
     @recorded -= 1
   }
