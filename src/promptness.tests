@@ -73,9 +73,8 @@ test "a build is removable soon after its own last workflow has left, while othe
 // rest is for the messages.
 const time_to_staff = 5m + 5m + 5m + 1m + 1m
 
-test "a build with a step due soon has a machine, if there are enough to go round" (seed: Int) {
-  set_time_limit(120s)
-  var run = Simulation.new(scenario.parse(draw_scenario(seed)), seed)
+fn check_staffing(text: Str, seed: Int) {
+  var run = Simulation.new(scenario.parse(text), seed)
   var last_served = List.filled(5, calm)
   while run.advance() is not none {
     workflows = run.cluster.routers.flat_map(router => router.ledger.workflows.values())
@@ -90,4 +89,13 @@ test "a build with a step due soon has a machine, if there are enough to go roun
       expect run.now <= served + time_to_staff
     }
   }
+}
+
+test "a build with a step due soon has a machine, if there are enough to go round" (seed: Int) {
+  set_time_limit(120s)
+  check_staffing(draw_scenario(seed), seed)
+}
+
+test "polls that stalled in a storm don't keep a step from getting a machine afterwards" {
+  check_staffing(draw_scenario(75421193), 75421193)
 }
