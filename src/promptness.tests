@@ -6,6 +6,8 @@ import ./cluster { Cluster }
 import ./scenario
 import ./simulation { Simulation }
 
+const storm = "delay 2m, lose 15%, repeat 15%, stall 5% for 3h, crash every 30m for 15m"
+
 // The faults stop at 4h, and whoever crashed last is back by this time.
 const calm = 4h + 15m
 
@@ -14,9 +16,9 @@ const calm = 4h + 15m
 const time_to_remove = 5m + 1h + 5m + 5m + 1m
 
 // Five builds, each with workflows of its own. One `lease` outlasts the run, on any of them.
-fn draw_scenario(seed: Int) -> Text {
+fn draw_scenario(seed: Int, faults: Str = storm) -> Text {
   var rng = random.new(seed), cues = List<(Int, Text)>()
-  cues.push((0, "faults delay 2m, lose 15%, repeat 15%, stall 5% for 3h, crash every 30m for 15m"))
+  cues.push((0, "faults {faults}"))
   cues.push((240, "faults none"))
   cues.push((rng.below(400), "start 1 lease"))
   for build in 0..5 {
@@ -94,6 +96,11 @@ fn check_staffing(text: Str, seed: Int) {
 test "a build with a step due soon has a machine, if there are enough to go round" (seed: Int) {
   set_time_limit(120s)
   check_staffing(draw_scenario(seed), seed)
+}
+
+test "it has one as soon while old messages of every kind keep arriving" (seed: Int) {
+  set_time_limit(120s)
+  check_staffing(draw_scenario(seed, "repeat 50%, stall 50% for 12h"), seed)
 }
 
 test "polls that stalled in a storm don't keep a step from getting a machine afterwards" {
