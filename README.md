@@ -10,7 +10,7 @@ which sleeping workflows keep each old build alive, and says when that build can
 
 The first run prints a timeline, and reports such as this one:
 
-    Report at 10d 00:00. The census of 9d 23:34 found 40 workflows.
+    Report at 10d 00:00. The census of 9d 23:24 found 40 workflows.
     build  status   machines  asleep  due  starting
     v1     needed          0      27    0         0
     v3     needed          0      13    0         0
@@ -54,6 +54,7 @@ that stalls takes up to the stall's time longer. Random crashes come `every` so 
   router that owns that workflow acknowledges it. It keeps each of its workflows on the newest build
   that can continue it, and leases due steps to workers that run that build.
 - **A worker** (src/worker.stet) runs one build at a time, and asks each router in turn for a step.
+  It tells them all when it changes build, so that no step is leased to one of its late polls.
 - **The registry** (src/registry.stet, src/fleet.stet) divides the machines by backlog, and
   publishes numbered editions of the catalog of builds and declarations. Each router takes a tally
   of what it holds as it adopts an edition, and together those are a census. A start passes only

@@ -45,7 +45,7 @@ pub fn MachineAudit.delivered(edit self, envelope: Envelope, replies: [Envelope]
       expect replies == [Envelope { to: :registry, message: :alive(machine) }]
       if sent_at >= @order_for(machine).sent_at { @orders[machine] = Order { build, sent_at } }
     }
-    (:router(router), :poll(_, _)) => if replies is [Envelope { message: :task(_, task), .. }] {
+    (:router(router), :poll(_, _, _)) => if replies is [Envelope { message: :task(_, task), .. }] {
       @offers.retain(offer => offer.id != task.id)
       @offers.push(Offer { router, id: task.id, step: task.step, at: now })
     }

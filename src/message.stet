@@ -15,9 +15,11 @@ pub type Message =
   | start(router: Size, Start, Frozen<Catalog>)
   | started(Id)
   // A machine asks a router for a step, and reports what the step did.
-  | poll(machine: Size, Build)
+  | poll(machine: Size, Build, moves: Size)
   | task(router: Size, Task)
   | done(StepResult)
+  // A machine tells each router when it changes build. `moves` is how many times it has done so.
+  | moved(machine: Size, moves: Size)
   // The registry sends each edition to each router, until it has that router's tally.
   | edition(Frozen<Catalog>)
   | tally(router: Size, edition: Int, Frozen<Tally>)

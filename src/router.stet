@@ -11,8 +11,11 @@ pub type RouterCount = Size where it >= 1
 pub type Router {
   pub readonly number: Size,
   pub readonly routers: RouterCount,
-  pub readonly ledger: Ledger,  // on disk
-  agenda: Agenda,               // in memory
+  // On disk
+  pub readonly ledger: Ledger,
+  // In memory
+  agenda: Agenda,
+  moves: Map<Size, Size> = Map(),  // how many times each machine is known to have changed build
 }
 
 pub fn Router.new(number: Size, routers: RouterCount) -> Router {
@@ -144,7 +147,11 @@ pub fn Router.receive(edit self, message: Message, now: Duration) -> List<Envelo
       @ledger.acknowledge(id)
       []
     }
-    :poll(machine, build) => @on_poll(machine, build, now)
+    :poll(machine, build, moves) => @on_poll(machine, build, moves, now)
+    :moved(machine, moves) => {
+      @note_moves(machine, moves)
+      []
+    }
     :done(done) => @on_done(done, now)
     :edition(catalog) => @on_edition(catalog, now)
     else => panic("that message isn't for a router")
@@ -162,7 +169,10 @@ pub fn Router.tick(edit self, now: Duration) -> List<Envelope> {
   out
 }
 
-pub fn Router.crash(edit self) { @agenda = Agenda.of(@ledger.workflows) }
+pub fn Router.crash(edit self) {
+  @agenda = Agenda.of(@ledger.workflows)
+  @moves.clear()
+}
 
 fn Router.hand_over(self, start: Start) -> Envelope {
   Envelope {
@@ -195,7 +205,22 @@ fn Router.on_start(
   [Envelope { to: :router(sender), message: :started(start.id) }]
 }
 
-fn Router.on_poll(edit self, machine: Size, build: Build, now: Duration) -> List<Envelope> {
+fn Router.note_moves(edit self, machine: Size, moves: Size) {
+  edit known = @moves.get_or_insert(machine, 0)
+  known = max(known, moves)
+}
+
+// A poll from before its machine last changed build gets no step. The machine would drop it, and
+// the lease would keep it out of the backlog.
+fn Router.on_poll(
+  edit self,
+  machine: Size,
+  build: Build,
+  moves: Size,
+  now: Duration,
+) -> List<Envelope> {
+  @note_moves(machine, moves)
+  if moves < @moves[machine] { return [] }
   id = @agenda.lease_next(build, @ledger.workflows, now) else return []
   [Envelope { to: :machine(machine), message: :task(@number, @ledger.next_task(id)) }]
 }

@@ -87,3 +87,8 @@ test "one machine serves two builds in turn" {
     .all(router => { router.ledger.workflows.all((_, owned) => owned.step >= 3) })
   expect rush(1, "120h").finished() == 400
 }
+
+test "machines stay busy while messages overtake each other" {
+  text = "build a\nworkflow job\nat 0m faults delay 2h\nat 0m start 1000 job\nend 1d"
+  expect play(text, 1).simulation.cluster.finished() == 1000
+}

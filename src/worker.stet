@@ -14,6 +14,7 @@ pub type Worker {
   pub readonly build: Build = 0,
   assigned: Build = 0,
   assigned_at: Duration = 0s,
+  moves: Size = 0,  // how many times it has changed build
   next_router: Size,
   // In memory
   pub readonly job: Job? = none,
@@ -76,8 +77,12 @@ pub fn Worker.tick(edit self, programs: [Program]) -> List<Envelope> {
   @job = none
   if @build != @assigned {
     @build = @assigned
+    @moves += 1
+    for router in 0..@routers {
+      out.push(Envelope { to: :router(router), message: :moved(@number, @moves) })
+    }
   } else {
-    out.push(Envelope { to: :router(@next_router), message: :poll(@number, @build) })
+    out.push(Envelope { to: :router(@next_router), message: :poll(@number, @build, @moves) })
     @next_router = (@next_router + 1) % @routers
   }
 

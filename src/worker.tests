@@ -9,7 +9,7 @@ fn Worker.sends(edit self) -> List<Message> { @tick(programs).map(sent => sent.m
 test "a worker asks each router in turn" {
   var worker = Worker.new(3, 2)
   for router in [1, 0, 1] {
-    expect worker.tick(programs) == [Envelope { to: :router(router), message: :poll(3, 0) }]
+    expect worker.tick(programs) == [Envelope { to: :router(router), message: :poll(3, 0, 0) }]
   }
 }
 
@@ -18,16 +18,20 @@ test "a worker runs one step at a time, and the one after the last action finish
   _ = worker.receive(task(1, 0))
   _ = worker.receive(task(0, 0))
   expect worker.sends()
-    == [:done(StepResult { id: [1], step: 1, build: 0, action: :finish }), :poll(3, 0)]
+    == [:done(StepResult { id: [1], step: 1, build: 0, action: :finish }), :poll(3, 0, 0)]
 }
 
 test "a worker finishes its step before it changes build, and then drops the old build's steps" {
   var worker = Worker.new(3, 2)
   _ = worker.receive(task(0, 0))
   _ = worker.receive(:assign(1, 5m))
-  expect worker.sends() == [:done(StepResult { id: [1], step: 0, build: 0, action: :sleep(1h) })]
+  expect worker.sends() == [
+    :done(StepResult { id: [1], step: 0, build: 0, action: :sleep(1h) }),
+    :moved(3, 1),
+    :moved(3, 1),
+  ]
   _ = worker.receive(task(1, 0))
-  expect worker.sends() == [:poll(3, 1)]
+  expect worker.sends() == [:poll(3, 1, 1)]
 }
 
 test "an assignment that was overtaken is ignored" {
@@ -42,5 +46,5 @@ test "a crash loses the step in hand" {
   var worker = Worker.new(3, 2)
   _ = worker.receive(task(0, 0))
   worker.crash()
-  expect worker.sends() == [:poll(3, 0)]
+  expect worker.sends() == [:poll(3, 0, 0)]
 }

@@ -1,9 +1,9 @@
  1d 00:00  v2 is deployed
  2d 00:00  v3 is deployed, and continues v2
- 2d 00:08  v2 is removable
+ 2d 00:13  v2 is removable
  3d 00:00  v4 is deployed
 
-Report at 10d 00:00. The census of 9d 23:34 found 40 workflows.
+Report at 10d 00:00. The census of 9d 23:24 found 40 workflows.
 build  status   machines  asleep  due  starting
 v1     needed          0      27    0         0
 v3     needed          0      13    0         0
@@ -15,8 +15,8 @@ v1 is kept by 27 workflows:
   renewal 25, started by v1, sleeps until 21d 21:38
   and 24 more
 v3 is kept by 13 workflows:
-  renewal 40, started by v2, sleeps until 22d 11:09
-  renewal 39, started by v2, sleeps until 22d 10:20
+  renewal 40, started by v2, sleeps until 22d 11:22
+  renewal 39, started by v2, sleeps until 22d 10:17
   renewal 38, started by v2, sleeps until 22d 09:26
   and 10 more
 
@@ -24,9 +24,9 @@ v3 is kept by 13 workflows:
 12d 00:09  v3 is removable
 13d 00:00  router 2 crashes
 13d 03:00  router 2 is back
-24d 00:53  v1 is removable
+24d 00:58  v1 is removable
 
-Report at 26d 00:00. The census of 25d 23:38 found 0 workflows.
+Report at 26d 00:00. The census of 25d 23:53 found 0 workflows.
 build  status   machines  asleep  due  starting
 v4     current         6       0    0         0
 Removable: v1, v2, v3
@@ -35,7 +35,7 @@ requests made             40
 requests unanswered        0
 workflows finished        80
 workflows live             0
-messages sent        339,079
-messages lost         16,952
-messages repeated      6,507
-crashes                   49
+messages sent        339,461
+messages lost         16,956
+messages repeated      6,523
+crashes                   62
