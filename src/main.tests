@@ -67,6 +67,30 @@ test "a report says which routers are holding up the census" with scenarios {
   })
 }
 
+test "a census that a router held up is dated from its first tally" with scenarios {
+  with_tool(() => {
+    // Routers 1 and 3 take their tallies at about 2h, and so know nothing of the leases.
+    output = output_of("", [
+      "build a",
+      "workflow nap: sleep 1d",
+      "workflow lease: sleep 5w",
+      "at 0m start 30 nap",
+      "at 1h crash router 2 for 3d",
+      "at 2h deploy b",
+      "at 2d start 90 lease",
+      "end 3d1h30m",
+    ])
+    expect output.contains("The census of 0d 02:03 to 3d 01:03 found 30 workflows.\n")
+  })
+}
+
+test "a report before the first census doesn't make one up" with scenarios {
+  with_tool(() => {
+    output = output_of("", ["build a", "workflow nap: sleep 1d", "at 0m start 30 nap", "end 55m"])
+    expect output.contains("Report at 0d 00:55. No census has ended yet.\n")
+  })
+}
+
 test "--list says how many workflows are named, and --verbose adds the details" with scenarios {
   with_tool(() => {
     lines = ["build a", "workflow nap: sleep 1d", "at 0m start 2 nap", "at 1h deploy b", "end 3h"]
