@@ -1,0 +1,60 @@
+// Plays scenarios drawn from a seed, and compares the text that's printed with what really
+// happened.
+import ./scenario
+import ./workflow { Id }
+
+// Long outages, while short workflows come and go.
+const outages = """
+  routers 3
+  machines 2
+  build a
+  workflow nap: sleep 40m
+  at 0h faults delay 1m, lose 10%, stall 5% for 1h, crash every 1h for 90m
+  at 0h start 30 nap over 10h
+  at 2h deploy b
+  at 5h deploy c continues b
+  end 12h
+  """
+
+// Reads a time such as `3d 04:05`.
+fn read_clock(text: Str) -> Duration {
+  [days, hours, minutes] = text.replace("d ", ":").split(':').filter_map(part => part.to_int())
+    else panic("days, hours and minutes")
+  days * 24h + hours * 1h + minutes * 1m
+}
+
+// The start of the first minute that a report gives for its census, and the end of the last.
+fn census_period(text: Str) -> (Duration, Duration)? {
+  dates = (try text.cut_text("The census of ").1).cut_text(" found ").0
+  (first, last) = dates.cut_text(" to ")
+  (read_clock(first), read_clock(last else first) + 1m)
+}
+
+// When a workflow was first and last seen on a router, live or as a start.
+data Life { from: Duration, to: Duration }
+
+test "what a census found was true at the time that the report gives for it" (seed: Int) {
+  set_time_limit(120s)
+  story = scenario.parse(outages)
+  var run = Simulation.new(story, seed), lives = Map<Id, Life>(), edition = 0
+  expect census_period(builds(story, run, 0)) is none
+  while run.advance() is not none {
+    held = run.cluster.routers.flat_map(
+      router => router.ledger.workflows.keys() + router.ledger.starts.keys()
+    )
+    for id in held {
+      lives.get_or_insert(id, Life { from: run.now, to: run.now }).to = run.now
+    }
+
+    census = run.cluster.registry.census
+    if census.edition == edition { continue }
+    edition = census.edition
+    (from, to) = census_period(builds(story, run, 0)) else panic("a census has ended")
+    counted = census.workflows()
+    for id in held { expect counted.has(id) or lives[id].from >= from }
+    for id, entry in counted {
+      expect lives[id].from < to and lives[id].to >= from
+      if entry.state is :asleep(until) { expect until > from }
+    }
+  }
+}
