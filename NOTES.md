@@ -34,8 +34,9 @@
   router, so nothing becomes removable while one is down.
 - With no faults, an old build is removable about an hour and a quarter at most after its last
   workflow has finished or moved, whatever is live on other builds.
-- A report's counts come from the last census that ended, and its machines are those that are up and
-  running the build at the time of the report.
+- A report's counts come from the last census that ended, and are 0 before the first. Its machines
+  are those that are up and running the build at the time of the report.
+- A census is dated by when the routers took their tallies, from the first to the last.
 - A sleeping workflow moves to a newer build as soon as its router hears of the declaration. One
   with a step due runs that step first.
 - Workflows never move to an older build, or to a closed or removable one. Such a declaration is

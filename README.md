@@ -10,7 +10,7 @@ which sleeping workflows keep each old build alive, and says when that build can
 
 The first run prints a timeline, and reports such as this one:
 
-    Report at 10d 00:00. The census of 9d 23:24 found 40 workflows.
+    Report at 10d 00:00. The census of 9d 23:23 found 40 workflows.
     build  status   machines  asleep  due  starting
     v1     needed          0      27    0         0
     v3     needed          0      13    0         0

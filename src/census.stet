@@ -11,15 +11,19 @@ pub type State =
 pub data Entry { id: Id, kind: Kind, started_by: Build, build: Build, state: State }
 
 // What one router held when it adopted an edition.
-pub type Tally { pub readonly entries: List<Entry>, pub readonly builds: Set<Build> }
+pub type Tally {
+  pub readonly entries: List<Entry>,
+  pub readonly builds: Set<Build>,
+  pub readonly taken_at: Duration,
+}
   claim every entry in @entries { @builds.has(entry.build) }
 
-pub fn Tally.of(take entries: List<Entry>) -> Tally {
-  claim result.entries == old entries
+pub fn Tally.of(take entries: List<Entry>, taken_at: Duration) -> Tally {
+  claim result.entries == old entries and result.taken_at == taken_at
 
   var builds = Set<Build>()
   for entry in entries { builds.add(entry.build) }
-  Tally { entries, builds }
+  Tally { entries, builds, taken_at }
 }
 
 pub spec fn Tally.lists(self, id: Id) -> Bool {
@@ -27,7 +31,14 @@ pub spec fn Tally.lists(self, id: Id) -> Bool {
 }
 
 // Every router's tally for one edition.
-pub data Census { edition: Int, taken_at: Duration, current: Build, tallies: List<Frozen<Tally>> }
+pub data Census { edition: Int, ended_at: Duration, current: Build, tallies: List<Frozen<Tally>> }
+
+// When its first and last tallies were taken, which an outage can put days apart. It's none for the
+// empty census that a registry begins with.
+pub fn Census.period(self) -> (Duration, Duration)? {
+  times = @tallies.map(tally => tally.taken_at)
+  (try times.min(), try times.max())
+}
 
 // Whether any router held a workflow or a start on `build`.
 pub fn Census.mentions(self, build: Build) -> Bool {

@@ -3,8 +3,8 @@ fn entry(number: Size, build: Build, state: State) -> Entry {
 }
 
 fn census_of(held: [List<Entry>]) -> Census {
-  tallies = held.map(entries => Frozen.of(Tally.of(entries)))
-  Census { edition: 1, taken_at: 0s, current: 2, tallies }
+  tallies = held.map(entries => Frozen.of(Tally.of(entries, 0s)))
+  Census { edition: 1, ended_at: 0s, current: 2, tallies }
 }
 
 test "each workflow is counted under its own build" {

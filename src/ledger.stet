@@ -76,7 +76,7 @@ pub spec fn Ledger.does_without(self, declaration: Declaration) -> Bool {
 }
 
 pub fn Ledger.new() -> Ledger {
-  Ledger { catalog: Frozen.of(Catalog.new()), tally: Frozen.of(Tally.of([])) }
+  Ledger { catalog: Frozen.of(Catalog.new()), tally: Frozen.of(Tally.of([], 0s)) }
 }
 
 // Takes on a customer's request, under the current build. Returns none if it's a repeat.
@@ -192,7 +192,9 @@ pub fn Ledger.adopt(edit self, offered: Frozen<Catalog>, now: Duration) {
     }
   }
 
-  claim if offered.edition > old @catalog.edition { @is_tallied(@tally.entries, now) }
+  claim if offered.edition > old @catalog.edition {
+    @tally.taken_at == now and @is_tallied(@tally.entries, now)
+  }
 
   claim every id: Id { @holds(id) == (old self).holds(id) }
 
@@ -204,7 +206,7 @@ pub fn Ledger.adopt(edit self, offered: Frozen<Catalog>, now: Duration) {
   }
 
   @catalog = offered
-  @tally = Frozen.of(Tally.of(@entries(now)))
+  @tally = Frozen.of(Tally.of(@entries(now), now))
 }
 
 // A workflow whose step is due may be running already, so it moves when that step is recorded.

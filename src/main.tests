@@ -61,9 +61,7 @@ test "a report names a workflow whose start is unacknowledged" with scenarios {
 test "a report says which routers are holding up the census" with scenarios {
   with_tool(() => {
     output = output_of("", ["build a", "at 0h crash router 2 for 9h", "at 1h deploy b", "end 5h"])
-    expect output.contains(
-      "The census of 0d 00:00 found 0 workflows.\nThe next census is waiting for router 2.\n"
-    )
+    expect output.contains("No census has ended yet.\nThe next census is waiting for router 2.\n")
   })
 }
 
@@ -80,7 +78,7 @@ test "a census that a router held up is dated from its first tally" with scenari
       "at 2d start 90 lease",
       "end 3d1h30m",
     ])
-    expect output.contains("The census of 0d 02:03 to 3d 01:03 found 30 workflows.\n")
+    expect output.contains("The census of 0d 02:03 to 3d 01:01 found 30 workflows.\n")
   })
 }
 

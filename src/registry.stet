@@ -34,7 +34,7 @@ pub spec fn Registry.follows(self, earlier: Registry) -> Bool {
 pub fn Registry.new(routers: Size, machines: Size) -> Registry {
   Registry {
     catalog: Frozen.of(Catalog.new()),
-    census: Census { edition: 0, taken_at: 0s, current: 0, tallies: [] },
+    census: Census { edition: 0, ended_at: 0s, current: 0, tallies: [] },
     tallies: no_tallies(routers),
     fleet: Fleet.new(machines),
   }
@@ -102,7 +102,7 @@ pub fn Registry.tick(edit self, now: Duration) -> List<Envelope> {
     }
   }
 
-  if not @is_counting() and now >= @census.taken_at + census_interval {
+  if not @is_counting() and now >= @census.ended_at + census_interval {
     var next = @catalog.value
     next.reissue()
     @publish(next)
@@ -173,7 +173,7 @@ pub fn Registry.receive(edit self, message: Message, now: Duration) {
 fn Registry.finish_census(edit self, now: Duration) {
   @census = Census {
     edition: @catalog.edition,
-    taken_at: now,
+    ended_at: now,
     current: @catalog.current,
     tallies: @tallies.filter_map(answer => answer),
   }

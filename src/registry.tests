@@ -11,7 +11,7 @@ fn after_a_deploy() -> Registry {
 
 fn tally_of(builds: [Build]) -> Frozen<Tally> {
   entries = builds.map(build => Entry { id: [build], kind: 0, started_by: 0, build, state: :due })
-  Frozen.of(Tally.of(entries))
+  Frozen.of(Tally.of(entries, 0s))
 }
 
 // The router answers the present edition, with a workflow on each of these builds.

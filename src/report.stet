@@ -1,7 +1,7 @@
 // The text that the command prints.
 import unicode
 import ./catalog { Build }
-import ./census { Entry }
+import ./census { Census, Entry }
 import ./message { Node }
 import ./registry { Registry }
 import ./scenario { Change, Scenario }
@@ -99,14 +99,19 @@ pub fn builds(story: Scenario, run: Simulation, listed: Size) -> Text {
     if standing is :needed and listed > 0 { details.add(keepers(story, build, group, listed)) }
   }
 
-  total = groups.sum(group => group.size).with_noun("workflow", "workflows")
-  heading =
-    "Report at {clock(run.now)}. The census of {clock(registry.census.taken_at)} found {total}."
+  total = groups.sum(group => group.size)
+  heading = "Report at {clock(run.now)}. {describe_census(registry.census, total)}"
   awaited = registry.awaited().map(node_name).join(", ")
   delay = if awaited.is_empty() { "" } else { "The next census is waiting for {awaited}.\n" }
   table_text = unicode.format_table(rows, [:left, :left, :right, :right, :right, :right])
   gone = if removable.is_empty() { "none" } else { names(story, removable) }
   "\n{heading}\n{delay}{table_text}Removable: {gone}\n{details}\n"
+}
+
+fn describe_census(census: Census, total: Int) -> Text {
+  (first, last) = census.period() else return "No census has ended yet."
+  dates = if first / 1m == last / 1m { clock(first) } else { "{clock(first)} to {clock(last)}" }
+  "The census of {dates} found {total.with_noun("workflow", "workflows")}."
 }
 
 fn machines_on(run: Simulation, build: Build) -> Int {

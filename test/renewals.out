@@ -3,7 +3,7 @@
  2d 00:13  v2 is removable
  3d 00:00  v4 is deployed
 
-Report at 10d 00:00. The census of 9d 23:24 found 40 workflows.
+Report at 10d 00:00. The census of 9d 23:23 found 40 workflows.
 build  status   machines  asleep  due  starting
 v1     needed          0      27    0         0
 v3     needed          0      13    0         0
@@ -26,7 +26,7 @@ v3 is kept by 13 workflows:
 13d 03:00  router 2 is back
 24d 00:58  v1 is removable
 
-Report at 26d 00:00. The census of 25d 23:53 found 0 workflows.
+Report at 26d 00:00. The census of 25d 23:48 to 25d 23:53 found 0 workflows.
 build  status   machines  asleep  due  starting
 v4     current         6       0    0         0
 Removable: v1, v2, v3
