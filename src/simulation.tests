@@ -92,3 +92,16 @@ test "machines stay busy while messages overtake each other" {
   text = "build a\nworkflow job\nat 0m faults delay 2h\nat 0m start 1000 job\nend 1d"
   expect play(text, 1).simulation.cluster.finished() == 1000
 }
+
+test "a registry that's down for a second doesn't take the machines off a busy build" {
+  text = """
+    machines 4
+    build a
+    workflow job: work, work, work
+    at 0m start 300 job
+    at 10m deploy b
+    at 1h crash registry for 1s
+    end 90m
+    """
+  expect play(text, 1).news.filter(pair => pair.1 is :moved(_, _, _)).is_empty()
+}
