@@ -106,3 +106,36 @@ test "it has one as soon while old messages of every kind keep arriving" (seed: 
 test "polls that stalled in a storm don't keep a step from getting a machine afterwards" {
   check_staffing(draw_scenario(75421193), 75421193)
 }
+
+// Builds a and b have more steps due than the machines can run in time, and c has none.
+fn draw_outages(seed: Int) -> Text {
+  var rng = random.new(seed), minute = 40
+  machines = rng.between(1, 4)
+  var text = """
+    routers {rng.between(2, 4)}
+    machines {machines}
+    build a
+    workflow job: work, work, work, work, work, work, work, work, work
+    at 0m start 100 job
+    at 1m deploy b
+    at 10m start 100 job
+    at 11m deploy c
+    """
+  while minute < 180 {
+    node = if rng.chance(0.5) { "registry" } else { "machine {rng.between(1, machines)}" }
+    text.add("\nat {minute}m crash {node} for {rng.below(30)}m")
+    minute += rng.below(30)
+  }
+
+  "{text}\nend 4h"
+}
+
+test "no outage of the registry or a machine sends one from waiting steps to an idle build" (
+  seed: Int,
+) {
+  set_time_limit(120s)
+  var run = Simulation.new(scenario.parse(draw_outages(seed)), seed)
+  while run.advance() is not none {
+    expect run.now < 40m or run.cluster.workers.all(worker => worker.build != 2)
+  }
+}
