@@ -48,8 +48,9 @@
   reported them.
 - No build gets more machines for its backlog than it has steps due. Spare machines run the current
   build. With too few to go round, the builds whose steps have waited longest go first.
-- The registry leaves out a machine or a router that has been silent for 15 minutes. After a crash
-  it has heard from none, so its first assignments put every machine on the current build.
+- The registry leaves out a machine or a router that has been silent for 15 minutes. Such a machine
+  keeps its assignment, unless that build is removable. At the start and after a crash the registry
+  has heard from none, so it divides nothing until its second round.
 - A deploy or a declaration waits while the registry is down.
 - Routers remember the id of every workflow for good, to refuse late copies of its start.
 - A number in a scenario is below 2^32, and a time is below about 36,000 years.

@@ -102,7 +102,8 @@ These hold for single functions:
   - A build with steps waiting goes without only if each machine is the only one on another such
     build.
 
-  A worker keeps an assignment unless it has a newer one, and a tick leaves it on the build that it
+  Any other machine keeps its assignment, even if the registry has crashed, or gets the current build
+  if its own is removable. A worker keeps an assignment unless it has a newer one, and a tick leaves it on the build that it
   has kept.
 
 ## What's only tested

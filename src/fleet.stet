@@ -1,5 +1,4 @@
-// The registry's plan of which build each machine runs, and the reports that it's made from. All of
-// it is kept in memory, since the next round of reports restores it.
+// The registry's plan of which build each machine runs, and the reports that it's made from.
 part fleet_proof
 
 import ./agenda { Demand }
@@ -13,7 +12,9 @@ pub data Backlog { sent_at: Duration, demands: List<Demand> }
 data Report { heard_at: Duration, backlog: Backlog }
 
 pub type Fleet {
+  // On disk
   pub readonly plan: List<Build>,         // by machine
+  // In memory
   heard_at: Map<Size, Duration> = Map(),  // by machine
   reports: Map<Size, Report> = Map(),     // by router
 }
@@ -27,12 +28,20 @@ pub fn Fleet.hear_router(edit self, router: Size, backlog: Backlog, now: Duratio
   @reports[router] = Report { heard_at: now, backlog }
 }
 
-// Divides the machines that are up by backlog. Those that are spare or down get the current build.
+pub fn Fleet.crash(edit self) {
+  claim @plan == old @plan
+
+  @heard_at.clear()
+  @reports.clear()
+}
+
+// Divides the machines that are up by backlog, and gives the spare ones the current build. A silent
+// machine may be hard at work, so it's left where it is, unless that build is removable.
 pub fn Fleet.rebalance(edit self, current: Build, removable: Set<Build>, now: Duration) {
   spec before = old self
   claim @plan.size == before.plan.size
   claim identical(self, Fleet { ..before, plan: @plan })
-  claim @has_fair_plan(current, removable, now)
+  claim @has_fair_plan(before.plan, current, removable, now)
 
   up = @machines_up(now)
 
@@ -43,11 +52,13 @@ pub fn Fleet.rebalance(edit self, current: Build, removable: Set<Build>, now: Du
   }
 
   placed = place(up.map(machine => @plan[machine]), apportion(up.size, demands, current))
-  @plan = List.filled(@plan.size, current)
+  @plan = @plan.map(build => if removable.has(build) { current } else { build })
   for i, machine in up {
     invariant @plan.size == before.plan.size
     invariant every j in 0..i { @plan[up[j]] == placed[j] }
-    invariant every other, build in @plan { up.has(other) or build == current }
+    invariant every other, build in @plan {
+      up.has(other) or is_left_alone(before.plan[other], build, current, removable)
+    }
 
     @plan[machine] = placed[i]
   }

@@ -45,8 +45,17 @@ test "a silent machine's build goes to another, and a silent router's backlog is
   fleet.hear_router(0, backlog([(1, 1, 0s)]), 10m)
   expect fleet.planned(15m) == [1, current]
   fleet.hear_machine(1, 20m)
-  expect fleet.planned(20m) == [current, 1]
-  expect fleet.planned(30m) == [current, current]
+  expect fleet.planned(20m) == [1, 1]
+  expect fleet.planned(30m) == [1, current]
+}
+
+test "after a crash each machine stays where it was, unless that build is removable" {
+  var fleet = all_up(2)
+  fleet.hear_router(0, backlog([(1, 1, 0s), (2, 1, 0s)]), 0s)
+  expect fleet.planned(0s) == [1, 2]
+  fleet.crash()
+  fleet.rebalance(current, Set.of([Build(2)]), 5m)
+  expect fleet.plan == [1, current]
 }
 
 test "a report that was overtaken is ignored" {

@@ -1,21 +1,29 @@
 // What rule 5 means, and the terms that its proof uses.
 part of fleet
 
-// Whether the machines that are up are shared fairly, and the rest are on the current build.
+// Whether the machines that are up are shared fairly, and the rest are as in the `earlier` plan.
 pub spec fn Fleet.has_fair_plan(
   self,
+  earlier: [Build],
   current: Build,
   removable: Set<Build>,
   now: Duration,
 ) -> Bool {
   opaque
   up = heard_lately(@heard_at, @plan.size, now)
-  (every machine, build in @plan { up.has(machine) or build == current })
+  @plan.size == earlier.size
+    and (every machine, build in @plan {
+      up.has(machine) or is_left_alone(earlier[machine], build, current, removable)
+    })
     and is_fair(
       up.map(machine => @plan[machine]),
       current,
       build => @waiting(build, removable, now),
     )
+}
+
+spec fn is_left_alone(was: Build, build: Build, current: Build, removable: Set<Build>) -> Bool {
+  build == if removable.has(was) { current } else { was }
 }
 
 // Rule 5, where `given` has a build for each machine, and `steps` is each build's backlog.

@@ -17,7 +17,8 @@ pub type MachineAudit {
   offers: List<Offer> = [],
   backlogs: List<Heard> = [],
   signs_of_life: Map<Size, Duration> = Map(),  // by machine
-  orders: Map<Size, Order> = Map(),            // the newest that has reached each machine
+  orders: Map<Size, Order> = Map(),  // the newest that has reached each machine
+  sent_to: Map<Size, Build> = Map(),  // the last that the registry has sent to each machine
 }
 
 pub fn MachineAudit.new() -> MachineAudit { MachineAudit {} }
@@ -53,7 +54,13 @@ pub fn MachineAudit.delivered(edit self, envelope: Envelope, replies: [Envelope]
   }
 }
 
-pub fn MachineAudit.ticked(self, cluster: Cluster, node: Node, sent: [Envelope], now: Duration) {
+pub fn MachineAudit.ticked(
+  edit self,
+  cluster: Cluster,
+  node: Node,
+  sent: [Envelope],
+  now: Duration,
+) {
   match node {
     :customers => {}
     :registry => @check_plan(cluster, sent, now)
@@ -91,7 +98,7 @@ fn MachineAudit.waiting_steps(self, ledger: Ledger, now: Duration) -> List<Deman
   totals(each_step.filter(demand => demand.since <= now))
 }
 
-fn MachineAudit.check_plan(self, cluster: Cluster, sent: [Envelope], now: Duration) {
+fn MachineAudit.check_plan(edit self, cluster: Cluster, sent: [Envelope], now: Duration) {
   var given = List<Build>()  // to each machine that the registry has heard from lately
   current = cluster.registry.catalog.current
   for machine in 0..cluster.workers.size {
@@ -100,7 +107,14 @@ fn MachineAudit.check_plan(self, cluster: Cluster, sent: [Envelope], now: Durati
     ) else panic("each machine is given out exactly once")
     expect sent_at == now
     is_up = @signs_of_life.get(machine) is some(at) and now - at <= 15m
-    if is_up { given.push(build) } else { expect build == current }
+    was = @sent_to.get(machine) else 0
+    if is_up {
+      given.push(build)
+    } else {
+      expect build == if cluster.registry.removable.has(was) { current } else { was }
+    }
+
+    @sent_to[machine] = build
   }
 
   recent = @backlogs.filter(heard => now - heard.at <= 15m)

@@ -18,6 +18,7 @@ pub type Registry {
   pub readonly removable: Set<Build> = Set(),
   // In memory
   pub readonly tallies: List<Frozen<Tally>?>,  // each router's answer to the present edition
+  // Partly on disk
   pub readonly fleet: Fleet,
 }
   claim @census.edition <= @catalog.edition
@@ -87,7 +88,7 @@ pub fn Registry.tick(edit self, now: Duration) -> List<Envelope> {
   }
 
   // Rule 5: its messages end with one for each machine, and together those are a fair plan.
-  claim @fleet.has_fair_plan(@catalog.current, @removable, now)
+  claim @fleet.has_fair_plan(old @fleet.plan, @catalog.current, @removable, now)
   claim @fleet.plan.size == old @fleet.plan.size <= result.size
   claim every at, sent in result {
     machine = at - (result.size - @fleet.plan.size)
@@ -131,6 +132,7 @@ pub spec fn Registry.tally_after(self, message: Message, router: Int) -> Frozen<
 pub fn Registry.receive(edit self, message: Message, now: Duration) {
   claim identical(@catalog.declared, (old @catalog).declared)
   claim @follows(old self)
+  claim @fleet.plan == old @fleet.plan
   claim every router, answer in @tallies {
     answer is none
       or identical(answer, (old @tallies)[router])
@@ -188,6 +190,8 @@ fn Registry.finish_census(edit self, now: Duration) {
 }
 
 pub fn Registry.crash(edit self) {
+  claim @fleet.plan == old @fleet.plan
+
   @tallies = no_tallies(@tallies.size)
-  @fleet = Fleet.new(@fleet.plan.size)
+  @fleet.crash()
 }

@@ -72,11 +72,11 @@ test "the next census begins an hour after the last" {
 test "each machine is told its build on each tick" {
   var registry = after_a_deploy()
   registry.count([0])
-  backlog = Backlog { sent_at: 0s, demands: [Demand { build: 0, steps: 7, since: 0s }] }
+  backlog = Backlog { sent_at: 0s, demands: [Demand { build: 0, steps: 1, since: 0s }] }
   registry.receive(:backlog(1, backlog), 0s)
-  registry.receive(:alive(1), 0s)
+  for machine in 0..2 { registry.receive(:alive(machine), 0s) }
   expect registry.tick(5m) == [
-    Envelope { to: :machine(0), message: :assign(1, 5m) },
-    Envelope { to: :machine(1), message: :assign(0, 5m) },
+    Envelope { to: :machine(0), message: :assign(0, 5m) },
+    Envelope { to: :machine(1), message: :assign(1, 5m) },
   ]
 }

@@ -24,9 +24,9 @@ v3 is kept by 13 workflows:
 12d 00:09  v3 is removable
 13d 00:00  router 2 crashes
 13d 03:00  router 2 is back
-24d 00:58  v1 is removable
+24d 00:28  v1 is removable
 
-Report at 26d 00:00. The census of 25d 23:48 to 25d 23:53 found 0 workflows.
+Report at 26d 00:00. The census of 25d 23:33 found 0 workflows.
 build  status   machines  asleep  due  starting
 v4     current         6       0    0         0
 Removable: v1, v2, v3
@@ -35,7 +35,7 @@ requests made             40
 requests unanswered        0
 workflows finished        80
 workflows live             0
-messages sent        339,461
-messages lost         16,956
-messages repeated      6,523
-crashes                   62
+messages sent        339,414
+messages lost         16,960
+messages repeated      6,525
+crashes                   64
