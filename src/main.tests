@@ -89,6 +89,22 @@ test "a report before the first census doesn't make one up" with scenarios {
   })
 }
 
+test "a scripted outage has both its lines when random ones overlap it" with scenarios {
+  with_tool(() => {
+    output = output_of("", [
+      "routers 1",
+      "machines 0",
+      "build a",
+      "at 0m faults crash every 1h for 2h",
+      "at 5h crash router 1 for 10m",
+      "at 20h faults none",
+      "end 1d",
+    ])
+    expect output.starts_with(" 0d 05:00  router 1 crashes\n")
+    expect output.count("router 1 is back") == 1
+  })
+}
+
 test "--list says how many workflows are named, and --verbose adds the details" with scenarios {
   with_tool(() => {
     lines = ["build a", "workflow nap: sleep 1d", "at 0m start 2 nap", "at 1h deploy b", "end 3h"]
