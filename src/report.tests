@@ -1,5 +1,6 @@
 // Plays scenarios drawn from a seed, and compares the text that's printed with what really
 // happened.
+import random
 import ./scenario
 import ./workflow { Id }
 
@@ -56,5 +57,29 @@ test "what a census found was true at the time that the report gives for it" (se
       expect lives[id].from < to and lives[id].to >= from
       if entry.state is :asleep(until) { expect until > from }
     }
+  }
+}
+
+test "the headlines show a node as down from each scripted crash until it's really back" (
+  seed: Int,
+) {
+  var rng = random.new(seed)
+  cues = List.filled_by(6, hour => "at {hour}h crash router 1 for {rng.below(90)}m\n").join("")
+  story = scenario.parse(
+    "routers 1\nmachines 0\nbuild a\nat 0h faults crash every 30m for 30m\n{cues}end 8h"
+  )
+  var run = Simulation.new(story, seed), is_shown_down = false
+  while run.advance() is some(news) {
+    for item in news.filter(is_headline) {
+      line = announce(story, run, item, 0)
+      if not line.contains("router 1") { continue }
+      expect line.ends_with(if is_shown_down { "is back\n" } else { "crashes\n" })
+      is_shown_down = not is_shown_down
+    }
+
+    is_scripted =
+      story.cues.any(cue => cue.command is :crash(_, length) and cue.at < run.now < cue.at + length)
+    expect is_shown_down or not is_scripted
+    expect not (is_shown_down and run.is_up(:router(0)))
   }
 }
