@@ -51,6 +51,8 @@
 - The registry leaves out a machine or a router that has been silent for 15 minutes. Such a machine
   keeps its assignment, unless that build is removable. At the start and after a crash the registry
   has heard from none, so it divides nothing until its second round.
+- Crashes that overlap make one outage. The timeline shows it from its first scripted crash until
+  the node is really back.
 - A deploy or a declaration waits while the registry is down.
 - Routers remember the id of every workflow for good, to refuse late copies of its start.
 - A number in a scenario is below 2^32, and a time is below about 36,000 years.

@@ -18,7 +18,7 @@ type Event =
   | tick(Node)
   | arrive(Ticket, is_last_copy: Bool)
   | random_crash(Crashes, faults_changed: Int)
-  | restart(Node, is_scripted: Bool)
+  | restart(Node)
 
 // Events at the same time happen in the order that they were scheduled.
 data Scheduled { at: Duration, order: Int, event: Event }
@@ -35,6 +35,9 @@ pub type News =
   | removable(Build)
   | report_due
 
+// A node is down until all of its overlapping crashes are over. If any was scripted, the outage is.
+data Outage { crashes_left: Int = 0, is_scripted: Bool = false }
+
 pub data Traffic { sent: Int = 0, lost: Int = 0, repeated: Int = 0, crashes: Int = 0 }
 
 pub type Simulation {
@@ -47,7 +50,7 @@ pub type Simulation {
   scheduled: Int = 0,
   faults: Faults = Faults {},
   faults_changed: Int = 0,  // how many times, so that a crash from earlier faults can be called off
-  outages: List<Node> = [],  // A node is here twice if two outages overlap.
+  outages: Map<Node, Outage> = Map(),
   held_changes: Deque<Change> = Deque(),  // Engineers wait while the registry is down.
   news: List<News> = [],
 }
@@ -89,7 +92,7 @@ pub fn Simulation.advance(edit self) -> List<News>? {
       @crash(servers[@rng.below(servers.size)], crashes.length, is_scripted: false)
       @schedule_random_crash(crashes)
     }
-    :restart(node, is_scripted) => @restart(node, is_scripted)
+    :restart(node) => @restart(node)
   }
 
   for ticket in first_new..@cluster.network.next_ticket { @transmit(ticket) }
@@ -198,18 +201,25 @@ fn Simulation.schedule_random_crash(edit self, crashes: Crashes) {
 }
 
 fn Simulation.crash(edit self, node: Node, length: Duration, is_scripted: Bool) {
-  if @is_up(node) {
+  was_up = @is_up(node)
+  if was_up {
     @cluster.crash(node)
     @traffic.crashes += 1
-    @news.push(:crashed(node, is_scripted))
   }
 
-  @outages.push(node)
-  @schedule(length, :restart(node, is_scripted))
+  edit outage = @outages.get_or_insert(node, Outage {})
+  if was_up or (is_scripted and not outage.is_scripted) { @news.push(:crashed(node, is_scripted)) }
+  outage.crashes_left += 1
+  if is_scripted { outage.is_scripted = true }
+  @schedule(length, :restart(node))
 }
 
-fn Simulation.restart(edit self, node: Node, is_scripted: Bool) {
-  @outages.remove(@outages.find(node) else panic("a restart follows a crash"))
-  if @is_up(node) { @news.push(:restarted(node, is_scripted)) }
+fn Simulation.restart(edit self, node: Node) {
+  edit outage = @outages.get(node) else panic("a restart follows a crash")
+  outage.crashes_left -= 1
+  if outage.crashes_left > 0 { return }
+
+  @news.push(:restarted(node, outage.is_scripted))
+  @outages.swap_remove(node)
   @apply_changes()
 }
