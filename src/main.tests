@@ -65,6 +65,13 @@ test "a report says which routers are holding up the census" with scenarios {
   })
 }
 
+test "a report doesn't blame the routers while the registry is down" with scenarios {
+  with_tool(() => {
+    output = output_of("", ["build a", "at 1h deploy b", "at 1h crash registry for 1d", "end 5h"])
+    expect output.contains("The next census is waiting for the registry.\n")
+  })
+}
+
 test "a census that a router held up is dated from its first tally" with scenarios {
   with_tool(() => {
     // Routers 1 and 3 take their tallies at about 2h, and so know nothing of the leases.
