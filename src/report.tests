@@ -83,3 +83,12 @@ test "the headlines show a node as down from each scripted crash until it's real
     expect not (is_shown_down and run.is_up(:router(0)))
   }
 }
+
+test "hours into an outage, a report names just the node that holds up the census" {
+  (node, name) =
+    each(("registry", "the registry"), ("router 1", "router 1"), ("router 3", "router 3"))
+  story = scenario.parse("build a\nat 1h deploy b\nat {each(60..80)}m crash {node} for 1d\nend 5h")
+  var run = Simulation.new(story, 1)
+  while run.advance() is not none {}
+  expect builds(story, run, 0).contains("\nThe next census is waiting for {name}.\n")
+}
