@@ -101,7 +101,12 @@ pub fn builds(story: Scenario, run: Simulation, listed: Size) -> Text {
 
   total = groups.sum(group => group.size)
   heading = "Report at {clock(run.now)}. {describe_census(registry.census, total)}"
-  awaited = registry.awaited().map(node_name).join(", ")
+  awaited = if run.is_up(:registry) {
+    registry.awaited().map(node_name).join(", ")
+  } else {
+    node_name(:registry)
+  }
+
   delay = if awaited.is_empty() { "" } else { "The next census is waiting for {awaited}.\n" }
   table_text = unicode.format_table(rows, [:left, :left, :right, :right, :right, :right])
   gone = if removable.is_empty() { "none" } else { names(story, removable) }
