@@ -13,9 +13,9 @@ pub spec fn Declaration.is_needed(self, build: Build, authors: [Build]) -> Bool 
 }
 
 pub type Catalog {
-  pub readonly edition: Int = 0,    // Every change makes a new edition.
+  pub readonly edition: Int = 0,  // Every change makes a new edition.
   pub readonly current: Build = 0,  // the newest build, which gets the customers' new workflows
-  pub readonly declared: Set<Declaration> = Set(),
+  pub readonly declared: Frozen<Set<Declaration>> = Frozen.of(Set()),  // shared between editions
   pub readonly closed: Set<Build> = Set(),  // No workflow may move to these.
 }
   claim every build in @closed { build < @current }
@@ -54,7 +54,7 @@ pub fn Catalog.deploy(edit self) {
 }
 
 pub fn Catalog.declare(edit self, declaration: Declaration) {
-  @declared.add(declaration)
+  _ = @declared.edit_value(declared => declared.add(declaration))
   @edition += 1
 }
 

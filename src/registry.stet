@@ -50,10 +50,10 @@ pub fn Registry.deploy(edit self) {
   @publish(next)
 }
 
+// This edits the catalog in place, since a deploy can bring hundreds of declarations.
 pub fn Registry.declare(edit self, declaration: Declaration) {
-  var next = @catalog.value
-  next.declare(declaration)
-  @publish(next)
+  @catalog.edit_value(catalog => catalog.declare(declaration))
+  @tallies = no_tallies(@tallies.size)
 }
 
 // Tallies of different editions are never mixed, so a new edition starts the census again.
