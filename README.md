@@ -88,6 +88,7 @@ each router has written, which exists only in proofs (src/journal.stet).
 
 These hold for single functions:
 
+- **Rule 1.** The registry has each declaration that it's been given, and no other.
 - **Rules 1 and 4.** A worker's result names the step that it held, the build that it ran it on, and
   what the program does at that step. A router records a step only as it was reported.
 - **Rule 3.** A router's tally lists every workflow and start that it holds and no others, each with

@@ -33,6 +33,8 @@ pub spec fn Registry.follows(self, earlier: Registry) -> Bool {
 }
 
 pub fn Registry.new(routers: Size, machines: Size) -> Registry {
+  claim result.catalog.declared.is_empty()
+
   Registry {
     catalog: Frozen.of(Catalog.new()),
     census: Census { edition: 0, ended_at: 0s, current: 0, tallies: [] },
@@ -45,6 +47,8 @@ fn no_tallies(routers: Size) -> List<Frozen<Tally>?> { List.filled(routers, none
 
 // Adds a build, which becomes the current one.
 pub fn Registry.deploy(edit self) {
+  claim identical(@catalog.declared, (old @catalog).declared)
+
   var next = @catalog.value
   next.deploy()
   @publish(next)
@@ -52,6 +56,11 @@ pub fn Registry.deploy(edit self) {
 
 // This edits the catalog in place, since a deploy can bring hundreds of declarations.
 pub fn Registry.declare(edit self, declaration: Declaration) {
+  // Rule 1 goes by the catalog, so that has to hold what the engineers declared, and nothing else.
+  claim every other: Declaration {
+    @catalog.declared.has(other) == (other == declaration or (old @catalog).declared.has(other))
+  }
+
   @catalog.edit_value(catalog => catalog.declare(declaration))
   @tallies = no_tallies(@tallies.size)
 }
@@ -190,6 +199,7 @@ fn Registry.finish_census(edit self, now: Duration) {
 }
 
 pub fn Registry.crash(edit self) {
+  claim identical(@catalog, old @catalog)
   claim @fleet.plan == old @fleet.plan
 
   @tallies = no_tallies(@tallies.size)
