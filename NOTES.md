@@ -11,6 +11,16 @@
   the child's input. So an old build can gain workflows long after it was replaced.
 - **Can a declaration be withdrawn?** We say no, since a build may have been removed on the strength
   of it.
+- **Should a build be removable while a machine can still run it?** We say yes, since no workflow
+  needs it. So a machine that was down can come back on a removable build, and a late assignment can
+  make one load it. The alternative is to wait for every machine, and a dead one would then keep a
+  build for good.
+- **Should a request that comes just after a deploy get the new build?** We say only once its router
+  has heard of it, which takes up to 5 minutes with no faults. So `deploy` and then `start` at the
+  same time starts those workflows on the old build, and keeps it alive. The alternative is to ask
+  the registry for each start, and refuse starts while it's down.
+- **Should the closing totals have a row for starts that are on their way?** They don't, so a
+  workflow whose owner is down until the end is neither unanswered, live nor finished there.
 
 ## Rules that must always hold
 

@@ -20,10 +20,11 @@ The first run prints a timeline, and reports such as this one:
       renewal 27, started by v1, sleeps until 21d 23:26
       …
 
-`starting` counts unacknowledged starts. A build is `checking` if nothing is counted under it, but
-it isn't yet known to be removable. Workflow `27.3` is the child of workflow 27's third step. The
-same seed gives the same run. The exit code is 1 for a mistake in the scenario, 2 for a wrong option
-or a file that can't be read, and 3 if output was lost.
+The counts are as of the census, which is given a first and a last time if the routers took their
+tallies in different minutes. `starting` counts unacknowledged starts. A build is `checking` if
+nothing is counted under it, but it isn't yet known to be removable. Workflow `27.3` is the child of
+workflow 27's third step. The same seed gives the same run. The exit code is 1 for a mistake in the
+scenario, 2 for a wrong option or a file that can't be read, and 3 if output was lost.
 
 ## Scenarios
 
@@ -77,7 +78,7 @@ each router has written, which exists only in proofs (src/journal.stet).
   recorded.
 - **Rule 2.** No live workflow or unacknowledged start is on a removable build, and no router would
   give one a new request. Every live workflow is on a build that's declared able to continue it, and
-  that isn't removable.
+  that isn't removable. A machine can still be on a removable build (see NOTES.md).
 - **Rule 3.** The last census has every workflow that's live or has an unacknowledged start, apart
   from those whose start a router made after taking its own tally.
 - **Rule 4.** A request stays with the customers until a router has made its start, and a recorded
@@ -103,9 +104,9 @@ These hold for single functions:
   - A build with steps waiting goes without only if each machine is the only one on another such
     build.
 
-  Any other machine keeps its assignment, even if the registry has crashed, or gets the current build
-  if its own is removable. A worker keeps an assignment unless it has a newer one, and a tick leaves it on the build that it
-  has kept.
+  Any other machine keeps its assignment, even if the registry has crashed, or gets the current
+  build if its own is removable. A worker keeps an assignment unless it has a newer one, and a tick
+  leaves it on the build that it has kept.
 
 ## What's only tested
 
@@ -123,8 +124,12 @@ progress is only tested, and so are the other things here.
 - **Rule 6.** Once the faults stop, every workflow finishes and every old build becomes removable.
   In scenarios drawn from a seed (src/promptness.tests), an old build is then removable within 76
   minutes of its own last workflow finishing or moving, while others are still live. A build with a
-  step due has a machine within 17 minutes, if there are enough to go round.
-- **Reading scenarios and printing reports.** test/daily.sh runs 60 daily deploys and 100,000
+  step due has a machine within 17 minutes, if there are enough to go round, even while old
+  messages keep arriving. With no other faults, an outage of the registry or a machine sends no
+  machine from waiting steps to an idle build.
+- **Reading scenarios and printing reports.** A census's dates and the timeline's outages are
+  checked against what really happened (src/report.tests). test/compatible.sh runs two years of
+  builds that each continue all the earlier ones. test/daily.sh runs 60 daily deploys and 100,000
   workflows with their children, which takes 4 to 12 seconds, depending on the computer.
 
 Indexes, arithmetic, and that a message reaches the right kind of node are checked at run time. The
