@@ -2,19 +2,6 @@
 
 ## Open questions about the spec
 
-- **Whose work is a workflow, once a second build has run a step of it?** The spec only says that a
-  workflow records the build that started it. We take the safest reading: a build must be declared
-  able to continue *every* build that has run one of its steps, the first included.
-- **Do declarations chain?** We say no. "v3 continues v2" and "v2 continues v1" don't let v3
-  continue v1's work.
-- **Which build starts a child?** We use the build that ran the parent's step, since that code chose
-  the child's input. So an old build can gain workflows long after it was replaced.
-- **Can a declaration be withdrawn?** We say no, since a build may have been removed on the strength
-  of it.
-- **Should a build be removable while a machine can still run it?** We say yes, since no workflow
-  needs it. So a machine that was down can come back on a removable build, and a late assignment can
-  make one load it. The alternative is to wait for every machine, and a dead one would then keep a
-  build for good.
 - **Should a request that comes just after a deploy get the new build?** We say only once its router
   has heard of it, which takes up to 5 minutes with no faults. So `deploy` and then `start` at the
   same time starts those workflows on the old build, and keeps it alive. The alternative is to ask
@@ -36,6 +23,14 @@
 
 ## Other rules that a user would notice
 
+- A build must be declared able to continue every build that has run one of the workflow's steps,
+  and the one that started it.
+- Declarations don't chain. "v3 continues v2" and "v2 continues v1" don't let v3 continue v1's work.
+- A declaration can't be withdrawn.
+- A child starts on the build that ran its parent's step. So an old build can gain workflows long
+  after it was replaced.
+- Removal doesn't wait for machines. So a machine that was down can come back on a removable build,
+  and a late assignment can make one load it.
 - A step takes a machine one minute, and so does loading another build.
 - A step that isn't reported within 5 minutes is offered again. So a step can run more than once,
   even after its workflow has finished, and only its first result counts.
