@@ -112,6 +112,16 @@ test "a scripted outage has both its lines when random ones overlap it" with sce
   })
 }
 
+test "workflows that start a minute after a deploy don't keep the old build" with scenarios {
+  with_tool(() => {
+    lines = ["build v1", "workflow w: sleep 4w", "at 1d deploy v2", "at 1d1m start 5 w", "end 2d"]
+    for seed in 1..=40 {
+      output = output_of("--seed {seed}", lines)
+      expect output.contains("\nv2     current         8       5    0         0\nRemovable: v1\n")
+    }
+  })
+}
+
 test "--list says how many workflows are named, and --verbose adds the details" with scenarios {
   with_tool(() => {
     lines = ["build a", "workflow nap: sleep 1d", "at 0m start 2 nap", "at 1h deploy b", "end 3h"]
