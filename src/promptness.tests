@@ -139,3 +139,59 @@ test "no outage of the registry or a machine sends one from waiting steps to an 
     expect run.now < 40m or run.cluster.workers.all(worker => worker.build != 2)
   }
 }
+
+// Deploys that come singly or close together, and may have to wait for the registry, among a steady
+// stream of requests. A storm comes first, and is well over by 2h.
+fn draw_deploys(seed: Int) -> Text {
+  var rng = random.new(seed), second = 2 * 3600
+  var text = """
+    routers {rng.between(1, 6)}
+    machines {rng.below(3)}
+    build v0
+    workflow job: sleep 10m
+    at 0m faults delay 2m, lose 15%, repeat 15%, crash every 10m for 15m
+    at 1h faults none
+    at 2h start 500 job over 3h
+    """
+  for build in 1..=8 {
+    if rng.chance(0.3) {
+      text.add("\nat {second}s crash registry for {rng.below(600)}s")
+    }
+
+    second += rng.below(if rng.chance(0.3) { 3 } else { 1200 })
+    continues = if rng.chance(0.5) { " continues v{rng.below(build)}" } else { "" }
+    text.add("\nat {second}s deploy v{build}{continues}")
+    if rng.chance(0.3) { text.add("\nat {second}s declare v{build} continues v0") }
+  }
+
+  "{text}\nend 5h1m"
+}
+
+test "a request starts on the build that was current a minute before, or a later one" (seed: Int) {
+  set_time_limit(120s)
+  var run = Simulation.new(scenario.parse(draw_deploys(seed)), seed)
+  var deployed_at = List<Duration>()  // as the timeline shows them
+  var unstarted = Map<Size, Build>()  // each request, and the oldest build that it may get
+  var requested = 0
+  while run.advance() is some(news) {
+    for item in news {
+      if item is :changed(change) and change.is_deploy { deployed_at.push(run.now) }
+    }
+
+    if run.cluster.customers.requested > requested {
+      requested += 1
+      unstarted[requested] = deployed_at.count(at => at + 1m <= run.now)
+    }
+
+    for router in run.cluster.routers {
+      for id, start in router.ledger.starts {
+        if unstarted.swap_remove(id[0]) is some(oldest) { expect start.build >= oldest }
+      }
+    }
+
+    // No request waits for the registry.
+    expect unstarted.size <= 1
+  }
+
+  expect requested == 500 and unstarted.is_empty() and deployed_at.size == 8
+}
