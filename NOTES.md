@@ -2,10 +2,9 @@
 
 ## Open questions about the spec
 
-- **Should a request that comes just after a deploy get the new build?** We say only once its router
-  has heard of it, which takes up to 5 minutes with no faults. So `deploy` and then `start` at the
-  same time starts those workflows on the old build, and keeps it alive. The alternative is to ask
-  the registry for each start, and refuse starts while it's down.
+- **Does rule 7 cover a router that was down at the deploy, and is back by the request?** We say no,
+  and count that as hearing late under faults. It hears at the registry's next round, up to 5
+  minutes after it's back. To be sure, it would have to refuse requests until the registry answered.
 - **Should the closing totals have a row for starts that are on their way?** They don't, so a
   workflow whose owner is down until the end is neither unanswered, live nor finished there.
 
@@ -20,6 +19,8 @@
 5. Machines are divided by backlog: none is given out twice, and no build with work waiting goes
    without one while there are enough to go round.
 6. Once the faults stop, every workflow finishes, and every old build becomes removable.
+7. With no faults and no node down, a request made a minute or more after a deploy never starts on
+   an older build.
 
 ## Other rules that a user would notice
 
@@ -48,6 +49,7 @@
   accepted, and changes nothing.
 - The current build is never removable.
 - A request has no build until a router accepts it, and then gets the newest that router knows of.
+  Routers accept requests while the registry is down.
 - A parent doesn't wait for its child. A child's kind has to be defined above its parent's.
 - A build's backlog is its steps that are due and not out with a machine, as the routers last
   reported them.

@@ -10,7 +10,7 @@ which sleeping workflows keep each old build alive, and says when that build can
 
 The first run prints a timeline, and reports such as this one:
 
-    Report at 10d 00:00. The census of 9d 23:23 found 40 workflows.
+    Report at 10d 00:00. The census of 9d 23:43 to 9d 23:48 found 40 workflows.
     build  status   machines  asleep  due  starting
     v1     needed          0      27    0         0
     v3     needed          0      13    0         0
@@ -49,6 +49,10 @@ lines go in order of time. `#` begins a comment. Only `build` and `end` are requ
 Each `faults` line replaces the one before. A message takes up to `delay` (1s by default), and one
 that stalls takes up to the stall's time longer. Random crashes come `every` so often on average.
 
+With no faults and no node down, a request made a minute or more after a deploy starts on that build
+or a later one. One made within that minute may get either build. Under faults, a router may hear of
+a deploy late. A deploy that waited for the registry counts from when the timeline shows it.
+
 ## The rules that the nodes follow
 
 - **A router** (src/router.stet, src/ledger.stet) gives each start a build, and resends it until the
@@ -57,9 +61,10 @@ that stalls takes up to the stall's time longer. Random crashes come `every` so 
 - **A worker** (src/worker.stet) runs one build at a time, and asks each router in turn for a step.
   It tells them all when it changes build, so that no step is leased to one of its late polls.
 - **The registry** (src/registry.stet, src/fleet.stet) divides the machines by backlog, and
-  publishes numbered editions of the catalog of builds and declarations. Each router takes a tally
-  of what it holds as it adopts an edition, and together those are a census. A start passes only
-  between routers on the same edition, so it can't slip between two tallies.
+  publishes numbered editions of the catalog of builds and declarations. It sends a deploy's edition
+  at once, and any other at its next round. Each router takes a tally of what it holds as it adopts
+  an edition, and together those are a census. A start passes only between routers on the same
+  edition, so it can't slip between two tallies.
 - **Removing a build** takes two censuses. The first that finds an old build empty closes it, so
   that no workflow can move there. If a later one finds it empty too, it's removable.
 
@@ -127,6 +132,8 @@ progress is only tested, and so are the other things here.
   step due has a machine within 17 minutes, if there are enough to go round, even while old
   messages keep arriving. With no other faults, an outage of the registry or a machine sends no
   machine from waiting steps to an idle build.
+- **Rule 7.** In scenarios drawn from a seed (src/promptness.tests), each request starts on the
+  build that was current a minute before it was made, or a later one, even while the registry is down.
 - **Reading scenarios and printing reports.** A census's dates and the timeline's outages are
   checked against what really happened (src/report.tests). test/compatible.sh runs two years of
   builds that each continue all the earlier ones. test/daily.sh runs 60 daily deploys and 100,000

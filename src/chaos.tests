@@ -79,6 +79,7 @@ fn Game.move_at_random(edit self) {
 fn Game.deploy(edit self) {
   @cluster.deploy()
   for _ in 0..@rng.below(3) { @declare(@cluster.registry.catalog.current) }
+  @cluster.announce()
 }
 
 fn Game.declare(edit self, build: Size) {

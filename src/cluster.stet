@@ -145,6 +145,9 @@ pub fn Cluster.deploy(edit self) { @registry.deploy() }
 
 pub fn Cluster.declare(edit self, declaration: Declaration) { @registry.declare(declaration) }
 
+// The registry sends its catalog to the routers now, without waiting for its next tick.
+pub fn Cluster.announce(edit self) { @network.send(@registry.announce()) }
+
 pub fn Cluster.request(edit self, kind: Kind) { @network.send([@customers.request(kind)]) }
 
 // The message stays in flight, and can arrive again, until it's discarded.

@@ -49,7 +49,7 @@ test "a report names a workflow whose start is unacknowledged" with scenarios {
       "workflow job",
       "at 0m crash router 2 for 10m",
       "at 0m start 1 job",
-      "at 0m deploy b",
+      "at 1m deploy b",
       "end 20m",
     ]
     output = output_of("", lines)
@@ -85,7 +85,7 @@ test "a census that a router held up is dated from its first tally" with scenari
       "at 2d start 90 lease",
       "end 3d1h30m",
     ])
-    expect output.contains("The census of 0d 02:03 to 3d 01:01 found 30 workflows.\n")
+    expect output.contains("The census of 0d 02:00 to 3d 01:01 found 30 workflows.\n")
   })
 }
 

@@ -86,6 +86,11 @@ pub fn Registry.awaited(self) -> List<Node> {
   routers
 }
 
+// The present edition, for each router that has yet to answer it.
+pub fn Registry.announce(self) -> List<Envelope> {
+  @awaited().map(router => Envelope { to: router, message: :edition(@catalog) })
+}
+
 pub fn Registry.tick(edit self, now: Duration) -> List<Envelope> {
   claim identical(@catalog.declared, (old @catalog).declared)
   claim @follows(old self)
@@ -118,7 +123,7 @@ pub fn Registry.tick(edit self, now: Duration) -> List<Envelope> {
     @publish(next)
   }
 
-  var out = @awaited().map(router => Envelope { to: router, message: :edition(@catalog) })
+  var out = @announce()
   @fleet.rebalance(@catalog.current, @removable, now)
   for machine, build in @fleet.plan {
     out.push(Envelope { to: :machine(machine), message: :assign(build, now) })

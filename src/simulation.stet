@@ -134,6 +134,8 @@ fn Simulation.apply_changes(edit self) {
       @cluster.declare(Declaration { build: change.build, author })
     }
 
+    // Until a router hears of a deploy, it starts workflows on the old build.
+    if change.is_deploy { @cluster.announce() }
     @news.push(:changed(change))
   }
 }
