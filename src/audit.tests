@@ -202,6 +202,16 @@ fn Audit.check_census(edit self, cluster: Cluster, present: Set<Id>) {
   }
 }
 
+// Rule 8: the rows for workflows are just these, and each workflow is in the one that fits it.
+pub fn Audit.check_totals(self, totals: Str) {
+  rows = totals.lines().filter_map(line => line.strip_prefix("workflows "))
+  expect rows.map(row => row.words().list().join(" ")) == [
+    "starting {@histories.count((_, history) => not history.is_owned)}",
+    "finished {@histories.count((_, history) => history.is_finished)}",
+    "live {@histories.count((_, history) => history.is_owned and not history.is_finished)}",
+  ]
+}
+
 // Rules 4 and 6, once the cluster has had time to finish these requests.
 pub fn Audit.check_all_done(self, cluster: Cluster, requests: [Kind]) {
   var expected = Map<Id, Int>()

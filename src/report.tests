@@ -1,6 +1,7 @@
 // Plays scenarios drawn from a seed, and compares the text that's printed with what really
 // happened.
 import random
+import ./audit { Audit }
 import ./scenario
 import ./workflow { Id }
 
@@ -57,6 +58,29 @@ test "what a census found was true at the time that the report gives for it" (se
       expect lives[id].from < to and lives[id].to >= from
       if entry.state is :asleep(until) { expect until > from }
     }
+  }
+}
+
+// Acknowledgments are often lost or late, so that a start can even outlast its workflow.
+const handovers = """
+  routers 3
+  machines 3
+  build a
+  workflow ping
+  workflow relay: child ping, sleep 20m, child ping
+  at 0h faults delay 1m, lose 30%, repeat 20%, stall 10% for 1h, crash every 20m for 30m
+  at 0h start 12 relay over 3h
+  at 1h deploy b
+  at 2h deploy c continues a, b
+  end 5h
+  """
+
+test "whenever a run ends, its totals have each workflow in exactly one row" (seed: Int) {
+  set_time_limit(120s)
+  var run = Simulation.new(scenario.parse(handovers), seed), audit = Audit.new()
+  while run.advance() is some(news) {
+    audit.follow(run, news)
+    audit.check_totals(totals(run))
   }
 }
 
