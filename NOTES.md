@@ -5,8 +5,6 @@
 - **Does rule 7 cover a router that was down at the deploy, and is back by the request?** We say no,
   and count that as hearing late under faults. It hears at the registry's next round, up to 5
   minutes after it's back. To be sure, it would have to refuse requests until the registry answered.
-- **Should the closing totals have a row for starts that are on their way?** They don't, so a
-  workflow whose owner is down until the end is neither unanswered, live nor finished there.
 
 ## Rules that must always hold
 
@@ -21,6 +19,8 @@
 6. Once the faults stop, every workflow finishes, and every old build becomes removable.
 7. With no faults and no node down, a request made a minute or more after a deploy never starts on
    an older build.
+8. Every workflow whose start has been made is in exactly one of the totals' rows for starting,
+   finished and live.
 
 ## Other rules that a user would notice
 

@@ -26,6 +26,11 @@ nothing is counted under it, but it isn't yet known to be removable. Workflow `2
 workflow 27's third step. The same seed gives the same run. The exit code is 1 for a mistake in the
 scenario, 2 for a wrong option or a file that can't be read, and 3 if output was lost.
 
+The closing totals give what really happened, whichever nodes are down. `workflows starting` counts
+the workflows, children included, whose start a router has made, but which haven't begun at their
+owner. One that has begun is live or finished, even if its start is still unacknowledged. A request
+is unanswered until the customers have its reply, so its workflow may be in one of those rows too.
+
 ## Scenarios
 
 A scenario is a file, or standard input. Times look like `90s`, `20m`, `3d12h` or `2w`, and `at`
@@ -91,6 +96,9 @@ each router has written, which exists only in proofs (src/journal.stet).
   begun, and the workflow is live until a step that finishes it is recorded. No start is made twice
   and no workflow begins twice, on one router or on two. Its steps are recorded in order, with none
   repeated or skipped.
+- **Rule 8.** The workflows that count as starting are exactly those whose start has been made and
+  that haven't begun. One that has begun is either live or finished, and never both. The numbers
+  that the totals print are only tested.
 
 These hold for single functions:
 
@@ -134,6 +142,8 @@ progress is only tested, and so are the other things here.
   machine from waiting steps to an idle build.
 - **Rule 7.** In scenarios drawn from a seed (src/promptness.tests), each request starts on the
   build that was current a minute before it was made, or a later one, even while the registry is down.
+- **Rule 8's numbers.** After every event of a storm, the printed rows for starting, finished and
+  live match the auditor's history (src/report.tests).
 - **Reading scenarios and printing reports.** A census's dates and the timeline's outages are
   checked against what really happened (src/report.tests). test/compatible.sh runs two years of
   builds that each continue all the earlier ones. test/daily.sh runs 60 daily deploys and 100,000

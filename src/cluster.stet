@@ -9,7 +9,7 @@ import ./journal { Journal }
 import ./message { Envelope, Message, Node }
 import ./network { Network, Ticket }
 import ./registry { Registry }
-import ./router { Router, RouterCount, owner_of }
+import ./router { Router, RouterCount, owner, owner_of }
 import ./worker { Job, Worker }
 import ./workflow { Id, Kind, Program, Start, Task }
 
@@ -215,6 +215,35 @@ pub fn Cluster.crash(edit self, node: Node) {
     :router(number) => @routers[number].crash()
     :machine(number) => @workers[number].crash()
   }
+}
+
+// The workflows whose start has been made, but which haven't begun at their owner. No node knows
+// this, since a start stays unacknowledged for a while after that.
+pub fn Cluster.starting(self) -> Set<Id> {
+  // Rule 8, with the claim on Ledger that a workflow that has begun is either live or finished.
+  claim every id: Id {
+    result.has(id) == (is_made(@routers, id) and not has_begun(@routers, id))
+  }
+
+  var ids = Set<Id>()
+  for at, router in @routers {
+    invariant every id in ids { is_made(@routers, id) and not has_begun(@routers, id) }
+    invariant every number in 0..at {
+      every id, _ in @routers[number].ledger.starts { ids.has(id) or has_begun(@routers, id) }
+    }
+
+    for id, _ in router.ledger.starts {
+      if not @has_begun(id) { ids.add(id) }
+    }
+  }
+
+  ids
+}
+
+fn Cluster.has_begun(self, id: Id) -> Bool {
+  claim result == has_begun(@routers, id)
+
+  @routers[owner(id, @routers.size)].ledger.has_begun(id)
 }
 
 // How many workflows have run their last step. No node knows this.

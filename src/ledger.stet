@@ -274,4 +274,7 @@ fn Ledger.entries(self, now: Duration) -> List<Entry> {
   entries
 }
 
+// Whether a workflow has begun here, and so is live or finished.
+pub fn Ledger.has_begun(self, id: Id) -> Bool { @admitted.has(id) }
+
 pub fn Ledger.finished(self) -> Int { @admitted.size - @workflows.size }

@@ -162,6 +162,7 @@ pub fn totals(run: Simulation) -> Text {
   rows = [
     ("requests made", requests.requested),
     ("requests unanswered", requests.waiting.size),
+    ("workflows starting", run.cluster.starting().size),
     ("workflows finished", run.cluster.finished()),
     ("workflows live", live),
     ("messages sent", sent),
