@@ -233,6 +233,26 @@ test "--list says how many workflows are named, and --verbose adds the details" 
   })
 }
 
+fn refusal(message: Str) -> CommandResult {
+  CommandResult { exit_code: 1, stderr: "retire: {message}\n" }
+}
+
+test "a repeated setting is a mistake" with scenarios {
+  with_tool(() => {
+    expect run_command("", input: "machines 2\nrouters 2\nmachines 2\nbuild a\nend 1h\n")
+      == refusal("line 3: there's already a `machines` line")
+
+    input = """
+      build a
+      at 0s faults lose 5%
+      at 1m faults lose 9%
+      at 2m faults lose 50%, delay 2s, lose 0%
+      end 1h
+      """
+    expect run_command("", input: input) == refusal("line 4: this line already has `lose`")
+  })
+}
+
 test "each way of failing has its message and exit code" with scenarios {
   with_tool(() => {
     expect run_command("", input: "build a\nend soon") == CommandResult {
