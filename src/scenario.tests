@@ -72,3 +72,70 @@ test "damaged text is read or refused, with no panic" (position: u16, new_byte: 
     return
   }
 }
+
+// Few values, so that repeats often agree with each other or with a default.
+type Amount = Int where 1 <= it <= 8
+type Heading = routers | machines | build | workflow
+type FaultName = delay | lose | repeat | stall | crash
+
+// The position of the first name that's the same as an earlier one.
+fn first_repeat(names: [Str]) -> Int? {
+  for at, name in names {
+    if names[..at].has(name) { return at }
+  }
+
+  none
+}
+
+test "each setting takes effect, unless one is given twice" (given: List<(Heading, Amount)>) {
+  lines = given.map(((heading, amount)) => match heading {
+    :routers | :machines => "{heading.name} {amount}\n"
+    :build => "build v{amount}\n"
+    :workflow => "workflow w: sleep {amount}s\n"
+  })
+
+  repeat = first_repeat(given.map(pair => pair.0.name))
+  first_build = if given.any(pair => pair.0 is :build) { "" } else { "build v0\n" }
+  story = parse("{lines.join("")}{first_build}end 1d") catch bad {
+    expect repeat is some(at) and bad.line == at + 1 and bad.message.contains(given[at].0.name)
+    return
+  }
+
+  expect repeat is none
+  for (heading, amount) in given {
+    expect match heading {
+      :routers => story.routers == amount
+      :machines => story.machines == amount
+      :build => story.builds == ["v{amount}"]
+      :workflow => story.programs[0].actions == [:sleep(amount * 1s)]
+    }
+  }
+}
+
+test "each fault takes effect, unless its line has one twice" (given: List<(FaultName, Amount)>) {
+  parts = given.map(((fault, amount)) => match fault {
+    :delay => "delay {amount}s"
+    :lose | :repeat => "{fault.name} {amount}%"
+    :stall => "stall {amount}% for 1h"
+    :crash => "crash every {amount}s for 1h"
+  })
+
+  repeat = first_repeat(given.map(pair => pair.0.name))
+  line = "at 0s faults {if parts.is_empty() { "none" } else { parts.join(", ") }}"
+  story = parse("build a\n{line}\n{line}\nend 1d") catch bad {
+    expect repeat is some(at) and bad.line == 2 and bad.message.contains("`{given[at].0.name}`")
+    return
+  }
+
+  expect repeat is none
+  :faults(faults) = story.cues[1].command else panic("both cues are faults")
+  for (fault, amount) in given {
+    expect match fault {
+      :delay => faults.delay == amount * 1s
+      :lose => faults.lose == amount
+      :repeat => faults.repeat == amount
+      :stall => faults.stall == amount
+      :crash => faults.crashes?.average_gap == amount * 1s
+    }
+  }
+}
