@@ -51,6 +51,9 @@ lines go in order of time. `#` begins a comment. Only `build` and `end` are requ
     at 6d report
     end 30d                    # prints a last report
 
+A second `routers` or `machines` line is a mistake, and so is a `faults` line that names a fault
+twice, even if the values agree.
+
 Each `faults` line replaces the one before. A message takes up to `delay` (1s by default), and one
 that stalls takes up to the stall's time longer. Random crashes come `every` so often on average.
 

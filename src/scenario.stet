@@ -50,7 +50,7 @@ pub fn parse(text: Str) -> Scenario {
     }
   }
 
-  Draft { routers, machines, builds, programs, cues, end } = take draft
+  Draft { routers, machines, builds, programs, cues, end, .. } = take draft
   last = end else fail BadScenario { line: line_number + 1, message: "`end` is missing" }
   Scenario { routers, machines, builds, programs, cues, end: last }
 }
@@ -62,6 +62,7 @@ type Draft {
   programs: List<Program> = [],
   cues: List<Cue> = [],
   end: Duration? = none,
+  settings: Set<Text> = Set(),  // those that a line has given
 }
 
 fn mistake(take message: Text) -> Mistake { Mistake { message } }
@@ -80,8 +81,10 @@ fn Draft.read_line(edit self, edit words: Words) {
   } else if not @cues.is_empty() {
     fail words.unexpected("`at`, `workflow` or `end`")
   } else if words.skip("routers") {
+    @note_setting("routers")
     @routers = RouterCount.of(words.number()) else fail mistake("there has to be a router")
   } else if words.skip("machines") {
+    @note_setting("machines")
     @machines = words.number()
   } else if words.skip("build") {
     if not @builds.is_empty() { fail mistake("use `deploy` for each build after the first") }
@@ -91,6 +94,10 @@ fn Draft.read_line(edit self, edit words: Words) {
   }
 
   words.end()
+}
+
+fn Draft.note_setting(edit self, name: Str) {
+  if not @settings.add(name) { fail mistake("there's already a `{name}` line") }
 }
 
 fn Draft.read_time(self, edit words: Words) -> Duration {
@@ -192,25 +199,25 @@ fn read_position(edit words: Words, noun: Str, count: Size) -> Size {
   number - 1
 }
 
+type FaultName = delay | lose | repeat | stall | crash
+
 fn read_faults(edit words: Words) -> Faults {
-  var faults = Faults {}
+  var faults = Faults {}, named = Set<FaultName>()
   if words.skip("none") { return faults }
 
   loop {
-    if words.skip("delay") {
-      faults.delay = words.duration()
-    } else if words.skip("lose") {
-      faults.lose = words.percent()
-    } else if words.skip("repeat") {
-      faults.repeat = words.percent()
-    } else if words.skip("stall") {
-      faults.stall = words.percent()
-      words.keyword("for")
-      faults.stall_for = words.duration()
-    } else if words.skip("crash") {
-      faults.crashes = read_crashes(edit words)
-    } else {
-      fail words.unexpected("`delay`, `lose`, `repeat`, `stall` or `crash`")
+    fault = words.next("`delay`, `lose`, `repeat`, `stall` or `crash`", FaultName.from_name)
+    if not named.add(fault) { fail mistake("this line already has `{fault.name}`") }
+    match fault {
+      :delay => faults.delay = words.duration()
+      :lose => faults.lose = words.percent()
+      :repeat => faults.repeat = words.percent()
+      :stall => {
+        faults.stall = words.percent()
+        words.keyword("for")
+        faults.stall_for = words.duration()
+      }
+      :crash => faults.crashes = read_crashes(edit words)
     }
 
     if not words.skip(",") { return faults }

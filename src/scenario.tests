@@ -76,7 +76,6 @@ test "damaged text is read or refused, with no panic" (position: u16, new_byte: 
 // Few values, so that repeats often agree with each other or with a default.
 type Amount = Int where 1 <= it <= 8
 type Heading = routers | machines | build | workflow
-type FaultName = delay | lose | repeat | stall | crash
 
 // The position of the first name that's the same as an earlier one.
 fn first_repeat(names: [Str]) -> Int? {
