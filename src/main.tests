@@ -253,6 +253,33 @@ test "a repeated setting is a mistake" with scenarios {
   })
 }
 
+test "a cluster may have 1,000 routers and 10,000 machines, and no more" with scenarios {
+  with_tool(() => {
+    expect run_command("", input: "routers 1000\nmachines 10001\nbuild a\nend 1m\n")
+      == refusal("line 2: expected a number of machines up to 10,000, but found `10001`")
+    expect run_command("", input: "routers 1001\nbuild a\nend 1m\n")
+      == refusal("line 1: expected a number of routers up to 1,000, but found `1001`")
+    expect output_of("", ["routers 1000", "machines 10000", "build a", "end 1m"]) == """
+
+      Report at 0d 00:01. No census has ended yet.
+      build  status   machines  asleep  due  starting
+      a      current     10000       0    0         0
+      Removable: none
+
+      requests made             0
+      requests unanswered       0
+      workflows starting        0
+      workflows finished        0
+      workflows live            0
+      messages sent        10,190
+      messages lost             0
+      messages repeated         0
+      crashes                   0
+
+      """
+  })
+}
+
 test "each way of failing has its message and exit code" with scenarios {
   with_tool(() => {
     expect run_command("", input: "build a\nend soon") == CommandResult {
