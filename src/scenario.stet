@@ -40,6 +40,8 @@ pub data Scenario {
 pub data BadScenario { line: Int, message: Text }
 
 pub fn parse(text: Str) -> Scenario {
+  claim if succeeds { result.routers <= 1000 and result.machines <= 10_000 }
+
   var draft = Draft {}, line_number = 0
   for line in text.lines() {
     line_number += 1
