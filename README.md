@@ -36,8 +36,8 @@ is unanswered until the customers have its reply, so its workflow may be in one 
 A scenario is a file, or standard input. Times look like `90s`, `20m`, `3d12h` or `2w`, and `at`
 lines go in order of time. `#` begins a comment. Only `build` and `end` are required.
 
-    routers 3                  # 3 by default
-    machines 8                 # 8 by default
+    routers 3                  # 3 by default, and at most 1,000
+    machines 8                 # 8 by default, and at most 10,000
     build v1                   # the first build
     workflow invoice           # takes a step for each action, and one more to finish
     workflow renewal: work, sleep 3w, child invoice
@@ -123,6 +123,7 @@ These hold for single functions:
   Any other machine keeps its assignment, even if the registry has crashed, or gets the current
   build if its own is removable. A worker keeps an assignment unless it has a newer one, and a tick
   leaves it on the build that it has kept.
+- **Limits.** No scenario that's accepted has more than 1,000 routers or 10,000 machines.
 
 ## What's only tested
 
@@ -151,6 +152,7 @@ progress is only tested, and so are the other things here.
   checked against what really happened (src/report.tests). test/compatible.sh runs two years of
   builds that each continue all the earlier ones. test/daily.sh runs 60 daily deploys and 100,000
   workflows with their children, which takes 4 to 12 seconds, depending on the computer.
+  test/largest.sh deploys to the largest cluster, which takes about 600 MB of memory.
 
 Indexes, arithmetic, and that a message reaches the right kind of node are checked at run time. The
 proofs don't rule out a panic there.

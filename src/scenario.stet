@@ -5,6 +5,9 @@ import ./router { RouterCount }
 import ./words { Mistake, Percent, Words }
 import ./workflow { Action, Kind, Program }
 
+const max_routers = 1000
+const max_machines = 10_000
+
 pub data Faults {
   delay: Duration = 1s,  // Each message takes up to this long.
   lose: Percent = 0,
@@ -40,6 +43,7 @@ pub data Scenario {
 pub data BadScenario { line: Int, message: Text }
 
 pub fn parse(text: Str) -> Scenario {
+  // These are the limits that README.md gives.
   claim if succeeds { result.routers <= 1000 and result.machines <= 10_000 }
 
   var draft = Draft {}, line_number = 0
@@ -66,6 +70,7 @@ type Draft {
   end: Duration? = none,
   settings: Set<Text> = Set(),  // those that a line has given
 }
+  claim @routers <= max_routers and @machines <= max_machines
 
 fn mistake(take message: Text) -> Mistake { Mistake { message } }
 
@@ -84,10 +89,11 @@ fn Draft.read_line(edit self, edit words: Words) {
     fail words.unexpected("`at`, `workflow` or `end`")
   } else if words.skip("routers") {
     @note_setting("routers")
-    @routers = RouterCount.of(words.number()) else fail mistake("there has to be a router")
+    count = words.number_up_to(max_routers, "routers")
+    @routers = RouterCount.of(count) else fail mistake("there has to be a router")
   } else if words.skip("machines") {
     @note_setting("machines")
-    @machines = words.number()
+    @machines = words.number_up_to(max_machines, "machines")
   } else if words.skip("build") {
     if not @builds.is_empty() { fail mistake("use `deploy` for each build after the first") }
     @builds.push(words.name())

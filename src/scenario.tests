@@ -49,6 +49,8 @@ test complaint {
   "at 1d report\nrouters 1"            => "3: expected `at`, `workflow` or `end`, but found `routers`"
   "at 1d report now"                   => "2: expected the end of the line, but found `now`"
   "routers 0"                          => "2: there has to be a router"
+  "machines 4000000000"                => "2: expected a number of machines up to 10,000, but found `4000000000`"
+  "routers 99999999999"                => "2: expected a number of routers up to 1,000, but found `99999999999`"
   "build v2"                           => "2: use `deploy` for each build after the first"
   "at 1d deploy v1"                    => "2: there's already a build called `v1`"
   "at 1d deploy v2 continues v3"       => "2: expected a build that's been deployed, but found `v3`"

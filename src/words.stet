@@ -52,6 +52,13 @@ pub fn Words.number(edit self) -> Size {
   @next("a whole number below 2^32", word => Size(try u32.of(try word.parse_digits(10))))
 }
 
+pub fn Words.number_up_to(edit self, limit: Size, things: Str) -> Size {
+  @next("a number of {things} up to {limit.with_commas()}", word => {
+    number = try Size.of(try word.parse_digits(10))
+    if number <= limit { number } else { none }
+  })
+}
+
 pub type Percent = Int where 0 <= it <= 100
 
 pub fn Words.percent(edit self) -> Percent {
