@@ -144,8 +144,9 @@ progress is only tested, and so are the other things here.
   step due has a machine within 17 minutes, if there are enough to go round, even while old
   messages keep arriving. With no other faults, an outage of the registry or a machine sends no
   machine from waiting steps to an idle build.
-- **Rule 7.** In scenarios drawn from a seed (src/promptness.tests), each request starts on the
-  build that was current a minute before it was made, or a later one, even while the registry is down.
+- **Rule 7.** In scenarios drawn from a seed (src/promptness.tests), once the faults have stopped,
+  each request starts on the build that was current a minute before it was made, or a later one.
+  That includes requests made while the registry is down.
 - **Rule 8's numbers.** After every event of a storm, the printed rows for starting, finished and
   live match the auditor's history (src/report.tests).
 - **Reading scenarios and printing reports.** A census's dates and the timeline's outages are
