@@ -2,9 +2,7 @@
 
 ## Open questions about the spec
 
-- **Does rule 7 cover a router that was down at the deploy, and is back by the request?** We say no,
-  and count that as hearing late under faults. It hears at the registry's next round, up to 5
-  minutes after it's back. To be sure, it would have to refuse requests until the registry answered.
+None.
 
 ## Rules that must always hold
 
@@ -21,6 +19,12 @@
    an older build.
 8. Every workflow whose start has been made is in exactly one of the totals' rows for starting,
    finished and live.
+9. Unless more is deployed or declared, a build never becomes removable before its plan's date,
+   whatever the faults.
+10. Each workflow counted under a needed build is in exactly one line of the plan. With no faults,
+    no node down and no later deploy, if that line's declaration is made at the report's time, then
+    from ten minutes later the workflow never sleeps on that build.
+11. A plan changes nothing: without its lines, the output is exactly what it is without `--plan`.
 
 ## Other rules that a user would notice
 
@@ -50,6 +54,8 @@
 - The current build is never removable.
 - A request has no build until a router accepts it, and then gets the newest that router knows of.
   Routers accept requests while the registry is down.
+- A router that was down at a deploy may hear of it late: at the registry's next round, up to 5
+  minutes after it's back.
 - A parent doesn't wait for its child. A child's kind has to be defined above its parent's.
 - A build's backlog is its steps that are due and not out with a machine, as the routers last
   reported them.
@@ -61,5 +67,9 @@
 - Crashes that overlap make one outage. The timeline shows it from its first scripted crash until
   the node is really back.
 - A deploy or a declaration waits while the registry is down.
+- A plan leaves out a deploy or a declaration that's still waiting for the registry.
+- A plan takes it that a workflow could move to a closed build, until that build is removable.
+- A plan compares exact times, though it prints whole minutes. So its date can read the same as the
+  report's time, and two dates that read the same needn't be a tie.
 - Routers remember the id of every workflow for good, to refuse late copies of its start.
 - A number in a scenario is below 2^32, and a time is below about 36,000 years.
