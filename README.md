@@ -109,9 +109,9 @@ These hold for single functions:
 - **Rules 1 and 4.** A worker's result names the step that it held, the build that it ran it on, and
   what the program does at that step. A router records a step only as it was reported.
 - **Rule 3.** A router's tally lists every workflow and start that it holds and no others, each with
-  its build, state and wake time. A census is made of one tally for each router. Merging those loses
-  none and invents none, takes the owner's entry over an unacknowledged start, and puts each
-  workflow under exactly one build.
+  its build, state, wake time and next step, and the builds that have run its steps. A census is
+  made of one tally for each router. Merging those loses none and invents none, takes the owner's
+  entry over an unacknowledged start, and puts each workflow under exactly one build.
 - **Rule 5.** Each time that the registry divides the machines, it sends each of them one
   assignment. Going by the reports and the machines that it has heard in the last 15 minutes:
   - No old build gets more machines than it has steps waiting, and a removable one gets none.

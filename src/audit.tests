@@ -160,7 +160,9 @@ fn Audit.entries_of(self, ledger: Ledger, now: Duration) -> List<Entry> {
     if ledger.starts.has(id) { entries.push(starting) }
     if history.is_owned and ledger.workflows.get(id) is some(owned) {
       state: State = if now < wakes_at { :asleep(wakes_at) } else { :due }
-      entries.push(Entry { ..starting, build: owned.home, state })
+      step = history.recorded
+      continued_by = Set.of(history.ran_on[..step]).keys().filter(build => build != started_by)
+      entries.push(Entry { ..starting, continued_by, build: owned.home, step, state })
     }
   }
 

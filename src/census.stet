@@ -8,7 +8,16 @@ pub type State =
   | due
   | asleep(until: Duration)
 
-pub data Entry { id: Id, kind: Kind, started_by: Build, build: Build, state: State }
+pub data Entry {
+  id: Id,
+  kind: Kind,
+  started_by: Build,
+  // The other builds that have run its steps. Most have none, which keeps a tally cheap to take.
+  continued_by: List<Build> = [],
+  build: Build,
+  step: Size = 0,  // the next to run
+  state: State,
+}
 
 // What one router held when it adopted an edition.
 pub type Tally {

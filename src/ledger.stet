@@ -238,13 +238,18 @@ spec fn is_listed(entries: [Entry], id: Id, build: Build, is_start: Bool) -> Boo
 }
 
 spec fn Ledger.agrees_with(self, entry: Entry, now: Duration) -> Bool {
-  Entry { id, kind, started_by, build, state } = entry
+  Entry { id, kind, started_by, continued_by, build, step, state } = entry
   if state is :starting {
-    return @starts.get(id) == Start { id, kind, build } and started_by == build
+    return @starts.get(id) == Start { id, kind, build }
+      and started_by == build
+      and continued_by.is_empty()
+      and step == 0
   }
 
   owned = @workflows.get(id) else return false
   (owned.kind, owned.started_by, owned.home) == (kind, started_by, build)
+    and continued_by == owned.authors.filter(author => author != started_by)
+    and owned.step == step
     and if state is :asleep(until) {
       now < until and until == owned.wakes_at
     } else {
@@ -256,12 +261,15 @@ fn Ledger.entries(self, now: Duration) -> List<Entry> {
   claim @is_tallied(result, now)
 
   var entries = List<Entry>()
+  entries.reserve(@workflows.size + @starts.size)
   for id, owned in @workflows {
     entries.push(Entry {
       id,
       kind: owned.kind,
       started_by: owned.started_by,
+      continued_by: owned.authors.filter(author => author != owned.started_by),
       build: owned.home,
+      step: owned.step,
       state: if owned.wakes_at > now { :asleep(owned.wakes_at) } else { :due },
     })
   }

@@ -89,7 +89,19 @@ test "the tally has the workflows and the starts, as they stood when the edition
   ledger.acknowledge([2])
   ledger.adopt(ledger.catalog, 2m)
   expect ledger.tally.entries == [
-    Entry { id: first, kind: 0, started_by: 0, build: 1, state: :asleep(1h) },
+    Entry { id: first, kind: 0, started_by: 0, build: 1, step: 1, state: :asleep(1h) },
     Entry { id: [2], kind: 5, started_by: 0, build: 0, state: :starting },
   ]
+}
+
+test "a tally names the builds that ran a workflow's steps, and not those that it only slept on" {
+  var ledger = with_one_workflow()
+  ledger.deploy([0], 0s)
+  _ = ledger.record(ledger.next_result(:work), 1m)
+  _ = ledger.record(ledger.next_result(:sleep(1h)), 2m)
+  ledger.deploy([0, 1], 3m)
+  ledger.deploy([0, 1], 4m)
+  [entry] = ledger.tally.entries else panic("there's one workflow")
+  expect entry.started_by == 0 and entry.continued_by == [1]
+  expect entry.build == 3 and entry.step == 2
 }
