@@ -19,6 +19,9 @@ pub data Entry {
   state: State,
 }
 
+// The builds that another has to continue, to take the workflow as it is.
+pub fn Entry.authors(self) -> List<Build> { [@started_by] + @continued_by }
+
 // What one router held when it adopted an edition.
 pub type Tally {
   pub readonly entries: List<Entry>,
