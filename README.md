@@ -31,6 +31,37 @@ the workflows, children included, whose start a router has made, but which haven
 owner. One that has begun is live or finished, even if its start is still unacknowledged. A request
 is unanswered until the customers have its reply, so its workflow may be in one of those rows too.
 
+## Plans
+
+With `--plan`, every report ends with when each `needed` build can go, and what would free it. For
+the report above, `tmp/main examples/renewals.txt --plan` adds:
+
+    Plan:
+    v1 is needed until at least 23d 23:26, by renewal 27
+      27 workflows: declare v4 continues v1
+    v3 is needed until at least 24d 11:08, by renewal 40
+      13 workflows: declare v4 continues v2
+    For all of them: declare v4 continues v1, v2
+
+If no build is needed, it's just `Plan: none`. A plan goes only by the report's census, the
+workflows' definitions, and the deploys and declarations that the registry has at the report.
+
+**The date is the earliest possible one,** unless more is deployed or declared. It's that of the
+last step that a counted workflow, or any future descendant, would run on the build if only sleeps
+took time. Steps, backlogs, faults and the censuses that removal takes all make the real one later.
+
+- A workflow is followed from its wake time, or from the census's first time if a step was due.
+- It or a descendant is followed only until it could move to a newer build that isn't removable. One
+  that's asleep and could move at once has no date, and nor has one that's `starting`.
+- Workflows that might move to the build later are ignored.
+- The lowest id wins a tie. With no date after the report's time, the build `is needed for now`.
+
+**The declarations** are what the current build still has to continue: the build that started a
+workflow, and each that had run one of its steps. Above, v3's workflows have only slept there, so v3
+isn't named. It would be for one that's due, is starting, or wakes within an hour of the report,
+since that could run there first. Workflows that need the same builds share a line, with the largest
+count first, and those that need none are `already declared`.
+
 ## Scenarios
 
 A scenario is a file, or standard input. Times look like `90s`, `20m`, `3d12h` or `2w`, and `at`

@@ -11,6 +11,7 @@ data Options {
   file: cli.File?,  // the scenario, or else standard input
   seed: Int = 1,    // decides the delays, losses and crashes
   list: Size = 3,   // how many workflows to name for each old build
+  plan: Bool,       // end each report with when each old build can go, and what would free it
   verbose: Bool,    // also print machines' moves, random crashes and closed builds
 }
 
@@ -21,12 +22,12 @@ fn play(story: Scenario, options: Options, print: fn([u8]) fails io.Error) {
   while run.advance() is some(items) {
     for news in items {
       if options.verbose or report.is_headline(news) {
-        print(report.announce(story, run, news, options.list))
+        print(report.announce(story, run, news, options.list, options.plan))
       }
     }
   }
 
-  print(report.builds(story, run, options.list))
+  print(report.builds(story, run, options.list, options.plan))
   print(report.totals(run))
 }
 

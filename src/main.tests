@@ -233,6 +233,273 @@ test "--list says how many workflows are named, and --verbose adds the details" 
   })
 }
 
+// The plans that --plan adds. It checks rule 11, and that each report ends with one.
+fn plans_of(input: Str, arguments: Str = "") -> Text {
+  var plans = "", rest = "", is_in_plan = false
+  for line in output_of("--plan {arguments}", [input]).lines() {
+    is_in_plan = line.starts_with("Plan:") or (is_in_plan and not line.is_empty())
+    if is_in_plan { plans.add("{line}\n") } else { rest.add("{line}\n") }
+  }
+
+  expect rest == output_of(arguments, [input])
+  expect plans.count("Plan:") == rest.count("Report at ")
+  plans.trim_end()
+}
+
+test "a plan's date follows a workflow's future descendants" with scenarios {
+  with_tool(() => {
+    input = """
+      build v1
+      workflow receipt: sleep 2d
+      workflow invoice: sleep 3d, child receipt
+      workflow trial: sleep 4d, child invoice, sleep 1d
+      workflow nap: sleep 1w
+      at 0s start 2 trial over 4h
+      at 5h start 1 nap
+      at 1d deploy v2
+      at 1d6h start 1 nap
+      at 2d deploy v3
+      at 3d report
+      end 10d
+      """
+    expect plans_of(input) == """
+      Plan:
+      v1 is needed until at least 9d 02:01, by trial 2
+        3 workflows: declare v3 continues v1
+      v2 is needed until at least 8d 06:01, by nap 4
+        1 workflow: declare v3 continues v2
+      For all of them: declare v3 continues v1, v2
+      Plan: none
+      """
+  })
+}
+
+test "a plan doesn't follow a child that could move, until its way out is removable"
+    with scenarios {
+  with_tool(() => {
+    input = """
+      build v1
+      workflow invoice: sleep 3w
+      workflow trial: sleep 1w, child invoice, sleep 1d
+      at 0s start 1 trial
+      at 1d deploy v2 continues v1
+      at 2d deploy v3 continues v2
+      at 2d12h report
+      at 3d deploy v4
+      end 4d
+      """
+    expect plans_of(input) == """
+      Plan:
+      v2 is needed until at least 8d 00:01, by trial 1
+        1 workflow: declare v3 continues v1
+      For all of them: declare v3 continues v1
+      Plan:
+      v2 is needed until at least 28d 00:01, by trial 1
+        1 workflow: declare v4 continues v1
+      For all of them: declare v4 continues v1
+      """
+  })
+}
+
+test "a workflow that wakes within an hour needs the build that it's on to be continued"
+    with scenarios {
+  with_tool(() => {
+    input = """
+      build v1
+      workflow long: sleep 1w
+      workflow twice: sleep 36h, sleep 1w
+      workflow soon: sleep 3d, sleep 1d
+      at 0s start 1 long
+      at 1h start 1 twice
+      at 2h start 1 soon
+      at 1d deploy v2 continues v1
+      at 1d1h start 1 long
+      at 2d deploy v3
+      at 3d report
+      end 3d1h30m
+      """
+    expect plans_of(input, "--list 4") == """
+      Plan:
+      v2 is needed until at least 8d 13:02, by twice 2
+        2 workflows: declare v3 continues v1
+        1 workflow: declare v3 continues v1, v2
+        1 workflow: declare v3 continues v2
+      For all of them: declare v3 continues v1, v2
+      Plan:
+      v2 is needed until at least 8d 13:02, by twice 2
+        2 workflows: declare v3 continues v1, v2
+        1 workflow: declare v3 continues v1
+        1 workflow: declare v3 continues v2
+      For all of them: declare v3 continues v1, v2
+      """
+  })
+}
+
+test "a plan goes by the deploys and declarations since its census" with scenarios {
+  with_tool(() => {
+    input = """
+      build v1
+      workflow w: sleep 1w, sleep 1w
+      at 0s start 2 w over 2h
+      at 1d deploy v2
+      at 1d1h start 1 w
+      at 2d crash router 1 for 2d
+      at 2d1h declare v2 continues v1
+      at 2d2h report
+      at 2d3h deploy v3
+      end 2d4h
+      """
+    expect plans_of(input) == """
+      Plan:
+      v1 is needed for now
+        2 workflows: already declared
+      For all of them: already declared
+      Plan:
+      v1 is needed for now
+        2 workflows: declare v3 continues v1
+      v2 is needed until at least 15d 01:01, by w 3
+        1 workflow: declare v3 continues v2
+      For all of them: declare v3 continues v1, v2
+      """
+  })
+}
+
+test "a due step is dated from the census" with scenarios {
+  with_tool(() => {
+    input = """
+      machines 0
+      build v1
+      workflow w: work, sleep 2d
+      at 0s start 1200 w
+      at 1h deploy v2
+      at 3h report
+      at 4h declare v2 continues v1
+      end 6h
+      """
+    expect plans_of(input) == """
+      Plan:
+      v1 is needed until at least 2d 02:03, by w 1
+        1,200 workflows: declare v2 continues v1
+      For all of them: declare v2 continues v1
+      Plan:
+      v1 is needed for now
+        1,200 workflows: already declared
+      For all of them: already declared
+      """
+  })
+}
+
+test "a workflow that's starting has no date" with scenarios {
+  with_tool(() => {
+    input = """
+      routers 2
+      build v1
+      workflow w: sleep 1d
+      at 0s faults delay 20s
+      at 0s start 1 w
+      at 20s crash router 1 for 2d
+      at 2d21s deploy v2
+      at 2d20m report
+      end 2d3h
+      """
+    expect plans_of(input) == """
+      Plan:
+      v1 is needed for now
+        1 workflow: declare v2 continues v1
+      For all of them: declare v2 continues v1
+      Plan: none
+      """
+  })
+}
+
+test "the example in README.md has a plan, whatever --list is" with scenarios {
+  with_tool(() => {
+    input = renewals.utf8_lossy()
+    expect plans_of(input, "--list 0") == """
+      Plan:
+      v1 is needed until at least 23d 23:26, by renewal 27
+        27 workflows: declare v4 continues v1
+      v3 is needed until at least 24d 11:08, by renewal 40
+        13 workflows: declare v4 continues v2
+      For all of them: declare v4 continues v1, v2
+      Plan: none
+      """
+  })
+}
+
+test "a plan is quick for a sleeper with billions of future descendants" with scenarios {
+  with_tool(() => {
+    input = """
+      build v1
+      workflow k0: sleep 1d
+      workflow k1: child k0, sleep 1h, child k0
+      workflow k2: child k1, sleep 1h, child k1
+      workflow k3: child k2, sleep 1h, child k2
+      workflow k4: child k3, sleep 1h, child k3
+      workflow k5: child k4, sleep 1h, child k4
+      workflow k6: child k5, sleep 1h, child k5
+      workflow k7: child k6, sleep 1h, child k6
+      workflow k8: child k7, sleep 1h, child k7
+      workflow k9: child k8, sleep 1h, child k8
+      workflow k10: child k9, sleep 1h, child k9
+      workflow k11: child k10, sleep 1h, child k10
+      workflow k12: child k11, sleep 1h, child k11
+      workflow k13: child k12, sleep 1h, child k12
+      workflow k14: child k13, sleep 1h, child k13
+      workflow k15: child k14, sleep 1h, child k14
+      workflow k16: child k15, sleep 1h, child k15
+      workflow k17: child k16, sleep 1h, child k16
+      workflow k18: child k17, sleep 1h, child k17
+      workflow k19: child k18, sleep 1h, child k18
+      workflow k20: child k19, sleep 1h, child k19
+      workflow k21: child k20, sleep 1h, child k20
+      workflow k22: child k21, sleep 1h, child k21
+      workflow k23: child k22, sleep 1h, child k22
+      workflow k24: child k23, sleep 1h, child k23
+      workflow k25: child k24, sleep 1h, child k24
+      workflow k26: child k25, sleep 1h, child k25
+      workflow k27: child k26, sleep 1h, child k26
+      workflow k28: child k27, sleep 1h, child k27
+      workflow k29: child k28, sleep 1h, child k28
+      workflow k30: child k29, sleep 1h, child k29
+      workflow k31: child k30, sleep 1h, child k30
+      workflow k32: child k31, sleep 1h, child k31
+      workflow k33: child k32, sleep 1h, child k32
+      workflow k34: child k33, sleep 1h, child k33
+      workflow k35: child k34, sleep 1h, child k34
+      workflow k36: child k35, sleep 1h, child k35
+      workflow root: sleep 1w, child k36
+      at 0s start 1 root
+      at 1h deploy v2
+      end 3h
+      """
+    expect plans_of(input) == """
+      Plan:
+      v1 is needed until at least 9d 12:01, by root 1
+        1 workflow: declare v2 continues v1
+      For all of them: declare v2 continues v1
+      """
+  })
+}
+
+test "a plan's date can be later than any time in a scenario" with scenarios {
+  with_tool(() => {
+    input = """
+      build v1
+      workflow w: sleep 10000000d, sleep 10000000d
+      at 0s start 1 w
+      at 1h deploy v2
+      end 3h
+      """
+    expect plans_of(input) == """
+      Plan:
+      v1 is needed until at least 20000000d 00:01, by w 1
+        1 workflow: declare v2 continues v1
+      For all of them: declare v2 continues v1
+      """
+  })
+}
+
 fn refusal(message: Str) -> CommandResult {
   CommandResult { exit_code: 1, stderr: "retire: {message}\n" }
 }

@@ -1,15 +1,18 @@
 // The text that the command prints.
 import unicode
+import ./advice { Line }
 import ./catalog { Build }
 import ./census { Census, Entry }
+import ./forecast { Forecast, LastStep }
 import ./message { Node }
 import ./registry { Registry }
 import ./scenario { Change, Scenario }
 import ./simulation { News, Simulation, Traffic }
 
 // As in `3d 04:05`
-fn clock(time: Duration) -> Text {
-  minutes = time / 1m
+fn clock(time: Duration) -> Text { clock_of_minutes(time / 1m) }
+
+fn clock_of_minutes(minutes: Int) -> Text {
   "{minutes / 1440}d {(minutes / 60 % 24).zero_pad(2)}:{(minutes % 60).zero_pad(2)}"
 }
 
@@ -35,9 +38,15 @@ pub fn is_headline(news: News) -> Bool {
   }
 }
 
-pub fn announce(story: Scenario, run: Simulation, news: News, listed: Size) -> Text {
+pub fn announce(
+  story: Scenario,
+  run: Simulation,
+  news: News,
+  listed: Size,
+  has_plan: Bool = false,
+) -> Text {
   what = match news {
-    :report_due => return builds(story, run, listed)
+    :report_due => return builds(story, run, listed, has_plan)
     :changed(change) => describe_change(story, change)
     :crashed(node, _) => "{node_name(node)} crashes"
     :restarted(node, _) => "{node_name(node)} is back"
@@ -74,7 +83,7 @@ fn status(registry: Registry, build: Build, counted: [Entry]) -> Status {
 }
 
 // What the registry knows of each build, naming up to `listed` workflows for each old one.
-pub fn builds(story: Scenario, run: Simulation, listed: Size) -> Text {
+pub fn builds(story: Scenario, run: Simulation, listed: Size, has_plan: Bool = false) -> Text {
   registry = run.cluster.registry
   var groups = registry.census.by_build()
   groups.grow_to(registry.catalog.current + 1, [])  // for builds deployed since the census
@@ -98,6 +107,8 @@ pub fn builds(story: Scenario, run: Simulation, listed: Size) -> Text {
 
     if standing is :needed and listed > 0 { details.add(keepers(story, build, group, listed)) }
   }
+
+  if has_plan { details.add(plan(story, registry, groups, run.now)) }
 
   total = groups.sum(group => group.size)
   heading = "Report at {clock(run.now)}. {describe_census(registry.census, total)}"
@@ -143,15 +154,50 @@ fn keepers(story: Scenario, build: Build, group: [Entry], listed: Size) -> Text 
   text
 }
 
-fn describe_workflow(story: Scenario, entry: Entry) -> Text {
+fn workflow_name(story: Scenario, entry: Entry) -> Text {
   id = entry.id.map(part => "{part}").join(".")
+  "{story.programs[entry.kind].name} {id}"
+}
+
+fn describe_workflow(story: Scenario, entry: Entry) -> Text {
   state = match entry.state {
     :starting => "has an unacknowledged start"
     :due => "has a step due"
     :asleep(until) => "sleeps until {clock(until)}"
   }
 
-  "{story.programs[entry.kind].name} {id}, started by {story.builds[entry.started_by]}, {state}"
+  "{workflow_name(story, entry)}, started by {story.builds[entry.started_by]}, {state}"
+}
+
+// How long each needed build has to stay, and the declarations that would free it.
+fn plan(story: Scenario, registry: Registry, groups: [List<Entry>], now: Duration) -> Text {
+  outlook = Forecast.new(story.programs)
+  current = registry.catalog.current
+  var text = "", all_lines = List<Line>()
+  for build, group in groups {
+    if status(registry, build, group) is not :needed { continue }
+    last = outlook.last_step(registry, build, group, now)
+    text.add("{story.builds[build]} is needed {describe_date(story, last)}\n")
+    for line in advice.lines(group, registry.catalog, now) {
+      count = line.workflows.with_noun("workflow", "workflows")
+      text.add("  {count}: {describe_declaration(story, current, line.builds)}\n")
+      all_lines.push(line)
+    }
+  }
+
+  if text.is_empty() { return "Plan: none\n" }
+  for_all = describe_declaration(story, current, advice.joined(all_lines))
+  "Plan:\n{text}For all of them: {for_all}\n"
+}
+
+fn describe_date(story: Scenario, last: LastStep?) -> Text {
+  LastStep { at, workflow } = last else return "for now"
+  "until at least {clock_of_minutes(Int(at / 1m.micros()))}, by {workflow_name(story, workflow)}"
+}
+
+fn describe_declaration(story: Scenario, build: Build, authors: [Build]) -> Text {
+  if authors.is_empty() { return "already declared" }
+  "declare {story.builds[build]} continues {names(story, authors)}"
 }
 
 // What really happened, which no one node knows.
