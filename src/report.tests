@@ -19,7 +19,7 @@ const outages = """
   """
 
 // Reads a time such as `3d 04:05`.
-fn read_clock(text: Str) -> Duration {
+pub fn read_clock(text: Str) -> Duration {
   [days, hours, minutes] = text.replace("d ", ":").split(':').filter_map(part => part.to_int())
     else panic("days, hours and minutes")
   days * 24h + hours * 1h + minutes * 1m

@@ -1,0 +1,123 @@
+// Plays scenarios drawn from a seed, and checks each plan against what really happens afterwards.
+import random
+import ./advice
+import ./catalog { Build }
+import ./census { Entry }
+import ./report { read_clock }
+import ./scenario { Scenario }
+import ./simulation { Simulation }
+
+const storm = "delay 2m, lose 15%, repeat 15%, stall 5% for 3h, crash every 1h for 40m"
+
+// Five builds that each continue some of those before, and families that outlast the last deploy.
+// Its last line is at 6h or before, and it has no `end`.
+fn draw_history(edit rng: random.Rng, faults: Str) -> Text {
+  var text = """
+    routers {rng.between(1, 3)}
+    machines {rng.between(1, 4)}
+    build v0
+    workflow receipt: sleep {rng.below(180)}m
+    workflow invoice: child receipt, sleep {rng.below(90)}m, child receipt
+    workflow trial: sleep {rng.below(240)}m, child invoice, sleep {rng.between(100, 300)}m, sleep 1h
+    at 0m faults {faults}
+    """
+  for build in 1..=4 {
+    at = build * 90
+    text.add("\nat {at - 80}m start 2 trial over {rng.below(160)}m\nat {at}m deploy v{build}")
+    for author in 0..build {
+      // Nothing continues v3, so that some build is needed.
+      if author < 3 and rng.chance(0.5) {
+        text.add("\nat {at}m declare v{build} continues v{author}")
+      }
+    }
+  }
+
+  text
+}
+
+// The dates in the plan that a report would print now.
+fn printed_dates(story: Scenario, run: Simulation) -> List<(Build, Duration)> {
+  report.builds(story, run, 0, has_plan: true).lines().filter_map(line => {
+    (name, rest) = line.cut_text(" is needed until at least ")
+    date = read_clock((try rest).cut(',').0)
+    (story.builds.find_where(known => known == name) else panic("it names a build"), date)
+  })
+}
+
+fn has_work(run: Simulation, build: Build) -> Bool {
+  run.cluster.routers.any(router => {
+    router.ledger.workflows.any((_, owned) => owned.home == build)
+      or router.ledger.starts.any((_, start) => start.build == build)
+  })
+}
+
+// Rule 9. Removal lags by up to an hour, which would hide a date that's a little too late. So this
+// also checks that the build really has work until then.
+test "a build has work, and isn't removable, until each date that a plan gave it" (seed: Int) {
+  set_time_limit(120s)
+  var rng = random.new(seed)
+  faults = if rng.chance(0.7) { storm } else { "none" }
+  story = scenario.parse("{draw_history(edit rng, faults)}\nend 20h")
+  var run = Simulation.new(story, seed), promised = Set<(Build, Duration)>(), planned_for = (0, 0)
+  while run.advance() is some(news) {
+    if news.any(item => item is :changed(_)) { promised.clear() }
+    registry = run.cluster.registry
+    editions = (registry.catalog.edition, registry.census.edition)
+    if editions != planned_for { promised.extend(printed_dates(story, run)) }
+    planned_for = editions
+    for (build, date) in promised {
+      if run.now < date {
+        expect has_work(run, build) and not registry.removable.has(build)
+      }
+    }
+  }
+}
+
+// Plays a scenario, in which none of these workflows may sleep on its counted build from `from` on.
+fn check_never_asleep(text: Str, seed: Int, counted: [Entry], from: Duration) {
+  var run = Simulation.new(scenario.parse(text), seed)
+  while run.advance() is not none {
+    if run.now < from { continue }
+    for router in run.cluster.routers {
+      for entry in counted {
+        owned = router.ledger.workflows.get(entry.id) else continue
+        expect owned.home != entry.build or owned.wakes_at <= run.now
+      }
+    }
+  }
+}
+
+// Rule 10. The same seed replays the history for each line, with just that line's declaration.
+test "each workflow is in one line, whose declaration soon ends its sleeps on that build" (
+  seed: Int,
+) {
+  set_time_limit(120s)
+  var rng = random.new(seed)
+  history = draw_history(edit rng, "none")
+  minute = rng.between(360, 540)
+  story = scenario.parse("{history}\nend {minute}m")
+  var run = Simulation.new(story, seed)
+  while run.advance() is not none {}
+
+  printed = report.builds(story, run, 0, has_plan: true)
+  latest = run.cluster.registry.catalog
+  for counted in run.cluster.registry.census.by_build().first_items(latest.current) {
+    lines = advice.lines(counted, latest, run.now)
+    expect lines.sum(line => line.workflows) == counted.size
+    for line in lines {
+      members =
+        counted.filter(entry => advice.lines([entry], latest, run.now)[0].builds == line.builds)
+      authors = line.builds.map(build => "v{build}").join(", ")
+      command = if authors.is_empty() {
+        "already declared"
+      } else {
+        "declare v4 continues {authors}"
+      }
+
+      expect printed.contains("\n  {members.size.with_noun("workflow")}: {command}\n")
+
+      cue = if authors.is_empty() { "" } else { "at {minute}m {command}" }
+      check_never_asleep("{history}\n{cue}\nend {minute + 360}m", seed, members, run.now + 10m)
+    }
+  }
+}
