@@ -16,9 +16,9 @@ fn draw_history(edit rng: random.Rng, faults: Str) -> Text {
     routers {rng.between(1, 3)}
     machines {rng.between(1, 4)}
     build v0
-    workflow receipt: sleep {rng.below(180)}m
+    workflow receipt: sleep {rng.below(600)}m
     workflow invoice: child receipt, sleep {rng.below(90)}m, child receipt
-    workflow trial: sleep {rng.below(240)}m, child invoice, sleep {rng.between(100, 300)}m, sleep 1h
+    workflow trial: sleep 1h, sleep {rng.below(480)}m, child invoice, sleep {rng.below(300)}m
     at 0m faults {faults}
     """
   for build in 1..=4 {
@@ -57,7 +57,7 @@ test "a build has work, and isn't removable, until each date that a plan gave it
   set_time_limit(120s)
   var rng = random.new(seed)
   faults = if rng.chance(0.7) { storm } else { "none" }
-  story = scenario.parse("{draw_history(edit rng, faults)}\nend 20h")
+  story = scenario.parse("{draw_history(edit rng, faults)}\nend 30h")
   var run = Simulation.new(story, seed), promised = Set<(Build, Duration)>(), planned_for = (0, 0)
   while run.advance() is some(news) {
     if news.any(item => item is :changed(_)) { promised.clear() }
