@@ -154,6 +154,11 @@ These hold for single functions:
   Any other machine keeps its assignment, even if the registry has crashed, or gets the current
   build if its own is removable. A worker keeps an assignment unless it has a newer one, and a tick
   leaves it on the build that it has kept.
+- **Rule 9.** Where a plan takes it that a workflow can't move, the routers' own rule wouldn't move
+  it either, given the registry's catalog. The dates themselves are only tested.
+- **Rule 10.** Each of a build's workflows is in exactly one of its lines, which names just the
+  undeclared builds that it needs, and each line's count is right. Joining lines names each of their
+  builds once, and no other. Printing them, and what declaring them does, are only tested.
 - **Limits.** No scenario that's accepted has more than 1,000 routers or 10,000 machines.
 
 ## What's only tested
@@ -180,6 +185,13 @@ progress is only tested, and so are the other things here.
   That includes requests made while the registry is down.
 - **Rule 8's numbers.** After every event of a storm, the printed rows for starting, finished and
   live match the auditor's history (src/report.tests).
+- **Rule 9.** A plan's dates match a slow model that follows every descendant (src/forecast.tests).
+  In storms drawn from a seed, a build still has work, and isn't removable, until each date that was
+  printed for it (src/plan_audit.tests).
+- **Rule 10's promise.** Scenarios drawn from a seed are replayed with each line's declaration, and
+  from ten minutes later none of its workflows sleeps on that build (src/plan_audit.tests).
+- **Rule 11.** Each example of a plan in src/main.tests is also run without `--plan`. So is
+  test/plans.sh, which plans for 100,000 sleepers with trillions of descendants each.
 - **Reading scenarios and printing reports.** A census's dates and the timeline's outages are
   checked against what really happened (src/report.tests). test/compatible.sh runs two years of
   builds that each continue all the earlier ones. test/daily.sh runs 60 daily deploys and 100,000

@@ -1,5 +1,5 @@
 // The declarations that would let the current build take over an old build's workflows.
-import ./catalog { Build, Catalog }
+import ./catalog { Build, Catalog, Declaration }
 import ./census { Entry }
 
 // A workflow that wakes this soon could run a step before its router hears of a declaration.
@@ -15,14 +15,31 @@ fn could_run_first(entry: Entry, now: Duration) -> Bool {
   }
 }
 
+// Whether `build` started a workflow, had run one of its steps, or could run one within the hour.
+spec fn is_or_may_be_author(build: Build, entry: Entry, now: Duration) -> Bool {
+  build == entry.started_by
+    or entry.continued_by.has(build)
+    or (build == entry.build and not (entry.state is :asleep(until) and until > now + 1h))
+}
+
 // The builds that the current one has yet to be declared to continue, in deploy order.
 fn undeclared(entry: Entry, catalog: Catalog, now: Duration) -> List<Build> {
+  claim every author: Build {
+    result.has(author)
+      == (is_or_may_be_author(author, entry, now)
+        and author != catalog.current
+        and not catalog.declared.has(Declaration { build: catalog.current, author }))
+  }
+
   var authors = entry.authors()
   if could_run_first(entry, now) { authors.push(entry.build) }
   in_deploy_order(authors.filter(author => not catalog.can_continue(catalog.current, [author])))
 }
 
 fn in_deploy_order(take builds: List<Build>) -> List<Build> {
+  claim every build: Build { result.has(build) == (old builds).has(build) }
+  claim every at in 1..result.size { result[at - 1] < result[at] }
+
   builds.sort()
   builds.dedup()
   builds
@@ -30,8 +47,30 @@ fn in_deploy_order(take builds: List<Build>) -> List<Build> {
 
 // A line for each list that any of these workflows needs, beginning with the commonest.
 pub fn lines(counted: [Entry], catalog: Catalog, now: Duration) -> List<Line> {
+  // Rule 10: each workflow is in exactly one line.
+  claim every entry in counted {
+    any line in result { line.builds == undeclared(entry, catalog, now) }
+  }
+
+  claim every line in result {
+    line.workflows == counted.count(entry => undeclared(entry, catalog, now) == line.builds)
+  }
+
+  claim result.sum(line => line.workflows) == counted.size
+
   var counts = Map<List<Build>, Int>()
-  for entry in counted { counts.increment(undeclared(entry, catalog, now)) }
+  for at, entry in counted {
+    invariant every builds: List<Build> {
+      (counts.get(builds) else 0)
+        == counted[..at].count(seen => undeclared(seen, catalog, now) == builds)
+    }
+
+    invariant every seen in counted[..at] { counts.has(undeclared(seen, catalog, now)) }
+    invariant counts.values().sum() == at
+
+    counts.increment(undeclared(entry, catalog, now))
+  }
+
   counts
     .map((builds, workflows) => Line { builds, workflows })
     .sorted_by(line => (-line.workflows, line.builds[..]))
@@ -39,5 +78,11 @@ pub fn lines(counted: [Entry], catalog: Catalog, now: Duration) -> List<Line> {
 
 // The one list that does for all of these lines.
 pub fn joined(all_lines: [Line]) -> List<Build> {
+  claim every build: Build {
+    result.has(build) == any line in all_lines { line.builds.has(build) }
+  }
+
+  claim every at in 1..result.size { result[at - 1] < result[at] }
+
   in_deploy_order(all_lines.flat_map(line => line.builds))
 }

@@ -57,6 +57,13 @@ fn possible_moves(registry: Registry, build: Build, authors: [Build]) -> Moves {
 
 // Unlike Catalog.best_home, this counts closed builds, since a router may not have heard of that.
 fn could_move(registry: Registry, from: Build, authors: [Build]) -> Bool {
+  claim result == any newer in from + 1..=registry.catalog.current {
+    not registry.removable.has(newer) and registry.catalog.can_continue(newer, authors)
+  }
+
+  // Rule 9 depends on this: a router with this catalog makes no move that the forecast rules out.
+  claim result or registry.catalog.best_home(from, authors) == from
+
   for newer in from + 1..=registry.catalog.current {
     if not registry.removable.has(newer) and registry.catalog.can_continue(newer, authors) {
       return true
