@@ -2,7 +2,11 @@
 
 ## Open questions about the spec
 
-None.
+- **What should become of a request that names a removable build?** Starting it there would break
+  rule 2, and starting it elsewhere would run code that the customer hasn't tested. So for now it
+  stays unanswered, and the customers repeat it for good. Nothing keeps an empty build for requests
+  that are yet to come, so this can befall the later ones of `start … on v1 over 36h`. Should such a
+  request be refused, or should engineers be able to hold a build open?
 
 ## Rules that must always hold
 
@@ -15,8 +19,8 @@ None.
 5. Machines are divided by backlog: none is given out twice, and no build with work waiting goes
    without one while there are enough to go round.
 6. Once the faults stop, every workflow finishes, and every old build becomes removable.
-7. With no faults and no node down, a request made a minute or more after a deploy never starts on
-   an older build.
+7. With no faults and no node down, a request without `on` that's made a minute or more after a
+   deploy never starts on an older build, whatever other requests name.
 8. Every workflow whose start has been made is in exactly one of the totals' rows for starting,
    finished and live.
 9. Unless more is deployed or declared, a build never becomes removable before its plan's date,
@@ -25,6 +29,7 @@ None.
     no node down and no later deploy, if that line's declaration is made at the report's time, then
     from ten minutes later the workflow never sleeps on that build.
 11. A plan changes nothing: without its lines, the output is exactly what it is without `--plan`.
+12. A request with `on` never starts on any build but the one that it names.
 
 ## Other rules that a user would notice
 
@@ -52,8 +57,15 @@ None.
 - Workflows never move to an older build, or to a closed or removable one. Such a declaration is
   accepted, and changes nothing.
 - The current build is never removable.
-- A request has no build until a router accepts it, and then gets the newest that router knows of.
-  Routers accept requests while the registry is down.
+- A request has no build until a router accepts it, and then gets the one that it names, or else
+  the newest that router knows of. Routers accept requests while the registry is down.
+- A router doesn't reply to a new request for a build that it hasn't heard of, or knows is closed.
+  It always replies to a repeat of one that it has accepted.
+- A closed build that isn't yet removable takes requests again once the registry hears that one is
+  waiting. With no faults, that request is answered in about a quarter of an hour at most. The build
+  stays closed to other builds' workflows, and takes two more empty censuses to remove.
+- An unanswered request doesn't otherwise keep a build. One that has been waiting for a deploy never
+  starts if that build is replaced, and becomes removable, before the request is next repeated.
 - A router that was down at a deploy may hear of it late: at the registry's next round, up to 5
   minutes after it's back.
 - A parent doesn't wait for its child. A child's kind has to be defined above its parent's.
