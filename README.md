@@ -76,6 +76,8 @@ lines go in order of time. `#` begins a comment. Only `build` and `end` are requ
     at 0d start 40 renewal over 36h    # all at once, without `over`
     at 1d deploy v2
     at 2d deploy v3 continues v2
+    at 2d start 5 renewal on v1        # on that build, and not the newest
+    at 2d start 9 invoice on v2 over 6h
     at 3d declare v3 continues v1, v2
     at 4d crash router 2 for 3h        # or `machine 5`, or `registry`
     at 5d faults none

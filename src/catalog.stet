@@ -31,6 +31,11 @@ pub fn Catalog.can_continue(self, build: Build, authors: [Build]) -> Bool {
   authors.all(author => author == build or @declared.has(Declaration { build, author }))
 }
 
+// Whether a customer's workflow may start on `build`. A closed one could be removable already.
+pub fn Catalog.takes_requests(self, build: Build) -> Bool {
+  build <= @current and not @closed.has(build)
+}
+
 // The build that a workflow now on `home` belongs on: the newest open one that can continue it.
 pub fn Catalog.best_home(self, home: Build, authors: [Build]) -> Build {
   claim result == home

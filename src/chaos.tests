@@ -7,7 +7,7 @@ import ./cluster { Cluster }
 import ./machine_audit { MachineAudit }
 import ./message { Envelope, Node }
 import ./network { Ticket }
-import ./workflow { Kind, Program }
+import ./workflow { Kind, Program, Request }
 
 // Short lives and many children, so that builds often empty while a start is on its way.
 const programs: List<Program> = [
@@ -57,7 +57,7 @@ fn Game.crash(edit self, node: Node) {
 fn Game.request(edit self) {
   kind = @rng.below(programs.size)
   @requests.push(kind)
-  @cluster.request(kind)
+  @cluster.request(Request { kind })
 }
 
 fn Game.any_of(edit self, nodes: [Node]) -> Node { nodes[@rng.below(nodes.size)] }

@@ -11,7 +11,7 @@ import ./network { Network, Ticket }
 import ./registry { Registry }
 import ./router { Router, RouterCount, owner, owner_of }
 import ./worker { Job, Worker }
-import ./workflow { Id, Kind, Program, Start, Task }
+import ./workflow { Id, Program, Request, Start, Task }
 
 pub type Cluster {
   pub readonly programs: List<Program>,
@@ -148,7 +148,7 @@ pub fn Cluster.declare(edit self, declaration: Declaration) { @registry.declare(
 // The registry sends its catalog to the routers now, without waiting for its next tick.
 pub fn Cluster.announce(edit self) { @network.send(@registry.announce()) }
 
-pub fn Cluster.request(edit self, kind: Kind) { @network.send([@customers.request(kind)]) }
+pub fn Cluster.request(edit self, request: Request) { @network.send([@customers.request(request)]) }
 
 // The message stays in flight, and can arrive again, until it's discarded.
 pub fn Cluster.deliver(edit self, ticket: Ticket, now: Duration) {

@@ -2,13 +2,13 @@
 import ./catalog { Build, Catalog, Declaration }
 import ./census { Tally }
 import ./fleet { Backlog }
-import ./workflow { Id, Kind, Start, StepResult, Task }
+import ./workflow { Id, Request, Start, StepResult, Task }
 
 pub type Node = customers | registry | router(Size) | machine(Size)
 
 pub type Message =
   // Customers ask a router for a workflow, until it accepts.
-  | request(number: Size, Kind)
+  | request(number: Size, Request)
   | accepted(number: Size)
   // A router hands a start to the workflow's owner, along with its catalog, until that's
   // acknowledged.

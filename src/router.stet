@@ -4,7 +4,7 @@ import ./catalog { Build, Catalog, Declaration }
 import ./fleet { Backlog }
 import ./ledger { Ledger }
 import ./message { Envelope, Message }
-import ./workflow { Id, Kind, Start, StepResult, Task }
+import ./workflow { Id, Request, Start, StepResult, Task }
 
 pub type RouterCount = Size where it >= 1
 
@@ -141,7 +141,7 @@ pub fn Router.receive(edit self, message: Message, now: Duration) -> List<Envelo
   }
 
   match message {
-    :request(number, kind) => @on_request(number, kind)
+    :request(number, request) => @on_request(number, request)
     :start(sender, start, catalog) => @on_start(sender, start, catalog, now)
     :started(id) => {
       @ledger.acknowledge(id)
@@ -181,9 +181,11 @@ fn Router.hand_over(self, start: Start) -> Envelope {
   }
 }
 
-fn Router.on_request(edit self, number: Size, kind: Kind) -> List<Envelope> {
+// A repeat gets its reply whatever has become of its build, since the first may have been lost.
+fn Router.on_request(edit self, number: Size, request: Request) -> List<Envelope> {
   reply = Envelope { to: :customers, message: :accepted(number) }
-  start = @ledger.accept(number, kind) else return [reply]
+  if @ledger.has_accepted(number) { return [reply] }
+  start = @ledger.accept(number, request) else return []
   [reply, @hand_over(start)]
 }
 

@@ -10,7 +10,8 @@ fn second_edition() -> Frozen<Catalog> {
 // Router 0 of two, which has accepted workflow 1. That belongs to router 1.
 fn sender_and_start() -> (Router, Message) {
   var sender = Router.new(0, 2)
-  [_, start] = sender.receive(:request(1, 0), 0s) else panic("a reply and a start")
+  [_, start] =
+    sender.receive(:request(1, Request { kind: 0 }), 0s) else panic("a reply and a start")
   expect start.to == :router(1)
   (sender, start.message)
 }
@@ -53,6 +54,34 @@ test "a start from a later edition is admitted after the tally, and keeps its bu
   _ = receiver.receive(sender.resent()[0], 0s)
   expect receiver.ledger.catalog.edition == 1 and receiver.ledger.workflows[[1]].home == 0
   expect sender.ledger.tally.entries.size == 1 and receiver.ledger.tally.entries.is_empty()
+}
+
+fn request_on(build: Build) -> Message { :request(1, Request { kind: 0, build }) }
+
+fn with_build_0_closed() -> Frozen<Catalog> {
+  var catalog = second_edition().value
+  catalog.close(0)
+  Frozen.of(catalog)
+}
+
+test "a request for a build gets no reply until the router has heard of it" {
+  var router = Router.new(0, 2)
+  expect router.receive(request_on(1), 0s).is_empty() and router.resent().is_empty()
+  _ = router.receive(:edition(second_edition()), 0s)
+  expect router.receive(request_on(1), 0s).size == 2 and router.ledger.starts[[1]].build == 1
+}
+
+test "a request for a closed build gets no reply" {
+  var router = Router.new(0, 2)
+  _ = router.receive(:edition(with_build_0_closed()), 0s)
+  expect router.receive(request_on(0), 0s).is_empty() and router.resent().is_empty()
+}
+
+test "a repeat is answered, though its build has closed since it was accepted" {
+  var router = Router.new(0, 2)
+  _ = router.receive(request_on(0), 0s)
+  _ = router.receive(:edition(with_build_0_closed()), 0s)
+  expect router.receive(request_on(0), 0s) == [Envelope { to: :customers, message: :accepted(1) }]
 }
 
 test "a step goes to a machine on its build, and again at once after a crash" {

@@ -3,7 +3,7 @@ import ./catalog { Build }
 import ./message { Node }
 import ./router { RouterCount }
 import ./words { Mistake, Percent, Words }
-import ./workflow { Action, Kind, Program }
+import ./workflow { Action, Kind, Program, Request }
 
 const max_routers = 1000
 const max_machines = 10_000
@@ -24,7 +24,7 @@ pub data Change { is_deploy: Bool, build: Build, continues: List<Build> }
 
 pub type Command =
   | change(Change)
-  | start(count: Size, Kind, over: Duration)
+  | start(count: Size, Request, over: Duration)
   | crash(Node, length: Duration)
   | faults(Faults)
   | report
@@ -156,7 +156,8 @@ fn Draft.read_command(edit self, edit words: Words) -> Command {
   } else if words.skip("start") {
     count = words.number()
     kind = @read_kind(edit words)
-    :start(count, kind, if words.skip("over") { words.duration() } else { 0s })
+    build: Build? = if words.skip("on") { @read_build(edit words) } else { none }
+    :start(count, Request { kind, build }, if words.skip("over") { words.duration() } else { 0s })
   } else if words.skip("crash") {
     node = @read_node(edit words)
     words.keyword("for")

@@ -10,6 +10,7 @@ const every_kind_of_line = """
   at 1d deploy v2
   at 2d deploy v3 continues v1, v2
   at 2d declare v2 continues v1
+  at 2d start 5 ping on v2 over 2h
   at 3d crash router 2 for 1h
   at 3d faults none
   at 4d report
@@ -21,14 +22,15 @@ test "every kind of line is read" {
   expect scenario.routers == 2 and scenario.machines == 5 and scenario.end == 120h
   expect scenario.builds == ["v1", "v2", "v3"]
   expect scenario.programs.map(program => program.actions) == [[], [:work, :sleep(48h), :child(0)]]
-  expect scenario.cues.map(cue => cue.at / 24h) == [0, 0, 1, 2, 2, 3, 3, 4]
+  expect scenario.cues.map(cue => cue.at / 24h) == [0, 0, 1, 2, 2, 2, 3, 3, 4]
   crashes = Crashes { average_gap: 12h, length: 20m }
   expect scenario.cues.map(cue => cue.command) == [
     :faults(Faults { delay: 30s, lose: 5, repeat: 2, stall: 1, stall_for: 6h, crashes }),
-    :start(10, 1, 1h),
+    :start(10, Request { kind: 1 }, 1h),
     :change(Change { is_deploy: true, build: 1, continues: [] }),
     :change(Change { is_deploy: true, build: 2, continues: [0, 1] }),
     :change(Change { is_deploy: false, build: 1, continues: [0] }),
+    :start(5, Request { kind: 0, build: 1 }, 2h),
     :crash(:router(1), 1h),
     :faults(Faults {}),
     :report,
@@ -60,6 +62,18 @@ test complaint {
   "at 1d crash router 4 for 1h"        => "2: there's no router 4"
   "at 1d crash machine 0 for 1h"       => "2: there's no machine 0"
   "at 1d faults crash every 0s for 1h" => "2: there has to be some time between crashes"
+}
+
+fn start_complaint(rest: Str) -> Text { complaint("workflow w\nat 0s start 1 w {rest}\nend 1d") }
+
+test start_complaint {
+  "on v1"                  => "nothing"
+  "on v1 over 1h"          => "nothing"
+  "on v2\nat 0s deploy v2" => "3: expected a build that's been deployed, but found `v2`"
+  "on"                     => "3: expected a build that's been deployed, but found the end of the line"
+  "on over 1h"             => "3: expected a build that's been deployed, but found `over`"
+  "on v1 on v1"            => "3: expected the end of the line, but found `on`"
+  "over 1h on v1"          => "3: expected the end of the line, but found `on`"
 }
 
 test "the first build has to be named" { expect parse("end 1d") fails BadScenario { line: 1, .. } }

@@ -6,7 +6,7 @@ import ./message { Node }
 import ./network { Ticket }
 import ./scenario { Change, Command, Crashes, Faults, Scenario }
 import ./words { Percent }
-import ./workflow { Kind }
+import ./workflow { Request }
 
 fn tick_period(node: Node) -> Duration {
   if node is :machine(_) { 1m } else { 5m }
@@ -14,7 +14,7 @@ fn tick_period(node: Node) -> Duration {
 
 type Event =
   | cue(Command)
-  | request(Kind, left: Size, gap: Duration)
+  | request(Request, left: Size, gap: Duration)
   | tick(Node)
   | arrive(Ticket, is_last_copy: Bool)
   | random_crash(Crashes, faults_changed: Int)
@@ -84,7 +84,7 @@ pub fn Simulation.advance(edit self) -> List<News>? {
   first_new = @cluster.network.next_ticket
   match next.event {
     :cue(command) => @obey(command)
-    :request(kind, left, gap) => @request(kind, left, gap)
+    :request(request, left, gap) => @request(request, left, gap)
     :tick(node) => @tick(node)
     :arrive(ticket, is_last_copy) => @arrive(ticket, is_last_copy)
     :random_crash(crashes, faults_changed) => if faults_changed == @faults_changed {
@@ -116,7 +116,7 @@ fn Simulation.obey(edit self, command: Command) {
       @held_changes.push_back(change)
       @apply_changes()
     }
-    :start(count, kind, over) => if count > 0 { @request(kind, count, over / count) }
+    :start(count, request, over) => if count > 0 { @request(request, count, over / count) }
     :crash(node, length) => @crash(node, length, is_scripted: true)
     :faults(faults) => {
       @faults = faults
@@ -140,9 +140,9 @@ fn Simulation.apply_changes(edit self) {
   }
 }
 
-fn Simulation.request(edit self, kind: Kind, left: Size, gap: Duration) {
-  @cluster.request(kind)
-  if left > 1 { @schedule(gap, :request(kind, left - 1, gap)) }
+fn Simulation.request(edit self, request: Request, left: Size, gap: Duration) {
+  @cluster.request(request)
+  if left > 1 { @schedule(gap, :request(request, left - 1, gap)) }
 }
 
 fn Simulation.tick(edit self, node: Node) {

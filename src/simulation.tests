@@ -1,4 +1,5 @@
 import ./audit { Audit }
+import ./workflow { Kind }
 
 data Played { simulation: Simulation, news: List<(Duration, News)> }
 

@@ -16,6 +16,9 @@ pub data Program { name: Text, actions: List<Action> }
 
 pub fn Program.action_at(self, step: Size) -> Action { @actions.get(step) else :finish }
 
+// What a customer asks for. With no build named, it gets the newest.
+pub data Request { kind: Kind, build: Build? = none }
+
 // A workflow that has been given a build, and is on its way to the router that will own it.
 pub data Start { id: Id, kind: Kind, build: Build }
 
