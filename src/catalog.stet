@@ -17,6 +17,7 @@ pub type Catalog {
   pub readonly current: Build = 0,  // the newest build, which gets the customers' new workflows
   pub readonly declared: Frozen<Set<Declaration>> = Frozen.of(Set()),  // shared between editions
   pub readonly closed: Set<Build> = Set(),  // No workflow may move to these.
+  pub readonly reprieved: Set<Build> = Set(),  // closed, but taking requests that name them
 }
   claim every build in @closed { build < @current }
 
@@ -31,9 +32,14 @@ pub fn Catalog.can_continue(self, build: Build, authors: [Build]) -> Bool {
   authors.all(author => author == build or @declared.has(Declaration { build, author }))
 }
 
-// Whether a customer's workflow may start on `build`. A closed one could be removable already.
+// Whether `build` is closed to requests as well as to moves. If so, it could be removable already.
+pub fn Catalog.is_sealed(self, build: Build) -> Bool {
+  @closed.has(build) and not @reprieved.has(build)
+}
+
+// Whether a customer's workflow may start on `build`.
 pub fn Catalog.takes_requests(self, build: Build) -> Bool {
-  build <= @current and not @closed.has(build)
+  build <= @current and not @is_sealed(build)
 }
 
 // The build that a workflow now on `home` belongs on: the newest open one that can continue it.
@@ -67,6 +73,13 @@ pub fn Catalog.close(edit self, build: Build) {
   require build < @current
 
   @closed.add(build)
+  @reprieved.swap_remove(build)
+  @edition += 1
+}
+
+// Lets a closed build take requests, until it's closed again.
+pub fn Catalog.reprieve(edit self, build: Build) {
+  @reprieved.add(build)
   @edition += 1
 }
 

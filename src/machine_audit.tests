@@ -33,7 +33,7 @@ pub fn MachineAudit.crashed(edit self, node: Node) {
 
 pub fn MachineAudit.delivered(edit self, envelope: Envelope, replies: [Envelope], now: Duration) {
   match (envelope.to, envelope.message) {
-    (:registry, :backlog(router, backlog)) => {
+    (:registry, :backlog(router, backlog, _)) => {
       if @backlogs.all(
         heard => heard.router != router or heard.backlog.sent_at <= backlog.sent_at
       ) {
@@ -65,7 +65,7 @@ pub fn MachineAudit.ticked(
     :customers => {}
     :registry => @check_plan(cluster, sent, now)
     :router(number) => {
-      [.., Envelope { to: :registry, message: :backlog(router, backlog) }] =
+      [.., Envelope { to: :registry, message: :backlog(router, backlog, _) }] =
         sent else panic("a router's tick ends with its backlog")
       expect router == number and backlog.sent_at == now
       expect backlog.demands.sorted_by(demand => demand.build)

@@ -800,6 +800,20 @@ test "a request for a removable build stays unanswered, and starts nowhere" with
   })
 }
 
+test "a build that closed as its first request arrived takes the later ones too" with scenarios {
+  with_tool(() => {
+    output = output_of("-v", [
+      "build v1",
+      "workflow w: sleep 1w",
+      "at 1h deploy v2",
+      "at 1h1m start 40 w on v1 over 36h",
+      "end 2d",
+    ])
+    expect output.contains(" 0d 01:00  v1 looks unused, and is closed")
+    expect output.contains("v1 is kept by 40 workflows:\n")
+  })
+}
+
 test "a cluster may have 1,000 routers and 10,000 machines, and no more" with scenarios {
   with_tool(() => {
     expect run_command("", input: "routers 1000\nmachines 10001\nbuild a\nend 1m\n")

@@ -23,9 +23,9 @@ pub type Message =
   // The registry sends each edition to each router, until it has that router's tally.
   | edition(Frozen<Catalog>)
   | tally(router: Size, edition: Int, Frozen<Tally>)
-  // Routers report their backlogs. The registry tells each machine which build to run, and the
-  // machine answers.
-  | backlog(router: Size, Backlog)
+  // Routers report their backlogs, and the sealed builds that customers have asked for. The
+  // registry tells each machine which build to run, and the machine answers.
+  | backlog(router: Size, Backlog, wanted: List<Build>)
   | assign(Build, sent_at: Duration)
   | alive(machine: Size)
 

@@ -2,7 +2,8 @@
 //
 // Removal takes two censuses. One that finds an old build empty only closes it, since a router may
 // have moved a workflow there since its tally. If a census of an edition in which the build is
-// closed finds it empty too, nothing can ever reach it again.
+// closed finds it empty too, nothing can ever reach it again. Until then, a request that names the
+// build gets it a reprieve, and the two censuses start over.
 import ./catalog { Build, Catalog, Declaration }
 import ./census { Census, Tally }
 import ./fleet { Fleet }
@@ -180,10 +181,22 @@ pub fn Registry.receive(edit self, message: Message, now: Duration) {
       @tallies[router] = tally
       if @tallies.all(answer => answer is not none) { @finish_census(now) }
     }
-    :backlog(router, backlog) => @fleet.hear_router(router, backlog, now)
+    :backlog(router, backlog, wanted) => {
+      @fleet.hear_router(router, backlog, now)
+      for build in wanted { @reprieve(build) }
+    }
     :alive(machine) => @fleet.hear_machine(machine, now)
     else => panic("that message isn't for the registry")
   }
+}
+
+// This takes a new edition, since routers that have taken their tallies may now start work there.
+fn Registry.reprieve(edit self, build: Build) {
+  if @removable.has(build) or not @catalog.is_sealed(build) { return }
+
+  var next = @catalog.value
+  next.reprieve(build)
+  @publish(next)
 }
 
 fn Registry.finish_census(edit self, now: Duration) {
@@ -197,7 +210,7 @@ fn Registry.finish_census(edit self, now: Duration) {
   var next = @catalog.value
   for build in 0..@catalog.current {
     if @census.mentions(build) { continue }
-    if @catalog.closed.has(build) { @removable.add(build) } else { next.close(build) }
+    if @catalog.is_sealed(build) { @removable.add(build) } else { next.close(build) }
   }
 
   if next.edition > @catalog.edition { @publish(next) }

@@ -46,6 +46,31 @@ test "a workflow that reached a build as it closed keeps it" {
   expect registry.removable.keys() == [0]
 }
 
+fn Registry.hear_wanted(edit self, build: Build) {
+  @receive(:backlog(0, Backlog { sent_at: 0s, demands: [] }, [build]), 0s)
+}
+
+test "a closed build that's wanted takes requests, and needs two more empty censuses" {
+  var registry = after_a_deploy()
+  registry.count([])
+  registry.hear(0, [])
+  registry.hear_wanted(0)
+  expect registry.catalog.takes_requests(0) and registry.catalog.closed.has(0)
+  expect registry.awaited().size == 2
+  registry.count([])
+  expect not registry.catalog.takes_requests(0) and registry.removable.is_empty()
+  registry.count([])
+  expect registry.removable.keys() == [0]
+}
+
+test "wanting a build that's open or removable changes nothing" {
+  var registry = after_a_deploy()
+  for _ in 0..each(0, 2) { registry.count([]) }
+  edition = registry.catalog.edition
+  registry.hear_wanted(0)
+  expect registry.catalog.edition == edition
+}
+
 test "a silent router holds the census up, and a late answer to an old edition doesn't count" {
   var registry = after_a_deploy()
   earlier = registry.catalog.edition
@@ -73,7 +98,7 @@ test "each machine is told its build on each tick" {
   var registry = after_a_deploy()
   registry.count([0])
   backlog = Backlog { sent_at: 0s, demands: [Demand { build: 0, steps: 1, since: 0s }] }
-  registry.receive(:backlog(1, backlog), 0s)
+  registry.receive(:backlog(1, backlog, []), 0s)
   for machine in 0..2 { registry.receive(:alive(machine), 0s) }
   expect registry.tick(5m) == [
     Envelope { to: :machine(0), message: :assign(0, 5m) },

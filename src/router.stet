@@ -16,6 +16,7 @@ pub type Router {
   // In memory
   agenda: Agenda,
   moves: Map<Size, Size> = Map(),  // how many times each machine is known to have changed build
+  wanted: Set<Build> = Set(),      // the sealed builds that requests have named since its last tick
 }
 
 pub fn Router.new(number: Size, routers: RouterCount) -> Router {
@@ -158,20 +159,22 @@ pub fn Router.receive(edit self, message: Message, now: Duration) -> List<Envelo
   }
 }
 
-// Sends each unacknowledged start again, and reports the backlog.
+// Sends each unacknowledged start again, and reports the backlog and the builds that are wanted.
 pub fn Router.tick(edit self, now: Duration) -> List<Envelope> {
   claim every sent in result { @vouches_for(sent.message) }
   claim every sent in result { @stands_behind(sent) }
 
   var out = @ledger.starts.map((_, start) => @hand_over(start))
   backlog = Backlog { sent_at: now, demands: @agenda.backlog(@ledger.workflows, now) }
-  out.push(Envelope { to: :registry, message: :backlog(@number, backlog) })
+  out.push(Envelope { to: :registry, message: :backlog(@number, backlog, @wanted.keys()) })
+  @wanted.clear()
   out
 }
 
 pub fn Router.crash(edit self) {
   @agenda = Agenda.of(@ledger.workflows)
   @moves.clear()
+  @wanted.clear()
 }
 
 fn Router.hand_over(self, start: Start) -> Envelope {
@@ -185,6 +188,7 @@ fn Router.hand_over(self, start: Start) -> Envelope {
 fn Router.on_request(edit self, number: Size, request: Request) -> List<Envelope> {
   reply = Envelope { to: :customers, message: :accepted(number) }
   if @ledger.has_accepted(number) { return [reply] }
+  if request.build is some(named) and @ledger.catalog.is_sealed(named) { @wanted.add(named) }
   start = @ledger.accept(number, request) else return []
   [reply, @hand_over(start)]
 }

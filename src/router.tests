@@ -71,10 +71,22 @@ test "a request for a build gets no reply until the router has heard of it" {
   expect router.receive(request_on(1), 0s).size == 2 and router.ledger.starts[[1]].build == 1
 }
 
-test "a request for a closed build gets no reply" {
+fn Router.reported_wanted(edit self) -> List<Build> {
+  [.., Envelope { message: :backlog(_, _, builds), .. }] = @tick(0s) else panic("a backlog")
+  builds
+}
+
+test "a request for a closed build gets no reply until a reprieve, and is reported once" {
   var router = Router.new(0, 2)
   _ = router.receive(:edition(with_build_0_closed()), 0s)
   expect router.receive(request_on(0), 0s).is_empty() and router.resent().is_empty()
+  expect router.receive(request_on(0), 0s).is_empty()
+  expect router.reported_wanted() == [0] and router.reported_wanted().is_empty()
+
+  var next = router.ledger.catalog.value
+  next.reprieve(0)
+  _ = router.receive(:edition(Frozen.of(next)), 0s)
+  expect router.receive(request_on(0), 0s).size == 2 and router.ledger.starts[[1]].build == 0
 }
 
 test "a repeat is answered, though its build has closed since it was accepted" {
@@ -82,6 +94,7 @@ test "a repeat is answered, though its build has closed since it was accepted" {
   _ = router.receive(request_on(0), 0s)
   _ = router.receive(:edition(with_build_0_closed()), 0s)
   expect router.receive(request_on(0), 0s) == [Envelope { to: :customers, message: :accepted(1) }]
+  expect router.reported_wanted().is_empty()
 }
 
 test "a step goes to a machine on its build, and again at once after a crash" {
@@ -113,7 +126,7 @@ test "a step that's reported twice starts one child" {
 test "a router reports its backlog on each tick" {
   var router = with_a_workflow()
   backlog = Backlog { sent_at: 5m, demands: [Demand { build: 0, steps: 1, since: 0s }] }
-  expect router.tick(5m) == [Envelope { to: :registry, message: :backlog(1, backlog) }]
+  expect router.tick(5m) == [Envelope { to: :registry, message: :backlog(1, backlog, []) }]
 }
 
 test "a step whose result comes late leaves the backlog, even from the middle of its queue" {
@@ -124,5 +137,5 @@ test "a step whose result comes late leaves the backlog, even from the middle of
   _ = router.tick(5m)
   _ = router.receive(:done(StepResult { id: [1], step: 0, build: 0, action: :finish }), 6m)
   backlog = Backlog { sent_at: 10m, demands: [Demand { build: 0, steps: 1, since: 0s }] }
-  expect router.tick(10m) == [Envelope { to: :registry, message: :backlog(1, backlog) }]
+  expect router.tick(10m) == [Envelope { to: :registry, message: :backlog(1, backlog, []) }]
 }
