@@ -6,7 +6,7 @@ import ./census { Entry, State }
 import ./cluster { Cluster }
 import ./ledger { Ledger }
 import ./simulation { News, Simulation }
-import ./workflow { Id, Kind, Program }
+import ./workflow { Id, Kind, Program, Request }
 
 data History {
   kind: Kind,
@@ -214,10 +214,25 @@ pub fn Audit.check_totals(self, totals: Str) {
   ]
 }
 
-// Rules 4 and 6, once the cluster has had time to finish these requests.
-pub fn Audit.check_all_done(self, cluster: Cluster, requests: [Kind]) {
+// Rules 4, 6 and 12, once the cluster has had time to finish these requests. One may be left
+// unanswered only if it names a build that's removable or was never deployed.
+pub fn Audit.check_all_done(self, cluster: Cluster, requests: [Request]) {
   var expected = Map<Id, Int>()
-  for at, kind in requests { add_family(edit expected, cluster.programs, [at + 1], kind) }
+  for at, request in requests {
+    id: Id = [at + 1]
+    if cluster.customers.waiting.has(at + 1) {
+      expect request.build is some(named)
+        and (cluster.registry.removable.has(named) or named > cluster.registry.catalog.current)
+      continue
+    }
+
+    if request.build is some(named) {
+      expect @histories[id].started_by == named and @histories[id].ran_on[0] == named
+    }
+
+    add_family(edit expected, cluster.programs, id, request.kind)
+  }
+
   expect @histories.size == expected.size and cluster.finished() == expected.size
   for id, steps in expected {
     expect @histories[id].is_finished and @histories[id].ran_on.size == steps

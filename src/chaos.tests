@@ -2,12 +2,12 @@
 // arrive at any time, and audits every move.
 import random
 import ./audit { Audit }
-import ./catalog { Declaration }
+import ./catalog { Build, Declaration }
 import ./cluster { Cluster }
 import ./machine_audit { MachineAudit }
 import ./message { Envelope, Node }
 import ./network { Ticket }
-import ./workflow { Kind, Program, Request }
+import ./workflow { Program, Request }
 
 // Short lives and many children, so that builds often empty while a start is on its way.
 const programs: List<Program> = [
@@ -23,7 +23,8 @@ type Game {
   machine_audit: MachineAudit,
   rng: random.Rng,
   now: Duration = 0s,
-  requests: List<Kind> = [],
+  requests: List<Request> = [],
+  names_builds: Bool = false,
 }
 
 fn Game.new(seed: Int, most_machines: Size) -> Game {
@@ -56,8 +57,21 @@ fn Game.crash(edit self, node: Node) {
 
 fn Game.request(edit self) {
   kind = @rng.below(programs.size)
-  @requests.push(kind)
-  @cluster.request(Request { kind })
+  request = Request {
+    kind,
+    build: if @names_builds and @rng.chance(0.8) { @any_build() } else { none },
+  }
+
+  @requests.push(request)
+  @cluster.request(request)
+}
+
+// Often one that's about to be removable, and sometimes one that's yet to be deployed.
+fn Game.any_build(edit self) -> Build {
+  registry = @cluster.registry
+  closing = registry.catalog.closed.difference(registry.removable).keys()
+  if not closing.is_empty() and @rng.chance(0.7) { return closing[@rng.below(closing.size)] }
+  @rng.between(max(registry.catalog.current - 2, 0), registry.catalog.current + 1)
 }
 
 fn Game.any_of(edit self, nodes: [Node]) -> Node { nodes[@rng.below(nodes.size)] }
@@ -115,16 +129,20 @@ fn Game.play_fair(edit self) {
 }
 
 fn Game.is_over(self) -> Bool {
-  @cluster.customers.waiting.is_empty()
+  current = @cluster.registry.catalog.current
+  @cluster.customers.waiting.all((_, request) => request.build is some(named) and named != current)
     and @cluster.routers.all(router => {
       router.ledger.workflows.is_empty() and router.ledger.starts.is_empty()
     })
-    and @cluster.registry.removable.size == @cluster.registry.catalog.current
+    and @cluster.registry.removable.size == current
 }
 
 fn Game.play_out(edit self) {
   deadline = @now + 24h
   while not @is_over() and @now < deadline { @play_fair() }
+
+  // A request whose reply was lost can outlast its build, and is answered when it's next repeated.
+  if not @cluster.customers.waiting.is_empty() { @play_fair() }
   @audit.check_all_done(@cluster, @requests)
 }
 
@@ -132,6 +150,19 @@ test "the rules hold whatever the network does, and everything finishes once it 
   set_time_limit(120s)
   var game = Game.new(seed, most_machines: 3)
   for _ in 0..3000 { game.move_at_random() }
+  game.play_out()
+}
+
+test "the rules hold while requests name builds that are closing, gone or yet to come" (seed: Int) {
+  set_time_limit(120s)
+  var game = Game { ..Game.new(seed, most_machines: 3), names_builds: true }
+  for _ in 0..8 {
+    game.deploy()
+    for _ in 0..game.rng.below(3) { game.play_fair() }
+    for _ in 0..game.rng.below(3) { game.request() }
+    for _ in 0..300 { game.move_at_random() }
+  }
+
   game.play_out()
 }
 

@@ -30,6 +30,10 @@ fn draw_history(edit rng: random.Rng, faults: Str) -> Text {
         text.add("\nat {at}m declare v{build} continues v{author}")
       }
     }
+
+    if rng.chance(0.3) {
+      text.add("\nat {at}m start 2 invoice on v{rng.below(build)} over {rng.below(300)}m")
+    }
   }
 
   text

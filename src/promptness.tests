@@ -5,6 +5,7 @@ import ./catalog { Build }
 import ./cluster { Cluster }
 import ./scenario
 import ./simulation { Simulation }
+import ./workflow { Request }
 
 const storm = "delay 2m, lose 15%, repeat 15%, stall 5% for 3h, crash every 30m for 15m"
 
@@ -142,7 +143,7 @@ test "no outage of the registry or a machine sends one from waiting steps to an 
 
 // Deploys that come singly or close together, and may have to wait for the registry, among a steady
 // stream of requests. A storm comes first, and is well over by 2h.
-fn draw_deploys(seed: Int) -> Text {
+fn draw_deploys(seed: Int, names_builds: Bool = false) -> Text {
   var rng = random.new(seed), second = 2 * 3600
   var text = """
     routers {rng.between(1, 6)}
@@ -162,6 +163,10 @@ fn draw_deploys(seed: Int) -> Text {
     continues = if rng.chance(0.5) { " continues v{rng.below(build)}" } else { "" }
     text.add("\nat {second}s deploy v{build}{continues}")
     if rng.chance(0.3) { text.add("\nat {second}s declare v{build} continues v0") }
+    if names_builds {
+      named = rng.between(max(build - 2, 0), build)
+      text.add("\nat {second}s start 5 job on v{named} over {rng.below(30)}m")
+    }
   }
 
   "{text}\nend 5h1m"
@@ -194,4 +199,78 @@ test "a request starts on the build that was current a minute before, or a later
   }
 
   expect requested == 500 and unstarted.is_empty() and deployed_at.size == 8
+}
+
+// Rules 7 and 12
+test "that holds among requests that name a build, which start there and nowhere else" (seed: Int) {
+  set_time_limit(120s)
+  var run = Simulation.new(scenario.parse(draw_deploys(seed, names_builds: true)), seed)
+  var deployed_at = List<Duration>()
+  var allowed = List<(Build, Build)>()  // the oldest and newest build for each request
+  while run.advance() is some(news) {
+    for item in news {
+      if item is :changed(change) and change.is_deploy { deployed_at.push(run.now) }
+    }
+
+    customers = run.cluster.customers
+    if customers.requested > allowed.size {
+      allowed.push(
+        if customers.waiting[customers.requested].build is some(named) {
+          (named, named)
+        } else {
+          (deployed_at.count(at => at + 1m <= run.now), 8)
+        }
+      )
+    }
+
+    for router in run.cluster.routers {
+      for id, start in router.ledger.starts {
+        (oldest, newest) = allowed[id[0] - 1]
+        expect oldest <= start.build <= newest
+      }
+    }
+
+    // No request without `on` waits for those with it.
+    expect customers.waiting.count((_, request) => request.build is none) <= 1
+  }
+
+  expect allowed.size > 500
+}
+
+// The router reports that the build is wanted, the registry announces its reprieve, and the
+// customers ask again. The rest is for the messages.
+const time_to_answer = 5m + 5m + 5m + 1m
+
+// Each build is empty when it's replaced, so it closes just as the requests for it begin.
+fn draw_late_requests(seed: Int) -> Text {
+  var rng = random.new(seed)
+  var text = "routers {rng.between(1, 4)}\nbuild v0\nworkflow job: sleep {rng.below(120)}m"
+  for build in 1..=4 {
+    text.add("\nat {build}h deploy v{build}")
+    text.add("\nat {build}h{rng.below(200)}s start {rng.between(1, 6)} job on v{build - 1}")
+    text.add(" over {rng.below(240)}m")
+  }
+
+  "{text}\nend 12h"
+}
+
+test "a request for an old build is soon answered, unless that build is removable" (seed: Int) {
+  set_time_limit(120s)
+  var run = Simulation.new(scenario.parse(draw_late_requests(seed)), seed), audit = Audit.new()
+  var made_at = List<Duration>(), requests = List<Request>()
+  while run.advance() is some(news) {
+    audit.follow(run, news)
+    customers = run.cluster.customers
+    if customers.requested > requests.size {
+      made_at.push(run.now)
+      requests.push(customers.waiting[customers.requested])
+    }
+
+    for number, request in customers.waiting {
+      expect run.now <= made_at[number - 1] + time_to_answer
+        or (request.build is some(named) and run.cluster.registry.removable.has(named))
+    }
+  }
+
+  audit.check_all_done(run.cluster, requests)
 }

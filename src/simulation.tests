@@ -1,5 +1,4 @@
 import ./audit { Audit }
-import ./workflow { Kind }
 
 data Played { simulation: Simulation, news: List<(Duration, News)> }
 
@@ -35,7 +34,7 @@ test "the rules hold through a storm, and everything finishes after it" (seed: I
   var simulation = Simulation.new(scenario.parse(stormy), seed), audit = Audit.new()
   while simulation.advance() is some(news) { audit.follow(simulation, news) }
 
-  audit.check_all_done(simulation.cluster, List.filled(10, Kind(1)))
+  audit.check_all_done(simulation.cluster, List.filled(10, Request { kind: 1 }))
   traffic = simulation.traffic
   expect traffic.lost > 0 and traffic.repeated > 0 and traffic.crashes > 0
 }
