@@ -39,6 +39,8 @@ pub fn Catalog.is_sealed(self, build: Build) -> Bool {
 
 // Whether a customer's workflow may start on `build`.
 pub fn Catalog.takes_requests(self, build: Build) -> Bool {
+  claim result == (build <= @current and (not @closed.has(build) or @reprieved.has(build)))
+
   build <= @current and not @is_sealed(build)
 }
 

@@ -47,10 +47,12 @@ pub type Cluster {
     }
   }
   // Rule 2: no live workflow or unacknowledged start is on a removable build, and no router would
-  // give it a new request.
+  // give it a new request, even one that names it.
   claim every build in @registry.removable {
     every router in @routers {
-      router.ledger.is_clear_of(build) and router.ledger.catalog.current != build
+      router.ledger.is_clear_of(build)
+        and router.ledger.catalog.current != build
+        and not router.ledger.catalog.takes_requests(build)
     }
   }
   // So deleting every removable build strands nobody.

@@ -90,13 +90,16 @@ spec fn is_genuine(routers: [Router], number: Size, edition: Int, tally: Frozen<
     or (edition == ledger.catalog.edition and identical(tally, ledger.tally))
 }
 
-// This is the heart of it. While no tally of the latest edition has a closed build, the routers
-// that have taken theirs stay clear of it: no workflow moves to it, and they admit only each
-// other's starts. Once that's all of the routers, the build is removable, and stays empty for good.
+// This is the heart of it. While no tally of the latest edition has a sealed build, the routers
+// that have taken theirs stay clear of it: no workflow moves to it, they take no request for it,
+// and they admit only each other's starts. Once that's all of the routers, the build is removable,
+// and stays empty for good.
 spec fn empty_builds_stay_empty(registry: Registry, routers: [Router], network: Network) -> Bool {
   latest = registry.catalog.edition
   (every build in registry.catalog.closed {
-    if is_uncounted(routers, build, latest) { is_shunned(routers, network, build, latest) }
+    if registry.catalog.is_sealed(build) and is_uncounted(routers, build, latest) {
+      is_shunned(routers, network, build, latest)
+    }
   })
     and every build in registry.removable {
       is_shunned(routers, network, build, registry.census.edition)
@@ -122,7 +125,9 @@ proof fn removable_builds_are_empty(registry: Registry, routers: [Router], netwo
   require empty_builds_stay_empty(registry, routers, network)
   claim every build in registry.removable {
     every router in routers {
-      router.ledger.is_clear_of(build) and router.ledger.catalog.current != build
+      router.ledger.is_clear_of(build)
+        and router.ledger.catalog.current != build
+        and not router.ledger.catalog.takes_requests(build)
     }
   }
 

@@ -55,9 +55,9 @@ pub spec fn Ledger.is_clear_of(self, build: Build) -> Bool {
     and every _, start in @starts { start.build != build }
 }
 
-// Whether it knows that `build` is closed and is clear of it, once it has reached edition `since`.
+// Whether it knows that `build` is sealed and is clear of it, once it has reached edition `since`.
 pub spec fn Ledger.shuns(self, build: Build, since: Int) -> Bool {
-  @catalog.edition < since or (@catalog.closed.has(build) and @is_clear_of(build))
+  @catalog.edition < since or (@catalog.is_sealed(build) and @is_clear_of(build))
 }
 
 // Whether it has a workflow, either live or as an unacknowledged start.

@@ -40,14 +40,14 @@ pub spec fn Message.does_without(self, declaration: Declaration) -> Bool {
   }
 }
 
-// Whether a message from edition `since` or later says that `build` is closed, and starts nothing
+// Whether a message from edition `since` or later says that `build` is sealed, and starts nothing
 // on it.
 pub spec fn Message.shuns(self, build: Build, since: Int) -> Bool {
   match self {
     :start(_, start, catalog) => {
-      catalog.edition < since or (catalog.closed.has(build) and start.build != build)
+      catalog.edition < since or (catalog.is_sealed(build) and start.build != build)
     }
-    :edition(catalog) => catalog.edition < since or catalog.closed.has(build)
+    :edition(catalog) => catalog.edition < since or catalog.is_sealed(build)
     else => true
   }
 }

@@ -23,7 +23,7 @@ pub type Registry {
   pub readonly fleet: Fleet,
 }
   claim @census.edition <= @catalog.edition
-  claim every build in @removable { @catalog.closed.has(build) }
+  claim every build in @removable { @catalog.is_sealed(build) }
 
 // Whether this is `earlier` with the same catalog, or with a later one that nobody has answered.
 pub spec fn Registry.follows(self, earlier: Registry) -> Bool {
@@ -69,7 +69,8 @@ pub fn Registry.declare(edit self, declaration: Declaration) {
 // Tallies of different editions are never mixed, so a new edition starts the census again.
 fn Registry.publish(edit self, take next: Catalog) {
   proved require next.edition > @catalog.edition,
-    every build in @catalog.closed { next.closed.has(build) }
+    every build in @catalog.closed { next.closed.has(build) },
+    every build in @removable { next.is_sealed(build) }
 
   @catalog = Frozen.of(next)
   @tallies = no_tallies(@tallies.size)
@@ -154,7 +155,7 @@ pub fn Registry.receive(edit self, message: Message, now: Duration) {
       or identical(answer, (old self).tally_after(message, router))
   }
 
-  // Nothing becomes removable unless it was closed already, and is in no router's tally.
+  // Nothing becomes removable unless it was sealed already, and is in no router's tally.
   spec before = old self
   claim if @census.edition == before.census.edition {
     identical(@removable, before.removable)
@@ -162,7 +163,7 @@ pub fn Registry.receive(edit self, message: Message, now: Duration) {
     @census.edition == before.catalog.edition and every router in 0..before.tallies.size {
       before.tally_after(message, router) is some(tally) and every build in @removable {
         before.removable.has(build)
-          or (before.catalog.closed.has(build) and not tally.builds.has(build))
+          or (before.catalog.is_sealed(build) and not tally.builds.has(build))
       }
     }
   }
@@ -209,6 +210,11 @@ fn Registry.finish_census(edit self, now: Duration) {
 
   var next = @catalog.value
   for build in 0..@catalog.current {
+    invariant every gone in @removable { @catalog.is_sealed(gone) }
+    invariant every other: Build {
+      if @catalog.is_sealed(other) { next.is_sealed(other) }
+    }
+
     if @census.mentions(build) { continue }
     if @catalog.is_sealed(build) { @removable.add(build) } else { next.close(build) }
   }

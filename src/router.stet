@@ -118,7 +118,7 @@ pub fn Router.receive(edit self, message: Message, now: Duration) -> List<Envelo
     @ledger.catalog.edition > was and not message.is_no_later_than(@ledger.catalog.edition - 1)
   }
 
-  // A closed build that its tally left out stays out, unless a message breaks that rule first.
+  // A sealed build that its tally left out stays out, unless a message breaks that rule first.
   claim every build: Build {
     every since: Int {
       if (old @ledger).shuns(build, since)
@@ -184,8 +184,32 @@ fn Router.hand_over(self, start: Start) -> Envelope {
   }
 }
 
+// Rule 12: a new request starts on the build that it names, or else on the newest. If the named one
+// doesn't take requests, there's no reply and nothing is written.
+spec fn is_handled(
+  number: Size,
+  request: Request,
+  before: Ledger,
+  after: Ledger,
+  out: [Envelope],
+) -> Bool {
+  is_answered = any sent in out {
+    sent.to is :customers and sent.message is :accepted(answered) and answered == number
+  }
+
+  if before.journal.has_made([number]) { return is_answered and identical(after, before) }
+  if request.build is some(named) and not before.catalog.takes_requests(named) {
+    return out.is_empty() and identical(after, before)
+  }
+
+  build = request.build else before.catalog.current
+  is_answered and after.starts.get([number]) == Start { id: [number], kind: request.kind, build }
+}
+
 // A repeat gets its reply whatever has become of its build, since the first may have been lost.
 fn Router.on_request(edit self, number: Size, request: Request) -> List<Envelope> {
+  claim is_handled(number, request, old @ledger, @ledger, result)
+
   reply = Envelope { to: :customers, message: :accepted(number) }
   if @ledger.has_accepted(number) { return [reply] }
   if request.build is some(named) and @ledger.catalog.is_sealed(named) { @wanted.add(named) }
