@@ -62,8 +62,9 @@
 - A router doesn't reply to a new request for a build that it hasn't heard of, or knows is closed.
   It always replies to a repeat of one that it has accepted.
 - A closed build that isn't yet removable takes requests again once the registry hears that one is
-  waiting. With no faults, that request is answered in about a quarter of an hour at most. The build
-  stays closed to other builds' workflows, and takes two more empty censuses to remove.
+  waiting. With no faults and no node down, that request is answered in about a quarter of an hour
+  at most, unless the build becomes removable first. The build stays closed to other builds'
+  workflows, and takes two more empty censuses to remove.
 - An unanswered request doesn't otherwise keep a build. One that has been waiting for a deploy never
   starts if that build is replaced, and becomes removable, before the request is next repeated.
 - A router that was down at a deploy may hear of it late: at the registry's next round, up to 5

@@ -90,9 +90,18 @@ twice, even if the values agree.
 Each `faults` line replaces the one before. A message takes up to `delay` (1s by default), and one
 that stalls takes up to the stall's time longer. Random crashes come `every` so often on average.
 
-With no faults and no node down, a request made a minute or more after a deploy starts on that build
-or a later one. One made within that minute may get either build. Under faults, a router may hear of
-a deploy late. A deploy that waited for the registry counts from when the timeline shows it.
+With no faults and no node down, a request without `on` that's made a minute or more after a deploy
+starts on that build or a later one. One made within that minute may get either build. Under faults,
+a router may hear of a deploy late. A deploy that waited for the registry counts from when the
+timeline shows it.
+
+`on` names a build from a `build` or `deploy` line above, and comes before any `over`. Each request
+starts its workflow there, whatever is deployed meanwhile, and from then on it's an ordinary one. A
+router that hasn't heard of the build doesn't reply, and the customers keep asking.
+
+**A request for a removable build is never answered,** and shows under `requests unanswered`. An old
+build is kept by its workflows, and not by requests that are yet to come. So if it empties between
+two of them, it may be removable before the second.
 
 ## The rules that the nodes follow
 
@@ -107,7 +116,9 @@ a deploy late. A deploy that waited for the registry counts from when the timeli
   an edition, and together those are a census. A start passes only between routers on the same
   edition, so it can't slip between two tallies.
 - **Removing a build** takes two censuses. The first that finds an old build empty closes it, so
-  that no workflow can move there. If a later one finds it empty too, it's removable.
+  that no workflow can move there. If a later one finds it empty too, it's removable. A router takes
+  no request for a closed build, but reports it with its backlog. Unless the build is removable by
+  then, the registry reprieves it: it takes requests again, and the two censuses start over.
 
 src/cluster.stet joins the nodes, and src/simulation.stet plays the clock and the network. A crash
 loses a node's memory but not its disk, and a node handles each message in one atomic write.
@@ -123,8 +134,9 @@ each router has written, which exists only in proofs (src/journal.stet).
   declared able to continue the build that started the workflow and each one whose earlier step was
   recorded.
 - **Rule 2.** No live workflow or unacknowledged start is on a removable build, and no router would
-  give one a new request. Every live workflow is on a build that's declared able to continue it, and
-  that isn't removable. A machine can still be on a removable build (see NOTES.md).
+  give one a new request, even one that names it. Every live workflow is on a build that's declared
+  able to continue it, and that isn't removable. A machine can still be on a removable build (see
+  NOTES.md).
 - **Rule 3.** The last census has every workflow that's live or has an unacknowledged start, apart
   from those whose start a router made after taking its own tally.
 - **Rule 4.** A request stays with the customers until a router has made its start, and a recorded
@@ -161,6 +173,11 @@ These hold for single functions:
 - **Rule 10.** Each of a build's workflows is in exactly one of its lines, which names just the
   undeclared builds that it needs, and each line's count is right. Joining lines names each of their
   builds once, and no other. Printing them, and what declaring them does, are only tested.
+- **Rule 12.** A router makes a new request's start on the build that it names, or else on the
+  newest that it knows of, and replies. If it hasn't heard of the named build, or has it as closed
+  with no reprieve, it writes nothing and doesn't reply. It always replies to a repeat of one that
+  it has accepted. That the name gets from the scenario to the router, and that a reprieve comes,
+  are only tested.
 - **Limits.** No scenario that's accepted has more than 1,000 routers or 10,000 machines.
 
 ## What's only tested
@@ -183,8 +200,8 @@ progress is only tested, and so are the other things here.
   messages keep arriving. With no other faults, an outage of the registry or a machine sends no
   machine from waiting steps to an idle build.
 - **Rule 7.** In scenarios drawn from a seed (src/promptness.tests), once the faults have stopped,
-  each request starts on the build that was current a minute before it was made, or a later one.
-  That includes requests made while the registry is down.
+  each request without `on` starts on the build that was current a minute before it was made, or a
+  later one. That includes requests made while the registry is down, and among others with `on`.
 - **Rule 8's numbers.** After every event of a storm, the printed rows for starting, finished and
   live match the auditor's history (src/report.tests).
 - **Rule 9.** A plan's dates match a slow model that follows every descendant (src/forecast.tests).
@@ -194,6 +211,10 @@ progress is only tested, and so are the other things here.
   from ten minutes later none of its workflows sleeps on that build (src/plan_audit.tests).
 - **Rule 11.** Each example of a plan in src/main.tests is also run without `--plan`. So is
   test/plans.sh, which plans for 100,000 sleepers with trillions of descendants each.
+- **Rule 12, from end to end.** Under the hostile network (src/chaos.tests), each request with `on`
+  starts and runs its first step on that build. It's left unanswered only if the build is removable
+  or never deployed. With no faults, one for an old build is answered within 16 minutes, unless that
+  is removable by then (src/promptness.tests). test/named.sh sends 100,000 to a closed build.
 - **Reading scenarios and printing reports.** A census's dates and the timeline's outages are
   checked against what really happened (src/report.tests). test/compatible.sh runs two years of
   builds that each continue all the earlier ones. test/daily.sh runs 60 daily deploys and 100,000
