@@ -5,8 +5,8 @@
 - **What should become of a request that names a removable build?** Starting it there would break
   rule 2, and starting it elsewhere would run code that the customer hasn't tested. So for now it
   stays unanswered, and the customers repeat it for good. Nothing keeps an empty build for requests
-  that are yet to come, so this can befall the later ones of `start … on v1 over 36h`. Should such a
-  request be refused, or should engineers be able to hold a build open?
+  that are yet to come, so this can befall the later ones of `start … on v1 over 36h`. Should such
+  a request be refused, or should engineers be able to hold a build open?
 
 ## Rules that must always hold
 
