@@ -100,8 +100,9 @@ starts its workflow there, whatever is deployed meanwhile, and from then on it's
 router that hasn't heard of the build doesn't reply, and the customers keep asking.
 
 **A request for a removable build is never answered,** and shows under `requests unanswered`. An old
-build is kept by its workflows, and not by requests that are yet to come. So if it empties between
-two of them, it may be removable before the second.
+build is kept by its workflows, and not by requests that are unanswered or yet to come. So if it
+empties between two of them, it may be removable before the second. It may even become removable
+while a request for it is waiting.
 
 ## The rules that the nodes follow
 
@@ -125,59 +126,66 @@ loses a node's memory but not its disk, and a node handles each message in one a
 
 ## What's proved
 
-The rules are numbered as in NOTES.md. These hold for any number of routers and machines, any order
-of deliveries, losses, repeats and crashes, and any clocks (src/cluster.stet and src/ledger.stet,
-with the argument in src/cluster_proof.stet). They speak of the past through a journal of all that
-each router has written, which exists only in proofs (src/journal.stet).
+The rules are numbered as in NOTES.md. The proofs cover the nodes and parts of a plan. Reading a
+scenario, passing its deploys, declarations and requests to the nodes, and printing the timeline,
+reports and totals are only tested, apart from the limits at the end of this section.
 
-- **Rule 1.** A worker only ever holds a step, and a step is only ever recorded, if its build is
-  declared able to continue the build that started the workflow and each one whose earlier step was
-  recorded.
-- **Rule 2.** No live workflow or unacknowledged start is on a removable build, and no router would
-  give one a new request, even one that names it. Every live workflow is on a build that's declared
-  able to continue it, and that isn't removable. A machine can still be on a removable build (see
-  NOTES.md).
+A *request* is what a customer sends. A *start* is what a router makes when it accepts a request, or
+when a step asks for a child. The workflow *begins* when its start reaches the router that owns it.
+
+These hold for the whole cluster, with any number of routers and machines, any order of deliveries,
+losses, repeats and crashes, and any clocks (src/cluster.stet and src/ledger.stet, with the argument
+in src/cluster_proof.stet and src/journal.stet):
+
+- **Rule 1.** A step is only ever run or recorded on a build that's declared able to continue the
+  build that started the workflow, and each build whose earlier step was recorded.
+- **Rule 2.** No live workflow or unacknowledged start is on a removable build, and no router
+  accepts a new request for such a build. Every live workflow is on a build that's declared able to
+  continue it. **This doesn't cover a request that no router has accepted yet:** the build that it
+  names can become removable while it waits, and then it never starts. A machine can also still be
+  on a removable build.
 - **Rule 3.** The last census has every workflow that's live or has an unacknowledged start, apart
   from those whose start a router made after taking its own tally.
-- **Rule 4.** A request stays with the customers until a router has made its start, and a recorded
-  step that asks for a child has made that child's. The router keeps a start until its workflow has
-  begun, and the workflow is live until a step that finishes it is recorded. No start is made twice
-  and no workflow begins twice, on one router or on two. Its steps are recorded in order, with none
-  repeated or skipped.
+- **Rule 4.** The customers keep a request until a router has made its start, which may be never. A
+  recorded step that asks for a child has made the child's start. A router keeps a start until its
+  workflow has begun, and the workflow is then live until a step that finishes it is recorded. No
+  start is made twice and no workflow begins twice, on one router or on two. A workflow's steps are
+  recorded in order, with none repeated or skipped.
 - **Rule 8.** The workflows that count as starting are exactly those whose start has been made and
-  that haven't begun. One that has begun is either live or finished, and never both. The numbers
-  that the totals print are only tested.
+  that haven't begun. One that has begun is either live or finished, and never both.
 
-These hold for single functions:
+These hold for one function at a time, given what it's passed:
 
 - **Rule 1.** The registry has each declaration that it's been given, and no other.
 - **Rules 1 and 4.** A worker's result names the step that it held, the build that it ran it on, and
-  what the program does at that step. A router records a step only as it was reported.
-- **Rule 3.** A router's tally lists every workflow and start that it holds and no others, each with
-  its build, state, wake time and next step, and the builds that have run its steps. A census is
-  made of one tally for each router. Merging those loses none and invents none, takes the owner's
-  entry over an unacknowledged start, and puts each workflow under exactly one build.
+  what the workflow's definition does at that step. A router records a step only as it was reported.
+- **Rule 3.** A router's tally lists every workflow and start that it holds, and no others. Each has
+  the build, state, wake time, next step and earlier builds that the router has on disk for it. A
+  census is made of one tally from each router. Merging them loses no workflow, invents none, and
+  puts each under exactly one build. If two tallies have the same workflow, its owner's counts.
 - **Rule 5.** Each time that the registry divides the machines, it sends each of them one
-  assignment. Going by the reports and the machines that it has heard in the last 15 minutes:
-  - No old build gets more machines than it has steps waiting, and a removable one gets none.
-  - While a build is short of machines, none is spare, and the shares are proportional by Adams's
-    method.
-  - A build with steps waiting goes without only if each machine is the only one on another such
-    build.
-
-  Any other machine keeps its assignment, even if the registry has crashed, or gets the current
-  build if its own is removable. A worker keeps an assignment unless it has a newer one, and a tick
-  leaves it on the build that it has kept.
-- **Rule 9.** Where a plan takes it that a workflow can't move, the routers' own rule wouldn't move
-  it either, given the registry's catalog. The dates themselves are only tested.
-- **Rule 10.** Each of a build's workflows is in exactly one of its lines, which names just the
-  undeclared builds that it needs, and each line's count is right. Joining lines names each of their
-  builds once, and no other. Printing them, and what declaring them does, are only tested.
-- **Rule 12.** A router makes a new request's start on the build that it names, or else on the
-  newest that it knows of, and replies. If it hasn't heard of the named build, or has it as closed
-  with no reprieve, it writes nothing and doesn't reply. It always replies to a repeat of one that
-  it has accepted. That the name gets from the scenario to the router, and that a reprieve comes,
-  are only tested.
+  assignment. It goes by the machines and backlogs that it has noted in the last 15 minutes. That
+  those match what's really up and waiting is only tested.
+  - No old build gets more of those machines than it has steps waiting, and a removable one gets
+    none.
+  - While a build has more steps waiting than machines, no machine is spare, and the shares are in
+    proportion to the backlogs (by Adams's method of rounding).
+  - A build with steps waiting goes without only if there aren't enough machines for one each.
+  - A machine that the registry hasn't heard from keeps its assignment, even if the registry has
+    crashed. If that build is removable, it gets the current one.
+  - A worker ignores an assignment that's older than the one it has. It takes any other, and loads
+    that build at its next tick.
+- **Rule 9, in small part.** A plan's check of whether a workflow could move to a newer build allows
+  every move that a router with the same catalog would make. The dates are only tested.
+- **Rule 10.** Each workflow counted under a build is in exactly one of that build's lines in the
+  plan. The line names just the declarations that the workflow lacks, as "Plans" describes, and its
+  count is right. `For all of them` names each build from those lines once, and no other. That
+  making the declarations frees the build is only tested.
+- **Rule 12.** A router makes a new request's start on the build that it names, and replies. A
+  request that names none gets the newest build that the router knows of. If the router hasn't heard
+  of the named build, or has it as closed with no reprieve, it starts nothing and doesn't reply. It
+  always replies to a repeat of a request that it has accepted. That a reprieve comes, and that the
+  first step runs on the named build, are only tested.
 - **Limits.** No scenario that's accepted has more than 1,000 routers or 10,000 machines.
 
 ## What's only tested
