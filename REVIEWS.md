@@ -70,3 +70,73 @@ README.md or NOTES.md names each of these, but they could hurt a user.
 
 Two more gaps behave as NOTES.md says, and were settled earlier: a machine that was down comes back
 on a removable build, and a router that was down at a deploy briefly starts workflows on the old one.
+
+## 2027-01-09, a second review, of c59be71
+
+The code is the same as above, so its two bugs still stand. This looked at machines, plans' advice,
+options and size.
+
+**Tried.** 20,000 random scenarios, with up to 30 routers and more steps due than machines: that
+`--verbose` only adds lines, that its moves and crashes give each report's machines, and that
+`--list` agrees with the table. 6,500 of them were replayed with `For all of them`, and rule 10
+held. By hand: a machine's crash just after a storm, times such as `500ms`, odd `--seed` and
+`--list`, the longest faults together, a link and a pipe as input, a scenario twice over, and the
+program piped into itself. A million sleepers, a year of daily deploys with year-long sleeps, and
+five years of compatible builds each take under a minute. There was no panic.
+
+### Bugs
+
+**1. After a storm, a machine that's down can leave a build with no machine for hours.**
+
+    build v1
+    workflow nap: sleep 2d1h
+    at 0d start 1 nap
+    at 1h deploy v2
+    at 1d faults repeat 50%, stall 50% for 12h
+    at 2d faults none
+    at 2d crash machine 8 for 3d
+    at 2d6h report
+    end 4d
+
+- Right: the step is due at 2d 01:01, and a machine moves to v1 within minutes. The faults stopped
+  an hour before, and seven machines are up and idle. Rule 5 says that no build with work waiting
+  goes without a machine while there are enough to go round. README.md says within 17 minutes, "even
+  while old messages keep arriving". These are the faults of its test, in which no node is down.
+- Seen, with `--seed 5 --verbose`: the report at 2d 06:00 has v1 with 1 step due and 0 machines, and
+  v2 with 7 machines and no workflows. A machine moves to v1 at 2d 08:16, after more than seven
+  hours, so v1 is removable only at 2d 09:01. Most of seeds 1 to 100 wait over an hour. Without the
+  crash, or with machine 1 or 7 in place of 8, none waits over 11 minutes. Plain `faults delay 6h`
+  shows it too.
+- It also happens when the machine goes down while it's on the old build, which may be a separate
+  fault. Add `routers 1`, crash machine 1 instead, and move the deploy to `2d`, after the crash.
+  With `--seed 30` a machine comes at 2d 01:46, and 32 of 100 seeds have none until after 2d 01:17.
+
+### For the owner to decide
+
+- **Making the declarations in `For all of them` can leave a build needed for weeks.** Below, with
+  no faults, the plan has v2 kept by 1 workflow, and `For all of them: declare v3 continues v1`. Add
+  that line at `1d50m`, and v2 is kept by 100 workflows, and is removable only at 22d 00:48. They
+  were counted under v1, and had gone on to run a step on v2. With `continues v1, v2`, both builds
+  are removable at 1d 00:58. The plan follows its ticket and keeps rule 10, but README.md says that
+  it gives what would free each build. All of 100 seeds give the same advice.
+
+      build v1
+      workflow order: work, sleep 3w
+      at 0d start 1 order
+      at 1d start 100 order
+      at 1d10s deploy v2 continues v1
+      at 1d20s deploy v3
+      at 1d50m report
+      end 25d
+
+- **More routers make old builds last days longer.** A machine asks one router a minute, so a step
+  can wait a minute for each router, however many machines are idle. Take `machines 100`, one
+  workflow of nine `work`s started at `0d`, and `at 1m deploy v2`. v1 is removable at 0d 01:08 with
+  3 routers, at 0d 08:43 with 100, and at 5d 12:13 with 1,000. README.md says only "in turn".
+- **The largest fleet takes minutes, even when it's idle.** With `machines 10000`, ten workflows
+  that `sleep 3w`, one deploy and `end 22d`, a run took 5 min 22 s. That's 15 s for each simulated
+  day, against 0.6 s with 1,000 machines. It does send 444 million messages, so I don't call it a
+  bug. README.md mentions only memory, and test/largest.sh stops after 30 simulated minutes.
+
+The first review's bug 1 needs no crash. With `at 1d deploy v2`, `at 1d start 5 trial on v2` and
+`at 1d1m deploy v3`, 5 of 100 seeds, such as `--seed 4`, lose all five requests.
