@@ -814,6 +814,39 @@ test "a build that closed as its first request arrived takes the later ones too"
   })
 }
 
+test "requests that waited for a deploy start there, though another deploy came with it"
+    with scenarios {
+  with_tool(() => {
+    input = """
+      build v1
+      workflow trial: sleep 1w
+      at 1d crash registry for 3h
+      at 1d1m deploy v2
+      at 1d2m start 5 trial on v2
+      at 1d2h deploy v3
+      end 2d
+      """
+    for seed in 1..=20 {
+      expect output_of("--seed {seed}", [input]).contains("v2 is kept by 5 workflows:\n")
+    }
+  })
+}
+
+test "requests that beat their deploy start there, though the next is a minute later"
+    with scenarios {
+  with_tool(() => {
+    input = """
+      build v1
+      workflow trial: sleep 1w
+      at 1d deploy v2
+      at 1d start 5 trial on v2
+      at 1d1m deploy v3
+      end 2d
+      """
+    expect output_of("--seed 4", [input]).contains("v2 is kept by 5 workflows:\n")
+  })
+}
+
 test "a cluster may have 1,000 routers and 10,000 machines, and no more" with scenarios {
   with_tool(() => {
     expect run_command("", input: "routers 1000\nmachines 10001\nbuild a\nend 1m\n")
