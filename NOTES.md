@@ -30,6 +30,8 @@
     from ten minutes later the workflow never sleeps on that build.
 11. A plan changes nothing: without its lines, the output is exactly what it is without `--plan`.
 12. A request with `on` never starts on any build but the one that it names.
+13. With no faults and no router down, a request made a minute or more before its build is called
+    removable starts on that build.
 
 ## Other rules that a user would notice
 

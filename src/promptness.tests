@@ -274,3 +274,63 @@ test "a request for an old build is soon answered, unless that build is removabl
 
   audit.check_all_done(run.cluster, requests)
 }
+
+// Builds that are replaced while they're empty, around the time of requests for them. Censuses are
+// held up by a router, or by the registry, whose outages can be shorter than a message's journey.
+fn draw_close_calls(seed: Int) -> Text {
+  var rng = random.new(seed), second = 0
+  var text = """
+    routers {rng.between(1, 6)}
+    machines 2
+    build v0
+    workflow job: sleep {rng.below(3)}m
+    """
+  for build in 1..=40 {
+    second += rng.below(if rng.chance(0.6) { 90 } else { 600 })
+    if rng.chance(0.1) {
+      text.add("\nat {second}s crash registry for {rng.below(900)}s")
+    }
+
+    text.add("\nat {second}s deploy v{build}")
+    if rng.chance(0.1) {
+      text.add("\nat {second}s crash router 1 for {rng.below(120)}s")
+    }
+
+    if rng.chance(0.5) { text.add("\nat {second}s crash registry for 1s") }
+    if rng.chance(0.3) { second += rng.below(240) }
+    named = rng.between(max(build - 2, 0), build)
+    text.add("\nat {second}s start {rng.below(3)} job on v{named} over {rng.below(5)}m")
+  }
+
+  "{text}\nend {second + 4 * 3600}s"
+}
+
+// Rule 13
+test "a request that's made a minute before its build is removable starts there" (seed: Int) {
+  set_time_limit(120s)
+  var run = Simulation.new(scenario.parse(draw_close_calls(seed)), seed), audit = Audit.new()
+  var made_at = List<Duration>(), requests = List<Request>(), router_down_at = -1s
+  while run.advance() is some(news) {
+    audit.follow(run, news)
+    customers = run.cluster.customers
+    if customers.requested > requests.size {
+      made_at.push(run.now)
+      requests.push(customers.waiting[customers.requested])
+    }
+
+    if not run.is_up(:router(0)) or news.has(:restarted(:router(0), true)) {
+      router_down_at = run.now
+    }
+
+    for item in news {
+      :removable(build) = item else continue
+      for at, request in requests {
+        if request.build == build and router_down_at < made_at[at] <= run.now - 1m {
+          expect run.cluster.routers.any(router => router.ledger.has_accepted(at + 1))
+        }
+      }
+    }
+  }
+
+  audit.check_all_done(run.cluster, requests)
+}
