@@ -67,8 +67,8 @@
   waiting. With no faults and no node down, that request is answered in about a quarter of an hour
   at most, unless the build becomes removable first. The build stays closed to other builds'
   workflows, and takes two more empty censuses to remove.
-- An unanswered request doesn't otherwise keep a build. One that has been waiting for a deploy never
-  starts if that build is replaced, and becomes removable, before the request is next repeated.
+- A request keeps its build from when the registry hears that it's waiting. If nothing else does,
+  that build is `checking`.
 - A router that was down at a deploy may hear of it late: at the registry's next round, up to 5
   minutes after it's back.
 - A parent doesn't wait for its child. A child's kind has to be defined above its parent's.

@@ -100,9 +100,12 @@ starts its workflow there, whatever is deployed meanwhile, and from then on it's
 router that hasn't heard of the build doesn't reply, and the customers keep asking.
 
 **A request for a removable build is never answered,** and shows under `requests unanswered`. An old
-build is kept by its workflows, and not by requests that are unanswered or yet to come. So if it
-empties between two of them, it may be removable before the second. It may even become removable
-while a request for it is waiting.
+build is kept by its workflows and by the requests that are waiting for it, but not by those yet to
+come. So if it empties between two of them, it may be removable before the second.
+
+With no faults and no router down, a request made a minute or more before its build is called
+removable starts on that build. **Under faults, or while a router is down, a request may arrive too
+late,** however early it was made.
 
 ## The rules that the nodes follow
 
@@ -117,9 +120,12 @@ while a request for it is waiting.
   an edition, and together those are a census. A start passes only between routers on the same
   edition, so it can't slip between two tallies.
 - **Removing a build** takes two censuses. The first that finds an old build empty closes it, so
-  that no workflow can move there. If a later one finds it empty too, it's removable. A router takes
-  no request for a closed build, but reports it with its backlog. Unless the build is removable by
-  then, the registry reprieves it: it takes requests again, and the two censuses start over.
+  that no workflow can move there. If a later one finds it empty too, it's removable.
+- **A request waits** if its router hasn't heard of its build, or has it as closed. The router
+  remembers it, and names the build with each tally and backlog, so that no census finds it empty.
+  It sends an extra backlog 10 seconds after the first request for a closed build. Unless that build
+  is removable by then, the registry reprieves it: it takes requests again, and the two censuses
+  start over.
 
 src/cluster.stet joins the nodes, and src/simulation.stet plays the clock and the network. A crash
 loses a node's memory but not its disk, and a node handles each message in one atomic write.
@@ -223,6 +229,9 @@ progress is only tested, and so are the other things here.
   starts and runs its first step on that build. It's left unanswered only if the build is removable
   or never deployed. With no faults, one for an old build is answered within 16 minutes, unless that
   is removable by then (src/promptness.tests). test/named.sh sends 100,000 to a closed build.
+- **Rule 13.** In scenarios drawn from a seed (src/promptness.tests), a request made a minute or
+  more before its build is removable starts there. They have deploys seconds apart, outages of the
+  registry, and censuses that were held up.
 - **Reading scenarios and printing reports.** A census's dates and the timeline's outages are
   checked against what really happened (src/report.tests). test/compatible.sh runs two years of
   builds that each continue all the earlier ones. test/daily.sh runs 60 daily deploys and 100,000

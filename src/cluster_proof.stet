@@ -73,7 +73,7 @@ spec fn tallies_are_genuine(registry: Registry, routers: [Router], network: Netw
   registry.tallies.size == routers.size
     and (every number, router in routers { router.number == number })
     and (every _, sent in network.in_flight {
-      if sent.message is :tally(router, edition, tally) {
+      if sent.message is :tally(router, edition, tally, _) {
         is_genuine(routers, router, edition, tally)
       }
     })

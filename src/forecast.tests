@@ -13,8 +13,8 @@ fn registry_of(entries: [Entry], declared: [(Build, Build)], censuses: Int = 1) 
   for (build, author) in declared { registry.declare(Declaration { build, author }) }
   for _ in 0..censuses {
     edition = registry.catalog.edition
-    registry.receive(:tally(0, edition, Frozen.of(Tally.of(entries, census_began + 1m))), 11h)
-    registry.receive(:tally(1, edition, Frozen.of(Tally.of([], census_began))), 11h)
+    registry.receive(:tally(0, edition, Frozen.of(Tally.of(entries, census_began + 1m)), []), 11h)
+    registry.receive(:tally(1, edition, Frozen.of(Tally.of([], census_began)), []), 11h)
   }
 
   registry

@@ -20,11 +20,12 @@ pub type Message =
   | done(StepResult)
   // A machine tells each router when it changes build. `moves` is how many times it has done so.
   | moved(machine: Size, moves: Size)
-  // The registry sends each edition to each router, until it has that router's tally.
+  // The registry sends each edition to each router, until it has that router's tally. `wanted` is
+  // the builds that requests are waiting for as the router sends this, which may be much later.
   | edition(Frozen<Catalog>)
-  | tally(router: Size, edition: Int, Frozen<Tally>)
-  // Routers report their backlogs, and the sealed builds that customers have asked for. The
-  // registry tells each machine which build to run, and the machine answers.
+  | tally(router: Size, edition: Int, Frozen<Tally>, wanted: List<Build>)
+  // Routers report their backlogs. The registry tells each machine which build to run, and the
+  // machine answers.
   | backlog(router: Size, Backlog, wanted: List<Build>)
   | assign(Build, sent_at: Duration)
   | alive(machine: Size)

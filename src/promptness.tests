@@ -305,10 +305,23 @@ fn draw_close_calls(seed: Int) -> Text {
   "{text}\nend {second + 4 * 3600}s"
 }
 
+// A census of a closed build is left waiting for some routers, and then a request names that build.
+fn draw_held_censuses(seed: Int) -> Text {
+  var rng = random.new(seed), text = "routers 3\nmachines 1\nbuild v0\nworkflow job"
+  for round in 0..40 {
+    at = round * 1200 + rng.below(300)
+    text.add("\nat {at}s deploy v{round * 2 + 1}\nat {at + 5}s deploy v{round * 2 + 2}")
+    (node, outage, wait) = if rng.chance(0.8) { ("registry", 1, 0) } else { ("router 1", 2, 9) }
+    text.add("\nat {at + 5}s crash {node} for {outage}s")
+    text.add("\nat {at + 5 + wait}s start 1 job on v{round * 2}")
+  }
+
+  "{text}\nend 18h"
+}
+
 // Rule 13
-test "a request that's made a minute before its build is removable starts there" (seed: Int) {
-  set_time_limit(120s)
-  var run = Simulation.new(scenario.parse(draw_close_calls(seed)), seed), audit = Audit.new()
+fn check_requests_in_time(text: Str, seed: Int) {
+  var run = Simulation.new(scenario.parse(text), seed), audit = Audit.new()
   var made_at = List<Duration>(), requests = List<Request>(), router_down_at = -1s
   while run.advance() is some(news) {
     audit.follow(run, news)
@@ -333,4 +346,14 @@ test "a request that's made a minute before its build is removable starts there"
   }
 
   audit.check_all_done(run.cluster, requests)
+}
+
+test "a request that's made a minute before its build is removable starts there" (seed: Int) {
+  set_time_limit(120s)
+  check_requests_in_time(draw_close_calls(seed), seed)
+}
+
+test "it does so even if its router has answered the last census already" (seed: Int) {
+  set_time_limit(120s)
+  check_requests_in_time(draw_held_censuses(seed), seed)
 }

@@ -3,7 +3,8 @@
 // Removal takes two censuses. One that finds an old build empty only closes it, since a router may
 // have moved a workflow there since its tally. If a census of an edition in which the build is
 // closed finds it empty too, nothing can ever reach it again. Until then, a request that names the
-// build gets it a reprieve, and the two censuses start over.
+// build gets it a reprieve, and the two censuses start over. A build that a request is waiting for
+// doesn't count as empty.
 import ./catalog { Build, Catalog, Declaration }
 import ./census { Census, Tally }
 import ./fleet { Fleet }
@@ -19,6 +20,7 @@ pub type Registry {
   pub readonly removable: Set<Build> = Set(),
   // In memory
   pub readonly tallies: List<Frozen<Tally>?>,  // each router's answer to the present edition
+  wanted_in: Map<Build, Int> = Map(),  // the last edition in which an answer had it as wanted
   // Partly on disk
   pub readonly fleet: Fleet,
 }
@@ -136,7 +138,7 @@ pub fn Registry.tick(edit self, now: Duration) -> List<Envelope> {
 
 // The tally that it has from a router, counting one that's in `message`.
 pub spec fn Registry.tally_after(self, message: Message, router: Int) -> Frozen<Tally>? {
-  if message is :tally(sender, edition, tally)
+  if message is :tally(sender, edition, tally, _)
       and sender == router
       and edition == @catalog.edition {
     return tally
@@ -178,7 +180,8 @@ pub fn Registry.receive(edit self, message: Message, now: Duration) {
   }
 
   match message {
-    :tally(router, edition, tally) => if edition == @catalog.edition and @is_counting() {
+    :tally(router, edition, tally, wanted) => if edition == @catalog.edition and @is_counting() {
+      for build in wanted { @wanted_in[build] = edition }
       @tallies[router] = tally
       if @tallies.all(answer => answer is not none) { @finish_census(now) }
     }
@@ -215,7 +218,7 @@ fn Registry.finish_census(edit self, now: Duration) {
       if @catalog.is_sealed(other) { next.is_sealed(other) }
     }
 
-    if @census.mentions(build) { continue }
+    if @census.mentions(build) or @wanted_in.get(build) == @catalog.edition { continue }
     if @catalog.is_sealed(build) { @removable.add(build) } else { next.close(build) }
   }
 
@@ -227,5 +230,6 @@ pub fn Registry.crash(edit self) {
   claim @fleet.plan == old @fleet.plan
 
   @tallies = no_tallies(@tallies.size)
+  @wanted_in.clear()
   @fleet.crash()
 }

@@ -15,8 +15,8 @@ fn tally_of(builds: [Build]) -> Frozen<Tally> {
 }
 
 // The router answers the present edition, with a workflow on each of these builds.
-fn Registry.hear(edit self, router: Size, builds: [Build]) {
-  @receive(:tally(router, @catalog.edition, tally_of(builds)), 0s)
+fn Registry.hear(edit self, router: Size, builds: [Build], wanted: [Build] = []) {
+  @receive(:tally(router, @catalog.edition, tally_of(builds), wanted), 0s)
 }
 
 fn Registry.count(edit self, builds: [Build]) {
@@ -63,6 +63,19 @@ test "a closed build that's wanted takes requests, and needs two more empty cens
   expect registry.removable.keys() == [0]
 }
 
+test "a census neither closes nor removes a build that one of its answers has as wanted" {
+  var registry = after_a_deploy()
+  if each(true, false) { registry.count([]) }
+  closed = registry.catalog.closed.size
+  registry.hear(0, [], wanted: [0])
+  registry.hear(1, [])
+  expect registry.catalog.closed.size == closed and registry.removable.is_empty()
+
+  _ = registry.tick(1h)
+  for _ in 0..2 { registry.count([]) }
+  expect registry.removable.keys() == [0]
+}
+
 test "wanting a build that's open or removable changes nothing" {
   var registry = after_a_deploy()
   for _ in 0..each(0, 2) { registry.count([]) }
@@ -77,7 +90,7 @@ test "a silent router holds the census up, and a late answer to an old edition d
   registry.count([])
   registry.hear(0, [])
   registry.hear(0, [])
-  registry.receive(:tally(1, earlier, tally_of([])), 0s)
+  registry.receive(:tally(1, earlier, tally_of([]), []), 0s)
   expect registry.removable.is_empty() and registry.asked(100h) == [:router(1)]
 }
 

@@ -13,10 +13,10 @@ pub type Router {
   pub readonly routers: RouterCount,
   // On disk
   pub readonly ledger: Ledger,
+  wanted: Map<Build, Set<Size>> = Map(),  // the requests that it has had to leave unanswered
   // In memory
   agenda: Agenda,
   moves: Map<Size, Size> = Map(),  // how many times each machine is known to have changed build
-  wanted: Set<Build> = Set(),      // the sealed builds that requests have named since its last tick
 }
 
 pub fn Router.new(number: Size, routers: RouterCount) -> Router {
@@ -87,7 +87,7 @@ pub spec fn Router.vouches_for(self, message: Message) -> Bool {
     }
     :edition(catalog) => identical(catalog, @ledger.catalog)
     :task(router, task) => router == @number and @ledger.journal.backs(task)
-    :tally(router, edition, tally) => {
+    :tally(router, edition, tally, _) => {
       router == @number and edition == @ledger.catalog.edition and identical(tally, @ledger.tally)
     }
     else => true
@@ -167,14 +167,12 @@ pub fn Router.tick(edit self, now: Duration) -> List<Envelope> {
   var out = @ledger.starts.map((_, start) => @hand_over(start))
   backlog = Backlog { sent_at: now, demands: @agenda.backlog(@ledger.workflows, now) }
   out.push(Envelope { to: :registry, message: :backlog(@number, backlog, @wanted.keys()) })
-  @wanted.clear()
   out
 }
 
 pub fn Router.crash(edit self) {
   @agenda = Agenda.of(@ledger.workflows)
   @moves.clear()
-  @wanted.clear()
 }
 
 fn Router.hand_over(self, start: Start) -> Envelope {
@@ -185,7 +183,7 @@ fn Router.hand_over(self, start: Start) -> Envelope {
 }
 
 // Rule 12: a new request starts on the build that it names, or else on the newest. If the named one
-// doesn't take requests, there's no reply and nothing is written.
+// doesn't take requests, there's no reply and the ledger is left alone.
 spec fn is_handled(
   number: Size,
   request: Request,
@@ -212,9 +210,26 @@ fn Router.on_request(edit self, number: Size, request: Request) -> List<Envelope
 
   reply = Envelope { to: :customers, message: :accepted(number) }
   if @ledger.has_accepted(number) { return [reply] }
-  if request.build is some(named) and @ledger.catalog.is_sealed(named) { @wanted.add(named) }
-  start = @ledger.accept(number, request) else return []
+  start = @ledger.accept(number, request) else {
+    if request.build is some(named) { @wanted.get_or_insert(named, Set()).add(number) }
+    return []
+  }
+
+  @stop_wanting(start.build, number)
   [reply, @hand_over(start)]
+}
+
+fn Router.stop_wanting(edit self, build: Build, number: Size) {
+  edit numbers = @wanted.get(build) else return
+  numbers.swap_remove(number)
+  if numbers.is_empty() { @wanted.swap_remove(build) }
+}
+
+// Whether this would be the first request to wait for a sealed build. The router's tally may have
+// gone already, so the build could be removable before its next tick.
+pub fn Router.is_urgent(self, message: Message) -> Bool {
+  :request(number, Request { build: some(named), .. }) = message else return false
+  @ledger.catalog.is_sealed(named) and not @wanted.has(named) and not @ledger.has_accepted(number)
 }
 
 // A start passes only between routers that are on the same edition. Otherwise it could leave a
@@ -265,5 +280,6 @@ fn Router.on_done(edit self, done: StepResult, now: Duration) -> List<Envelope> 
 
 fn Router.on_edition(edit self, catalog: Frozen<Catalog>, now: Duration) -> List<Envelope> {
   @ledger.adopt(catalog, now)
-  [Envelope { to: :registry, message: :tally(@number, @ledger.catalog.edition, @ledger.tally) }]
+  edition = @ledger.catalog.edition
+  [Envelope { to: :registry, message: :tally(@number, edition, @ledger.tally, @wanted.keys()) }]
 }

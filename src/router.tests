@@ -76,17 +76,37 @@ fn Router.reported_wanted(edit self) -> List<Build> {
   builds
 }
 
-test "a request for a closed build gets no reply until a reprieve, and is reported once" {
+test "a request for a closed build gets no reply until a reprieve, and is reported until then" {
   var router = Router.new(0, 2)
   _ = router.receive(:edition(with_build_0_closed()), 0s)
   expect router.receive(request_on(0), 0s).is_empty() and router.resent().is_empty()
   expect router.receive(request_on(0), 0s).is_empty()
-  expect router.reported_wanted() == [0] and router.reported_wanted().is_empty()
+  expect router.reported_wanted() == [0] and router.reported_wanted() == [0]
 
   var next = router.ledger.catalog.value
   next.reprieve(0)
   _ = router.receive(:edition(Frozen.of(next)), 0s)
   expect router.receive(request_on(0), 0s).size == 2 and router.ledger.starts[[1]].build == 0
+  expect router.reported_wanted().is_empty()
+}
+
+fn Router.wanted_with_tally(edit self) -> List<Build> {
+  [Envelope { message: :tally(_, _, _, builds), .. }] =
+    @receive(:edition(second_edition()), 0s) else panic("a tally")
+  builds
+}
+
+test "a build is wanted, even after a crash, until each request that waited for it is answered" {
+  var router = Router.new(0, 2)
+  requests = [Size(1), 4].map(number => Message.request(number, Request { kind: 0, build: 1 }))
+  for request in requests { _ = router.receive(request, 0s) }
+  router.crash()
+  for request in requests {
+    expect router.wanted_with_tally() == [1]
+    _ = router.receive(request, 0s)
+  }
+
+  expect router.wanted_with_tally().is_empty()
 }
 
 test "a repeat is answered, though its build has closed since it was accepted" {

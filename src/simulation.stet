@@ -2,7 +2,7 @@
 import random
 import ./catalog { Build, Declaration }
 import ./cluster { Cluster }
-import ./message { Node }
+import ./message { Envelope, Node }
 import ./network { Ticket }
 import ./scenario { Change, Command, Crashes, Faults, Scenario }
 import ./words { Percent }
@@ -12,10 +12,16 @@ fn tick_period(node: Node) -> Duration {
   if node is :machine(_) { 1m } else { 5m }
 }
 
+// How soon a router takes an extra tick after an urgent request. With no faults, this is longer
+// than a message takes. So if the registry is down for that tick, it has lost the router's earlier
+// tally too, and has to ask for another.
+const urgent_tick_wait = 10s
+
 type Event =
   | cue(Command)
   | request(Request, left: Size, gap: Duration)
   | tick(Node)
+  | extra_tick(Node)
   | arrive(Ticket, is_last_copy: Bool)
   | random_crash(Crashes, faults_changed: Int)
   | restart(Node)
@@ -85,7 +91,11 @@ pub fn Simulation.advance(edit self) -> List<News>? {
   match next.event {
     :cue(command) => @obey(command)
     :request(request, left, gap) => @request(request, left, gap)
-    :tick(node) => @tick(node)
+    :tick(node) => {
+      @schedule(tick_period(node), :tick(node))
+      @tick(node)
+    }
+    :extra_tick(node) => @tick(node)
     :arrive(ticket, is_last_copy) => @arrive(ticket, is_last_copy)
     :random_crash(crashes, faults_changed) => if faults_changed == @faults_changed {
       servers = @cluster.servers()
@@ -146,7 +156,6 @@ fn Simulation.request(edit self, request: Request, left: Size, gap: Duration) {
 }
 
 fn Simulation.tick(edit self, node: Node) {
-  @schedule(tick_period(node), :tick(node))
   if not @is_up(node) { return }
   :machine(machine) = node else return @cluster.tick(node, @now)
 
@@ -179,7 +188,12 @@ fn Simulation.travel_time(edit self) -> Duration {
 }
 
 fn Simulation.arrive(edit self, ticket: Ticket, is_last_copy: Bool) {
-  if @is_up(@cluster.network.in_flight[ticket].to) {
+  Envelope { to, message } = @cluster.network.in_flight[ticket]
+  if @is_up(to) {
+    if to is :router(number) and @cluster.routers[number].is_urgent(message) {
+      @schedule(urgent_tick_wait, :extra_tick(to))
+    }
+
     closed_before = @cluster.registry.catalog.closed.size
     removable_before = @cluster.registry.removable.size
     @cluster.deliver(ticket, @now)
