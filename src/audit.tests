@@ -119,7 +119,7 @@ fn Audit.check_running_steps(edit self, cluster: Cluster, now: Duration) {
 
 // Rule 2: the workflows could all carry on if every removable build were deleted now.
 fn Audit.check_removable(self, cluster: Cluster) {
-  removable = cluster.registry.removable
+  removable = cluster.registry.catalog.removable
   for router in cluster.routers {
     expect not removable.has(router.ledger.catalog.current)
     for _, start in router.ledger.starts { expect not removable.has(start.build) }
@@ -187,7 +187,7 @@ fn Audit.check_census(edit self, cluster: Cluster, present: Set<Id>) {
   if census.edition != @census_edition {
     @census_edition = census.edition
     groups = census.by_build()
-    expect cluster.registry.removable.all(build => groups[build].is_empty())
+    expect cluster.registry.catalog.removable.all(build => groups[build].is_empty())
     ids = groups.flat_map(group => group.map(entry => entry.id))
     counted = Set.of(ids)
     expect counted.size == ids.size
@@ -222,7 +222,8 @@ pub fn Audit.check_all_done(self, cluster: Cluster, requests: [Request]) {
     id: Id = [at + 1]
     if cluster.customers.waiting.has(at + 1) {
       expect request.build is some(named)
-        and (cluster.registry.removable.has(named) or named > cluster.registry.catalog.current)
+        and (cluster.registry.catalog.removable.has(named)
+          or named > cluster.registry.catalog.current)
       continue
     }
 
@@ -238,7 +239,7 @@ pub fn Audit.check_all_done(self, cluster: Cluster, requests: [Request]) {
     expect @histories[id].is_finished and @histories[id].ran_on.size == steps
   }
 
-  expect cluster.registry.removable.size == cluster.registry.catalog.current
+  expect cluster.registry.catalog.removable.size == cluster.registry.catalog.current
 }
 
 // Notes how many steps a workflow and each of its descendants should take.

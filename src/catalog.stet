@@ -13,13 +13,24 @@ pub spec fn Declaration.is_needed(self, build: Build, authors: [Build]) -> Bool 
 }
 
 pub type Catalog {
-  pub readonly edition: Int = 0,  // Every change makes a new edition.
+  pub readonly edition: Int = 0,  // Every change but a removal makes a new edition.
   pub readonly current: Build = 0,  // the newest build, which gets the customers' new workflows
   pub readonly declared: Frozen<Set<Declaration>> = Frozen.of(Set()),  // shared between editions
   pub readonly closed: Set<Build> = Set(),  // No workflow may move to these.
   pub readonly reprieved: Set<Build> = Set(),  // closed, but taking requests that name them
+  pub readonly removable: Set<Build> = Set(),
 }
   claim every build in @closed { build < @current }
+  claim every build in @removable { @closed.has(build) and not @reprieved.has(build) }
+
+// Whether it differs from `other` only in what's removable.
+pub spec fn Catalog.is_same_edition(self, other: Catalog) -> Bool {
+  @edition == other.edition
+    and @current == other.current
+    and identical(@declared, other.declared)
+    and identical(@closed, other.closed)
+    and identical(@reprieved, other.reprieved)
+}
 
 pub fn Catalog.new() -> Catalog { Catalog {} }
 
@@ -81,8 +92,18 @@ pub fn Catalog.close(edit self, build: Build) {
 
 // Lets a closed build take requests, until it's closed again.
 pub fn Catalog.reprieve(edit self, build: Build) {
+  require not @removable.has(build)
+
   @reprieved.add(build)
   @edition += 1
+}
+
+// No router has to hear of this at once, since each has the build as sealed. So it can wait for the
+// next edition, and takes no census of its own.
+pub fn Catalog.remove(edit self, build: Build) {
+  require @is_sealed(build)
+
+  @removable.add(build)
 }
 
 // Makes a new edition with the same contents.

@@ -69,7 +69,7 @@ fn Game.request(edit self) {
 // Often one that's about to be removable, and sometimes one that's yet to be deployed.
 fn Game.any_build(edit self) -> Build {
   registry = @cluster.registry
-  closing = registry.catalog.closed.difference(registry.removable).keys()
+  closing = registry.catalog.closed.difference(registry.catalog.removable).keys()
   if not closing.is_empty() and @rng.chance(0.7) { return closing[@rng.below(closing.size)] }
   @rng.between(max(registry.catalog.current - 2, 0), registry.catalog.current + 1)
 }
@@ -134,7 +134,7 @@ fn Game.is_over(self) -> Bool {
     and @cluster.routers.all(router => {
       router.ledger.workflows.is_empty() and router.ledger.starts.is_empty()
     })
-    and @cluster.registry.removable.size == current
+    and @cluster.registry.catalog.removable.size == current
 }
 
 fn Game.play_out(edit self) {

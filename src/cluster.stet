@@ -48,7 +48,7 @@ pub type Cluster {
   }
   // Rule 2: no live workflow or unacknowledged start is on a removable build, and no router would
   // give it a new request, even one that names it.
-  claim every build in @registry.removable {
+  claim every build in @registry.catalog.removable {
     every router in @routers {
       router.ledger.is_clear_of(build)
         and router.ledger.catalog.current != build
@@ -58,7 +58,7 @@ pub type Cluster {
   // So deleting every removable build strands nobody.
   claim every router in @routers {
     every _, owned in router.ledger.workflows {
-      not @registry.removable.has(owned.home)
+      not @registry.catalog.removable.has(owned.home)
         and @registry.catalog.can_continue(owned.home, owned.authors)
     }
   }
@@ -182,8 +182,8 @@ fn Cluster.deliver_to_registry(edit self, ticket: Ticket, now: Duration) {
         @registry.census.lists(id) or is_unlisted(@routers, id, before.catalog.edition)
       }
 
-      prove every build in @registry.removable {
-        before.removable.has(build) or is_uncounted(@routers, build, before.catalog.edition)
+      prove every build in @registry.catalog.removable {
+        before.catalog.removable.has(build) or is_uncounted(@routers, build, before.catalog.edition)
       }
     }
 

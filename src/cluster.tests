@@ -37,17 +37,17 @@ fn with_a_sleeping_parent() -> Cluster {
 test "an old build is kept for a sleeping workflow and then for its child, and no longer" {
   var cluster = with_a_sleeping_parent()
   cluster.run(10m, 6h, _ => false)
-  expect cluster.finished() == 1 and cluster.registry.removable.is_empty()
+  expect cluster.finished() == 1 and cluster.registry.catalog.removable.is_empty()
   expect cluster.registry.census.workflows().keys() == [[1, 2]]
   cluster.run(6h, 8h, _ => false)
-  expect cluster.finished() == 2 and cluster.registry.removable.keys() == [0]
+  expect cluster.finished() == 2 and cluster.registry.catalog.removable.keys() == [0]
 }
 
 test "a declaration frees an old build while its workflow sleeps" {
   var cluster = with_a_sleeping_parent()
   cluster.declare(Declaration { build: 1, author: 0 })
   cluster.run(10m, 15m, _ => false)
-  expect cluster.finished() == 0 and cluster.registry.removable.keys() == [0]
+  expect cluster.finished() == 0 and cluster.registry.catalog.removable.keys() == [0]
   cluster.run(15m, 7h, _ => false)
   expect cluster.finished() == 2
 }
@@ -56,12 +56,12 @@ test "a start that never arrives keeps its build, though no workflow is live" {
   var cluster = with_a_sleeping_parent()
   cluster.run(10m, 6h, message => message is :start(_, _, _))
   expect cluster.routers.all(router => router.ledger.workflows.is_empty())
-  expect cluster.registry.removable.is_empty()
+  expect cluster.registry.catalog.removable.is_empty()
   expect cluster.registry.census.workflows().values().map(entry => entry.state) == [:starting]
 
   // Every copy now arrives, from every edition.
   cluster.run(6h, 11h, _ => false)
-  expect cluster.finished() == 2 and cluster.registry.removable.keys() == [0]
+  expect cluster.finished() == 2 and cluster.registry.catalog.removable.keys() == [0]
 }
 
 test "a start can't slip between two routers' tallies" {

@@ -101,7 +101,7 @@ spec fn empty_builds_stay_empty(registry: Registry, routers: [Router], network: 
       is_shunned(routers, network, build, latest)
     }
   })
-    and every build in registry.removable {
+    and every build in registry.catalog.removable {
       is_shunned(routers, network, build, registry.census.edition)
     }
 }
@@ -123,7 +123,7 @@ spec fn is_shunned(routers: [Router], network: Network, build: Build, since: Int
 proof fn removable_builds_are_empty(registry: Registry, routers: [Router], network: Network) {
   require editions_are_in_order(registry, routers, network)
   require empty_builds_stay_empty(registry, routers, network)
-  claim every build in registry.removable {
+  claim every build in registry.catalog.removable {
     every router in routers {
       router.ledger.is_clear_of(build)
         and router.ledger.catalog.current != build
@@ -132,7 +132,7 @@ proof fn removable_builds_are_empty(registry: Registry, routers: [Router], netwo
   }
 
   claim every router in routers {
-    every _, owned in router.ledger.workflows { not registry.removable.has(owned.home) }
+    every _, owned in router.ledger.workflows { not registry.catalog.removable.has(owned.home) }
   }
 }
 

@@ -1,6 +1,6 @@
 // How long an old build is sure to be needed, going by the last census. Only sleeps take time here,
 // and a workflow moves at its first chance, so no run can be quicker.
-import ./catalog { Build }
+import ./catalog { Build, Catalog }
 import ./census { Entry }
 import ./registry { Registry }
 import ./workflow { Program }
@@ -47,27 +47,25 @@ fn time_left_by_step(program: Program, earlier_kinds: [List<TimeLeft>]) -> List<
 // and whether a child that starts there could.
 data Moves { at_once: Bool, after_a_step: Bool, as_a_child: Bool }
 
-fn possible_moves(registry: Registry, build: Build, authors: [Build]) -> Moves {
+fn possible_moves(catalog: Catalog, build: Build, authors: [Build]) -> Moves {
   Moves {
-    at_once: could_move(registry, build, authors),
-    after_a_step: could_move(registry, build, authors + [build]),
-    as_a_child: could_move(registry, build, [build]),
+    at_once: could_move(catalog, build, authors),
+    after_a_step: could_move(catalog, build, authors + [build]),
+    as_a_child: could_move(catalog, build, [build]),
   }
 }
 
 // Unlike Catalog.best_home, this counts closed builds, since a router may not have heard of that.
-fn could_move(registry: Registry, from: Build, authors: [Build]) -> Bool {
-  claim result == any newer in from + 1..=registry.catalog.current {
-    not registry.removable.has(newer) and registry.catalog.can_continue(newer, authors)
+fn could_move(catalog: Catalog, from: Build, authors: [Build]) -> Bool {
+  claim result == any newer in from + 1..=catalog.current {
+    not catalog.removable.has(newer) and catalog.can_continue(newer, authors)
   }
 
   // Rule 9 depends on this: a router with this catalog makes no move that the forecast rules out.
-  claim result or registry.catalog.best_home(from, authors) == from
+  claim result or catalog.best_home(from, authors) == from
 
-  for newer in from + 1..=registry.catalog.current {
-    if not registry.removable.has(newer) and registry.catalog.can_continue(newer, authors) {
-      return true
-    }
+  for newer in from + 1..=catalog.current {
+    if not catalog.removable.has(newer) and catalog.can_continue(newer, authors) { return true }
   }
 
   false
@@ -110,7 +108,7 @@ pub fn Forecast.last_step(
   var last: LastStep? = none
   for entry in counted {
     authors = entry.authors()
-    moves = known.get_or_insert_by(authors, () => possible_moves(registry, build, authors))
+    moves = known.get_or_insert_by(authors, () => possible_moves(registry.catalog, build, authors))
     at = @date(entry, moves, census_began) else continue
     is_last = if last is some(other) {
       at > other.at or (at == other.at and entry.id < other.workflow.id)

@@ -136,7 +136,7 @@ test "the last step is the one that following every descendant finds" (seed: Int
   registry = registry_of(entries, declared, rng.between(1, 2))
   now = rng.between(11, 14) * 1h
 
-  model = Model { programs, declared, removable: registry.removable, build: 2 }
+  model = Model { programs, declared, removable: registry.catalog.removable, build: 2 }
   last = Forecast.new(programs).last_step(registry, 2, entries, now)
   if entries.filter_map(entry => model.date(entry)).max() is some(latest) and latest > now {
     expect last?.at == i128(latest.micros())

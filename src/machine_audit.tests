@@ -111,7 +111,7 @@ fn MachineAudit.check_plan(edit self, cluster: Cluster, sent: [Envelope], now: D
     if is_up {
       given.push(build)
     } else {
-      expect build == if cluster.registry.removable.has(was) { current } else { was }
+      expect build == if cluster.registry.catalog.removable.has(was) { current } else { was }
     }
 
     @sent_to[machine] = build
@@ -121,7 +121,7 @@ fn MachineAudit.check_plan(edit self, cluster: Cluster, sent: [Envelope], now: D
   demands = totals(recent.flat_map(heard => heard.backlog.demands))
   check_shares(
     given,
-    demands.filter(each => not cluster.registry.removable.has(each.build)),
+    demands.filter(each => not cluster.registry.catalog.removable.has(each.build)),
     current,
   )
 }

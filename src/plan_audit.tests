@@ -71,7 +71,7 @@ test "a build has work, and isn't removable, until each date that a plan gave it
     planned_for = editions
     for (build, date) in promised {
       if run.now < date {
-        expect has_work(run, build) and not registry.removable.has(build)
+        expect has_work(run, build) and not registry.catalog.removable.has(build)
       }
     }
   }

@@ -63,13 +63,13 @@ test "a build is removable soon after its own last workflow has left, while othe
     audit.follow(run, news)
     for build, edit used in last_used {
       if is_in_use(run.cluster, build) { used = max(used, run.now) }
-      expect run.cluster.registry.removable.has(build) or run.now <= used + time_to_remove
+      expect run.cluster.registry.catalog.removable.has(build) or run.now <= used + time_to_remove
     }
   }
 
   // Only the lease is left, so it keeps one old build at most.
   expect run.cluster.routers.sum(router => router.ledger.workflows.size) == 1
-  expect run.cluster.registry.removable.size >= 3
+  expect run.cluster.registry.catalog.removable.size >= 3
 }
 
 // A lease runs out, the router reports, the registry assigns, and the machine loads the build. The
@@ -268,7 +268,7 @@ test "a request for an old build is soon answered, unless that build is removabl
 
     for number, request in customers.waiting {
       expect run.now <= made_at[number - 1] + time_to_answer
-        or (request.build is some(named) and run.cluster.registry.removable.has(named))
+        or (request.build is some(named) and run.cluster.registry.catalog.removable.has(named))
     }
   }
 

@@ -17,7 +17,6 @@ pub type Registry {
   // On disk
   pub readonly catalog: Frozen<Catalog>,
   pub readonly census: Census,  // the latest that every router answered
-  pub readonly removable: Set<Build> = Set(),
   // In memory
   pub readonly tallies: List<Frozen<Tally>?>,  // each router's answer to the present edition
   wanted_in: Map<Build, Int> = Map(),  // the last edition in which an answer had it as wanted
@@ -25,12 +24,11 @@ pub type Registry {
   pub readonly fleet: Fleet,
 }
   claim @census.edition <= @catalog.edition
-  claim every build in @removable { @catalog.is_sealed(build) }
 
-// Whether this is `earlier` with the same catalog, or with a later one that nobody has answered.
+// Whether this is `earlier` with the same edition, or with a later one that nobody has answered.
 pub spec fn Registry.follows(self, earlier: Registry) -> Bool {
   @tallies.size == earlier.tallies.size
-    and (identical(@catalog, earlier.catalog)
+    and (@catalog.is_same_edition(earlier.catalog)
       or (@catalog.edition > earlier.catalog.edition
         and every answer in @tallies { answer is none }))
 }
@@ -72,7 +70,7 @@ pub fn Registry.declare(edit self, declaration: Declaration) {
 fn Registry.publish(edit self, take next: Catalog) {
   proved require next.edition > @catalog.edition,
     every build in @catalog.closed { next.closed.has(build) },
-    every build in @removable { next.is_sealed(build) }
+    every build in @catalog.removable { next.removable.has(build) }
 
   @catalog = Frozen.of(next)
   @tallies = no_tallies(@tallies.size)
@@ -98,7 +96,7 @@ pub fn Registry.announce(self) -> List<Envelope> {
 pub fn Registry.tick(edit self, now: Duration) -> List<Envelope> {
   claim identical(@catalog.declared, (old @catalog).declared)
   claim @follows(old self)
-  claim identical(@census, old @census) and identical(@removable, old @removable)
+  claim identical(@census, old @census) and identical(@catalog.removable, (old @catalog).removable)
   claim identical(@tallies, old @tallies) or every answer in @tallies { answer is none }
   claim every sent in result {
     sent.message is :assign(_, _)
@@ -106,7 +104,7 @@ pub fn Registry.tick(edit self, now: Duration) -> List<Envelope> {
   }
 
   // Rule 5: its messages end with one for each machine, and together those are a fair plan.
-  claim @fleet.has_fair_plan(old @fleet.plan, @catalog.current, @removable, now)
+  claim @fleet.has_fair_plan(old @fleet.plan, @catalog.current, @catalog.removable, now)
   claim @fleet.plan.size == old @fleet.plan.size <= result.size
   claim every at, sent in result {
     machine = at - (result.size - @fleet.plan.size)
@@ -128,7 +126,7 @@ pub fn Registry.tick(edit self, now: Duration) -> List<Envelope> {
   }
 
   var out = @announce()
-  @fleet.rebalance(@catalog.current, @removable, now)
+  @fleet.rebalance(@catalog.current, @catalog.removable, now)
   for machine, build in @fleet.plan {
     out.push(Envelope { to: :machine(machine), message: :assign(build, now) })
   }
@@ -160,11 +158,11 @@ pub fn Registry.receive(edit self, message: Message, now: Duration) {
   // Nothing becomes removable unless it was sealed already, and is in no router's tally.
   spec before = old self
   claim if @census.edition == before.census.edition {
-    identical(@removable, before.removable)
+    identical(@catalog.removable, before.catalog.removable)
   } else {
     @census.edition == before.catalog.edition and every router in 0..before.tallies.size {
-      before.tally_after(message, router) is some(tally) and every build in @removable {
-        before.removable.has(build)
+      before.tally_after(message, router) is some(tally) and every build in @catalog.removable {
+        before.catalog.removable.has(build)
           or (before.catalog.is_sealed(build) and not tally.builds.has(build))
       }
     }
@@ -196,7 +194,7 @@ pub fn Registry.receive(edit self, message: Message, now: Duration) {
 
 // This takes a new edition, since routers that have taken their tallies may now start work there.
 fn Registry.reprieve(edit self, build: Build) {
-  if @removable.has(build) or not @catalog.is_sealed(build) { return }
+  if @catalog.removable.has(build) or not @catalog.is_sealed(build) { return }
 
   var next = @catalog.value
   next.reprieve(build)
@@ -213,16 +211,15 @@ fn Registry.finish_census(edit self, now: Duration) {
 
   var next = @catalog.value
   for build in 0..@catalog.current {
-    invariant every gone in @removable { @catalog.is_sealed(gone) }
     invariant every other: Build {
       if @catalog.is_sealed(other) { next.is_sealed(other) }
     }
 
     if @census.mentions(build) or @wanted_in.get(build) == @catalog.edition { continue }
-    if @catalog.is_sealed(build) { @removable.add(build) } else { next.close(build) }
+    if @catalog.is_sealed(build) { next.remove(build) } else { next.close(build) }
   }
 
-  if next.edition > @catalog.edition { @publish(next) }
+  if next.edition > @catalog.edition { @publish(next) } else { @catalog = Frozen.of(next) }
 }
 
 pub fn Registry.crash(edit self) {

@@ -31,19 +31,19 @@ fn Registry.asked(edit self, now: Duration) -> List<Node> {
 test "one empty census closes an old build, and a second makes it removable" {
   var registry = after_a_deploy()
   registry.count([])
-  expect registry.catalog.closed.keys() == [0] and registry.removable.is_empty()
+  expect registry.catalog.closed.keys() == [0] and registry.catalog.removable.is_empty()
   registry.count([])
-  expect registry.catalog.closed.keys() == [0] and registry.removable.keys() == [0]
+  expect registry.catalog.closed.keys() == [0] and registry.catalog.removable.keys() == [0]
 }
 
 test "a workflow that reached a build as it closed keeps it" {
   var registry = after_a_deploy()
   registry.count([])
   registry.count([0])
-  expect registry.removable.is_empty()
+  expect registry.catalog.removable.is_empty()
   _ = registry.tick(1h)
   registry.count([])
-  expect registry.removable.keys() == [0]
+  expect registry.catalog.removable.keys() == [0]
 }
 
 fn Registry.hear_wanted(edit self, build: Build) {
@@ -58,9 +58,9 @@ test "a closed build that's wanted takes requests, and needs two more empty cens
   expect registry.catalog.takes_requests(0) and registry.catalog.closed.has(0)
   expect registry.awaited().size == 2
   registry.count([])
-  expect not registry.catalog.takes_requests(0) and registry.removable.is_empty()
+  expect not registry.catalog.takes_requests(0) and registry.catalog.removable.is_empty()
   registry.count([])
-  expect registry.removable.keys() == [0]
+  expect registry.catalog.removable.keys() == [0]
 }
 
 test "a census neither closes nor removes a build that one of its answers has as wanted" {
@@ -69,11 +69,11 @@ test "a census neither closes nor removes a build that one of its answers has as
   closed = registry.catalog.closed.size
   registry.hear(0, [], wanted: [0])
   registry.hear(1, [])
-  expect registry.catalog.closed.size == closed and registry.removable.is_empty()
+  expect registry.catalog.closed.size == closed and registry.catalog.removable.is_empty()
 
   _ = registry.tick(1h)
   for _ in 0..2 { registry.count([]) }
-  expect registry.removable.keys() == [0]
+  expect registry.catalog.removable.keys() == [0]
 }
 
 test "wanting a build that's open or removable changes nothing" {
@@ -91,7 +91,7 @@ test "a silent router holds the census up, and a late answer to an old edition d
   registry.hear(0, [])
   registry.hear(0, [])
   registry.receive(:tally(1, earlier, tally_of([]), []), 0s)
-  expect registry.removable.is_empty() and registry.asked(100h) == [:router(1)]
+  expect registry.catalog.removable.is_empty() and registry.asked(100h) == [:router(1)]
 }
 
 test "a new edition or a crash starts the census again" {

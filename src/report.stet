@@ -75,9 +75,9 @@ fn describe_change(story: Scenario, change: Change) -> Text {
 type Status = current | needed | checking | removable
 
 fn status(registry: Registry, build: Build, counted: [Entry]) -> Status {
-  claim (result is :removable) == registry.removable.has(build)
+  claim (result is :removable) == registry.catalog.removable.has(build)
 
-  if registry.removable.has(build) { return :removable }
+  if registry.catalog.removable.has(build) { return :removable }
   if build == registry.catalog.current { return :current }
   if counted.is_empty() { :checking } else { :needed }
 }

@@ -195,7 +195,7 @@ fn Simulation.arrive(edit self, ticket: Ticket, is_last_copy: Bool) {
     }
 
     closed_before = @cluster.registry.catalog.closed.size
-    removable_before = @cluster.registry.removable.size
+    removable_before = @cluster.registry.catalog.removable.size
     @cluster.deliver(ticket, @now)
 
     // These sets only grow, and keep their order.
@@ -204,8 +204,8 @@ fn Simulation.arrive(edit self, ticket: Ticket, is_last_copy: Bool) {
       @news.push(:closed(registry.catalog.closed.key_at(at)))
     }
 
-    for at in removable_before..registry.removable.size {
-      @news.push(:removable(registry.removable.key_at(at)))
+    for at in removable_before..registry.catalog.removable.size {
+      @news.push(:removable(registry.catalog.removable.key_at(at)))
     }
   }
 
