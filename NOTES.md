@@ -2,11 +2,7 @@
 
 ## Open questions about the spec
 
-- **What should become of a request that names a removable build?** Starting it there would break
-  rule 2, and starting it elsewhere would run code that the customer hasn't tested. So for now it
-  stays unanswered, and the customers repeat it for good. Nothing keeps an empty build for requests
-  that are yet to come, so this can befall the later ones of `start … on v1 over 36h`. Should such
-  a request be refused, or should engineers be able to hold a build open?
+None.
 
 ## Rules that must always hold
 
@@ -32,6 +28,8 @@
 12. A request with `on` never starts on any build but the one that it names.
 13. With no faults and no router down, a request made a minute or more before its build is called
     removable starts on that build.
+14. Whatever the faults, a request is refused only if its build is removable, and a refused request
+    never starts.
 
 ## Other rules that a user would notice
 
@@ -61,8 +59,10 @@
 - The current build is never removable.
 - A request has no build until a router accepts it, and then gets the one that it names, or else
   the newest that router knows of. Routers accept requests while the registry is down.
-- A router doesn't reply to a new request for a build that it hasn't heard of, or knows is closed.
-  It always replies to a repeat of one that it has accepted.
+- A router doesn't reply to a new request for a build that it hasn't heard of, or knows is closed,
+  until it hears that the build takes requests or is removable.
+- Customers repeat their unanswered requests every 5 minutes, apart from any with `on` that they
+  made in the last 2 seconds.
 - A closed build that isn't yet removable takes requests again once the registry hears that one is
   waiting. With no faults and no node down, that request is answered in about a quarter of an hour
   at most, unless the build becomes removable first. The build stays closed to other builds'

@@ -30,6 +30,7 @@ The closing totals give what really happened, whichever nodes are down. `workflo
 the workflows, children included, whose start a router has made, but which haven't begun at their
 owner. One that has begun is live or finished, even if its start is still unacknowledged. A request
 is unanswered until the customers have its reply, so its workflow may be in one of those rows too.
+If that reply is a refusal, the request moves to `requests refused`.
 
 ## Plans
 
@@ -77,7 +78,7 @@ lines go in order of time. `#` begins a comment. Only `build` and `end` are requ
     at 1d deploy v2
     at 2d deploy v3 continues v2
     at 2d start 5 renewal on v1        # on that build, and not the newest
-    at 2d start 9 invoice on v2 over 6h
+    at 2d start 9 invoice on v1 over 6h
     at 3d declare v3 continues v1, v2
     at 4d crash router 2 for 3h        # or `machine 5`, or `registry`
     at 5d faults none
@@ -99,9 +100,15 @@ timeline shows it.
 starts its workflow there, whatever is deployed meanwhile, and from then on it's an ordinary one. A
 router that hasn't heard of the build doesn't reply, and the customers keep asking.
 
-**A request for a removable build is never answered,** and shows under `requests unanswered`. An old
-build is kept by its workflows and by the requests that are waiting for it, but not by those yet to
-come. So if it empties between two of them, it may be removable before the second.
+**A request for a removable build is refused.** It keeps its number and never starts, and the
+customers stop repeating it. A repeat of an accepted request is never refused. The first refusal for
+each build is in the timeline, as `requests for v1 are refused`. Routers hear of a removal with the
+next census, so a refusal can take over an hour. With no faults and no node down, no request is
+still waiting two hours after the removal, and one made after that takes just one message and its
+reply.
+
+An old build is kept by its workflows and by the requests that are waiting for it, but not by those
+yet to come. So if it empties between two of them, it may be removable before the second.
 
 With no faults and no router down, a request made a minute or more before its build is called
 removable starts on that build. **Under faults, or while a router is down, a request may arrive too
@@ -125,7 +132,7 @@ late,** however early it was made.
   remembers it, and names the build with each tally and backlog, so that no census finds it empty.
   It sends an extra backlog 10 seconds after the first request for a closed build. Unless that build
   is removable by then, the registry reprieves it: it takes requests again, and the two censuses
-  start over.
+  start over. If it is removable, the next edition says so, and the router refuses the request.
 
 src/cluster.stet joins the nodes, and src/simulation.stet plays the clock and the network. A crash
 loses a node's memory but not its disk, and a node handles each message in one atomic write.
@@ -226,9 +233,12 @@ progress is only tested, and so are the other things here.
 - **Rule 11.** Each example of a plan in src/main.tests is also run without `--plan`. So is
   test/plans.sh, which plans for 100,000 sleepers with trillions of descendants each.
 - **Rule 12, from end to end.** Under the hostile network (src/chaos.tests), each request with `on`
-  starts and runs its first step on that build. It's left unanswered only if the build is removable
-  or never deployed. With no faults, one for an old build is answered within 16 minutes, unless that
-  is removable by then (src/promptness.tests). test/named.sh sends 100,000 to a closed build.
+  starts and runs its first step on that build. Or else it's refused, or its build is never
+  deployed. With no faults, one for an old build is answered within 16 minutes, unless that is
+  removable by then (src/promptness.tests). test/named.sh sends 100,000 to a closed build.
+- **How soon refusals come.** In scenarios drawn from a seed (src/promptness.tests), no request
+  waits from two hours after its build's removal, and a new one is sent just once. test/refused.sh
+  sends 100,000 to a build that has just become removable.
 - **Rule 13.** In scenarios drawn from a seed (src/promptness.tests), a request made a minute or
   more before its build is removable starts there. They have deploys seconds apart, outages of the
   registry, and censuses that were held up.

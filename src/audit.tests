@@ -56,6 +56,7 @@ pub fn Audit.look_at(edit self, cluster: Cluster, now: Duration) {
   present = @follow_workflows(cluster, now)
   @check_running_steps(cluster, now)
   @check_removable(cluster)
+  @check_refusals(cluster)
   for router in cluster.routers { @check_sleepers(router.ledger, now) }
   @check_census(cluster, present)
 }
@@ -127,6 +128,12 @@ fn Audit.check_removable(self, cluster: Cluster) {
       expect not removable.has(owned.home) and @is_able(owned.home, @histories[id], owned.step)
     }
   }
+}
+
+// Rule 14
+fn Audit.check_refusals(self, cluster: Cluster) {
+  expect cluster.registry.catalog.removable.has_all(cluster.customers.refused_builds)
+  expect not cluster.customers.refused.any(number => @histories.has([number]))
 }
 
 // A sleeping workflow is on the newest open build that its router knows can continue it.
@@ -214,16 +221,19 @@ pub fn Audit.check_totals(self, totals: Str) {
   ]
 }
 
-// Rules 4, 6 and 12, once the cluster has had time to finish these requests. One may be left
-// unanswered only if it names a build that's removable or was never deployed.
+// Rules 4, 6, 12 and 14, once the cluster has had time to finish these requests. One may be left
+// unanswered only if it names a build that was never deployed.
 pub fn Audit.check_all_done(self, cluster: Cluster, requests: [Request]) {
   var expected = Map<Id, Int>()
   for at, request in requests {
     id: Id = [at + 1]
     if cluster.customers.waiting.has(at + 1) {
-      expect request.build is some(named)
-        and (cluster.registry.catalog.removable.has(named)
-          or named > cluster.registry.catalog.current)
+      expect request.build is some(named) and named > cluster.registry.catalog.current
+      continue
+    }
+
+    if cluster.customers.refused.has(at + 1) {
+      expect request.build is some(named) and cluster.customers.refused_builds.has(named)
       continue
     }
 

@@ -63,7 +63,7 @@ fn Game.request(edit self) {
   }
 
   @requests.push(request)
-  @cluster.request(request)
+  @cluster.request(request, @now)
 }
 
 // Often one that's about to be removable, and sometimes one that's yet to be deployed.
@@ -130,7 +130,9 @@ fn Game.play_fair(edit self) {
 
 fn Game.is_over(self) -> Bool {
   current = @cluster.registry.catalog.current
-  @cluster.customers.waiting.all((_, request) => request.build is some(named) and named != current)
+  @cluster.customers.waiting.all(
+    (_, asked) => asked.request.build is some(named) and named > current
+  )
     and @cluster.routers.all(router => {
       router.ledger.workflows.is_empty() and router.ledger.starts.is_empty()
     })
@@ -140,9 +142,6 @@ fn Game.is_over(self) -> Bool {
 fn Game.play_out(edit self) {
   deadline = @now + 24h
   while not @is_over() and @now < deadline { @play_fair() }
-
-  // A request whose reply was lost can outlast its build, and is answered when it's next repeated.
-  if not @cluster.customers.waiting.is_empty() { @play_fair() }
   @audit.check_all_done(@cluster, @requests)
 }
 

@@ -150,7 +150,9 @@ pub fn Cluster.declare(edit self, declaration: Declaration) { @registry.declare(
 // The registry sends its catalog to the routers now, without waiting for its next tick.
 pub fn Cluster.announce(edit self) { @network.send(@registry.announce()) }
 
-pub fn Cluster.request(edit self, request: Request) { @network.send([@customers.request(request)]) }
+pub fn Cluster.request(edit self, request: Request, now: Duration) {
+  @network.send([@customers.request(request, now)])
+}
 
 // The message stays in flight, and can arrive again, until it's discarded.
 pub fn Cluster.deliver(edit self, ticket: Ticket, now: Duration) {
@@ -202,7 +204,7 @@ pub fn Cluster.discard(edit self, ticket: Ticket) { @network.discard(ticket) }
 
 pub fn Cluster.tick(edit self, node: Node, now: Duration) {
   match node {
-    :customers => @network.send(@customers.tick())
+    :customers => @network.send(@customers.tick(now))
     :registry => @network.send(@registry.tick(now))
     :router(number) => @network.send(@routers[number].tick(now))
     :machine(number) => @network.send(@workers[number].tick(@programs))

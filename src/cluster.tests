@@ -28,7 +28,7 @@ fn Cluster.run(edit self, from: Duration, to: Duration, held: fn(Message) -> Boo
 // Build 0 has started a parent, which sleeps until about 3h. Build 1 has replaced it, at 10m.
 fn with_a_sleeping_parent() -> Cluster {
   var cluster = Cluster.new(programs, 2, 2)
-  cluster.request(Request { kind: parent })
+  cluster.request(Request { kind: parent }, 0s)
   cluster.run(0s, 10m, _ => false)
   cluster.deploy()
   cluster
@@ -66,7 +66,7 @@ test "a start that never arrives keeps its build, though no workflow is live" {
 
 test "a start can't slip between two routers' tallies" {
   var cluster = Cluster.new(programs, 2, 2)
-  cluster.request(Request { kind: parent })
+  cluster.request(Request { kind: parent }, 0s)
   cluster.flush(0s, message => message is :start(_, _, _))
   cluster.deploy()
   cluster.tick(:registry, 0s)

@@ -1,29 +1,55 @@
-// The customers, as one node. They repeat each request until a router accepts it.
+// The customers, as one node. They repeat each request until a router accepts or refuses it.
+import ./catalog { Build }
 import ./message { Envelope, Message }
 import ./router { RouterCount }
 import ./workflow { Request }
 
+// How long a request and its reply can take with no faults.
+const round_trip = 2s
+
+pub data Unanswered { request: Request, made_at: Duration }
+
+// A request that names its build isn't repeated while its first reply could be on its way, so that
+// a refusal takes just two messages.
+fn Unanswered.is_overdue(self, now: Duration) -> Bool {
+  @request.build is none or now > @made_at + round_trip
+}
+
 pub type Customers {
   pub readonly routers: RouterCount,
   pub readonly requested: Size = 0,
-  pub readonly waiting: Map<Size, Request> = Map(),  // by the request's number
+  pub readonly waiting: Map<Size, Unanswered> = Map(),  // by the request's number
+  pub readonly refused: Set<Size> = Set(),
+  pub readonly refused_builds: Set<Build> = Set(),
 }
 
 pub fn Customers.new(routers: RouterCount) -> Customers { Customers { routers } }
 
-pub fn Customers.request(edit self, request: Request) -> Envelope {
+pub fn Customers.request(edit self, request: Request, now: Duration) -> Envelope {
   @requested += 1
-  @waiting[@requested] = request
+  @waiting[@requested] = Unanswered { request, made_at: now }
   @ask(@requested, request)
 }
 
-pub fn Customers.tick(self) -> List<Envelope> {
-  @waiting.map((number, request) => @ask(number, request))
+pub fn Customers.tick(self, now: Duration) -> List<Envelope> {
+  var out = List<Envelope>()
+  for number, asked in @waiting {
+    if asked.is_overdue(now) { out.push(@ask(number, asked.request)) }
+  }
+
+  out
 }
 
 pub fn Customers.receive(edit self, message: Message) {
-  :accepted(number) = message else panic("that message isn't for the customers")
-  @waiting.swap_remove(number)
+  match message {
+    :accepted(number) => @waiting.swap_remove(number)
+    :refused(number, build) => {
+      @waiting.swap_remove(number)
+      @refused.add(number)
+      @refused_builds.add(build)
+    }
+    else => panic("that message isn't for the customers")
+  }
 }
 
 // A request always goes to the same router, which can then tell a repeat. That's seldom the router

@@ -1,6 +1,7 @@
 // These tests run the real main on a simulated machine.
 import server/scenarios { CommandResult, run_command }
 
+const readme: [u8] = embed "../README.md"
 const renewals: [u8] = embed "../examples/renewals.txt"
 const renewals_output: [u8] = embed "../test/renewals.out"
 
@@ -16,6 +17,18 @@ test "the example in README.md" with scenarios {
   with_tool(() => {
     scenarios.write_file("in", renewals)
     expect run_command("in") == CommandResult { stdout: renewals_output.utf8_lossy() }
+  })
+}
+
+test "the sample scenario in README.md has no refusals" with scenarios {
+  with_tool(() => {
+    text = readme.utf8_lossy()
+    section = text.cut_text("## Scenarios\n").1 else panic("README.md has that section")
+    sample = section.split_text("\n\n").get(1) else panic("the sample follows one paragraph")
+    for seed in 1..=5 {
+      output = output_of("--seed {seed}", [sample])
+      expect output.contains("requests unanswered        0\nrequests refused           0\n")
+    }
   })
 }
 
@@ -142,6 +155,7 @@ test "the totals have the workflows that wait for their owner" with scenarios {
 
       requests made            9
       requests unanswered      3
+      requests refused         0
       workflows starting       2
       workflows finished       0
       workflows live           4
@@ -177,6 +191,7 @@ test "the totals have a child that waits for its owner" with scenarios {
 
       requests made            1
       requests unanswered      0
+      requests refused         0
       workflows starting       1
       workflows finished       0
       workflows live           1
@@ -209,6 +224,7 @@ test "a workflow that has begun isn't starting, though its start is unacknowledg
 
       requests made         1
       requests unanswered   1
+      requests refused      0
       workflows starting    0
       workflows finished    0
       workflows live        1
@@ -527,6 +543,7 @@ test "a request starts on the build that it names, and is numbered with the rest
 
       requests made            5
       requests unanswered      0
+      requests refused         0
       workflows starting       0
       workflows finished       0
       workflows live           5
@@ -574,6 +591,7 @@ test "`on` holds for each request and its children, whatever is deployed meanwhi
 
       requests made            3
       requests unanswered      0
+      requests refused         0
       workflows starting       0
       workflows finished       0
       workflows live           6
@@ -618,6 +636,7 @@ test "a workflow that named its build moves on like any other" with scenarios {
 
       requests made            2
       requests unanswered      0
+      requests refused         0
       workflows starting       0
       workflows finished       0
       workflows live           2
@@ -652,6 +671,7 @@ test "a request for a deploy that's waiting for the registry is unanswered" with
 
       requests made            3
       requests unanswered      2
+      requests refused         0
       workflows starting       0
       workflows finished       0
       workflows live           1
@@ -690,6 +710,7 @@ test "that request starts once the registry is back" with scenarios {
 
       requests made            3
       requests unanswered      0
+      requests refused         0
       workflows starting       0
       workflows finished       0
       workflows live           3
@@ -733,6 +754,7 @@ test "a request keeps the old build that it names until its workflow has finishe
 
       requests made             2
       requests unanswered       0
+      requests refused          0
       workflows starting        0
       workflows finished        2
       workflows live            0
@@ -998,6 +1020,7 @@ test "a cluster may have 1,000 routers and 10,000 machines, and no more" with sc
 
       requests made             0
       requests unanswered       0
+      requests refused          0
       workflows starting        0
       workflows finished        0
       workflows live            0

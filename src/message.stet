@@ -7,9 +7,10 @@ import ./workflow { Id, Request, Start, StepResult, Task }
 pub type Node = customers | registry | router(Size) | machine(Size)
 
 pub type Message =
-  // Customers ask a router for a workflow, until it accepts.
+  // Customers ask a router for a workflow, until it accepts or refuses.
   | request(number: Size, Request)
   | accepted(number: Size)
+  | refused(number: Size, Build)
   // A router hands a start to the workflow's owner, along with its catalog, until that's
   // acknowledged.
   | start(router: Size, Start, Frozen<Catalog>)

@@ -3,6 +3,7 @@ import random
 import ./audit { Audit }
 import ./catalog { Build }
 import ./cluster { Cluster }
+import ./customers { Unanswered }
 import ./scenario
 import ./simulation { Simulation }
 import ./workflow { Request }
@@ -215,7 +216,7 @@ test "that holds among requests that name a build, which start there and nowhere
     customers = run.cluster.customers
     if customers.requested > allowed.size {
       allowed.push(
-        if customers.waiting[customers.requested].build is some(named) {
+        if customers.waiting[customers.requested].request.build is some(named) {
           (named, named)
         } else {
           (deployed_at.count(at => at + 1m <= run.now), 8)
@@ -231,7 +232,7 @@ test "that holds among requests that name a build, which start there and nowhere
     }
 
     // No request without `on` waits for those with it.
-    expect customers.waiting.count((_, request) => request.build is none) <= 1
+    expect customers.waiting.count((_, asked) => asked.request.build is none) <= 1
   }
 
   expect allowed.size > 500
@@ -263,10 +264,10 @@ test "a request for an old build is soon answered, unless that build is removabl
     customers = run.cluster.customers
     if customers.requested > requests.size {
       made_at.push(run.now)
-      requests.push(customers.waiting[customers.requested])
+      requests.push(customers.waiting[customers.requested].request)
     }
 
-    for number, request in customers.waiting {
+    for number, Unanswered { request, .. } in customers.waiting {
       expect run.now <= made_at[number - 1] + time_to_answer
         or (request.build is some(named) and run.cluster.registry.catalog.removable.has(named))
     }
@@ -328,7 +329,7 @@ fn check_requests_in_time(text: Str, seed: Int) {
     customers = run.cluster.customers
     if customers.requested > requests.size {
       made_at.push(run.now)
-      requests.push(customers.waiting[customers.requested])
+      requests.push(customers.waiting[customers.requested].request)
     }
 
     if not run.is_up(:router(0)) or news.has(:restarted(:router(0), true)) {

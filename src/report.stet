@@ -32,7 +32,7 @@ fn names(story: Scenario, builds: [Build]) -> Text {
 // Whether news is worth printing without --verbose.
 pub fn is_headline(news: News) -> Bool {
   match news {
-    :changed(_) | :removable(_) | :report_due => true
+    :changed(_) | :removable(_) | :refused(_) | :report_due => true
     :crashed(_, is_scripted) | :restarted(_, is_scripted) => is_scripted
     :moved(_, _, _) | :closed(_) => false
   }
@@ -55,6 +55,7 @@ pub fn announce(
     }
     :closed(build) => "{story.builds[build]} looks unused, and is closed to other builds' workflows"
     :removable(build) => "{story.builds[build]} is removable"
+    :refused(build) => "requests for {story.builds[build]} are refused"
   }
 
   "{clock(run.now).pad_start(9)}  {what}\n"
@@ -208,6 +209,7 @@ pub fn totals(run: Simulation) -> Text {
   rows = [
     ("requests made", requests.requested),
     ("requests unanswered", requests.waiting.size),
+    ("requests refused", requests.refused.size),
     ("workflows starting", run.cluster.starting().size),
     ("workflows finished", run.cluster.finished()),
     ("workflows live", live),

@@ -183,7 +183,8 @@ fn Router.hand_over(self, start: Start) -> Envelope {
 }
 
 // Rule 12: a new request starts on the build that it names, or else on the newest. If the named one
-// doesn't take requests, there's no reply and the ledger is left alone.
+// doesn't take requests, the ledger is left alone. The request is then refused if that build is
+// removable, and otherwise gets no reply.
 spec fn is_handled(
   number: Size,
   request: Request,
@@ -195,21 +196,34 @@ spec fn is_handled(
     sent.to is :customers and sent.message is :accepted(answered) and answered == number
   }
 
-  if before.journal.has_made([number]) { return is_answered and identical(after, before) }
+  if before.journal.has_made([number]) {
+    return is_answered and out.size == 1 and identical(after, before)
+  }
+
   if request.build is some(named) and not before.catalog.takes_requests(named) {
-    return out.is_empty() and identical(after, before)
+    return identical(after, before)
+      and if before.catalog.removable.has(named) {
+        out == [Envelope { to: :customers, message: :refused(number, named) }]
+      } else {
+        out.is_empty()
+      }
   }
 
   build = request.build else before.catalog.current
   is_answered and after.starts.get([number]) == Start { id: [number], kind: request.kind, build }
 }
 
-// A repeat gets its reply whatever has become of its build, since the first may have been lost.
+// A repeat is accepted again whatever has become of its build, since the first reply may be lost.
 fn Router.on_request(edit self, number: Size, request: Request) -> List<Envelope> {
   claim is_handled(number, request, old @ledger, @ledger, result)
 
   reply = Envelope { to: :customers, message: :accepted(number) }
   if @ledger.has_accepted(number) { return [reply] }
+  if request.build is some(named) and @ledger.catalog.removable.has(named) {
+    @stop_wanting(named, number)
+    return [Envelope { to: :customers, message: :refused(number, named) }]
+  }
+
   start = @ledger.accept(number, request) else {
     if request.build is some(named) { @wanted.get_or_insert(named, Set()).add(number) }
     return []
@@ -229,7 +243,10 @@ fn Router.stop_wanting(edit self, build: Build, number: Size) {
 // gone already, so the build could be removable before its next tick.
 pub fn Router.is_urgent(self, message: Message) -> Bool {
   :request(number, Request { build: some(named), .. }) = message else return false
-  @ledger.catalog.is_sealed(named) and not @wanted.has(named) and not @ledger.has_accepted(number)
+  @ledger.catalog.is_sealed(named)
+    and not @ledger.catalog.removable.has(named)
+    and not @wanted.has(named)
+    and not @ledger.has_accepted(number)
 }
 
 // A start passes only between routers that are on the same edition. Otherwise it could leave a

@@ -117,6 +117,21 @@ test "a repeat is answered, though its build has closed since it was accepted" {
   expect router.reported_wanted().is_empty()
 }
 
+test "a request for a removable build is refused, unless it was accepted before" {
+  var router = Router.new(0, 2), next = with_build_0_closed().value
+  waiting = Message.request(4, Request { kind: 0, build: 0 })
+  _ = router.receive(request_on(0), 0s)
+  _ = router.receive(:edition(Frozen.of(next)), 0s)
+  expect router.receive(waiting, 0s).is_empty()
+
+  next.remove(0)
+  next.reissue()
+  _ = router.receive(:edition(Frozen.of(next)), 0s)
+  expect router.receive(waiting, 0s) == [Envelope { to: :customers, message: :refused(4, 0) }]
+  expect router.receive(request_on(0), 0s) == [Envelope { to: :customers, message: :accepted(1) }]
+  expect router.reported_wanted().is_empty()
+}
+
 test "a step goes to a machine on its build, and again at once after a crash" {
   var router = with_a_workflow()
   task = Task { id: [1], kind: 0, step: 0, build: 0, authors: [0] }

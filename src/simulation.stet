@@ -39,6 +39,7 @@ pub type News =
   | moved(machine: Size, from: Build, to: Build)
   | closed(Build)
   | removable(Build)
+  | refused(Build)  // for the first time
   | report_due
 
 // A node is down until all of its overlapping crashes are over. If any was scripted, the outage is.
@@ -151,7 +152,7 @@ fn Simulation.apply_changes(edit self) {
 }
 
 fn Simulation.request(edit self, request: Request, left: Size, gap: Duration) {
-  @cluster.request(request)
+  @cluster.request(request, @now)
   if left > 1 { @schedule(gap, :request(request, left - 1, gap)) }
 }
 
@@ -196,6 +197,7 @@ fn Simulation.arrive(edit self, ticket: Ticket, is_last_copy: Bool) {
 
     closed_before = @cluster.registry.catalog.closed.size
     removable_before = @cluster.registry.catalog.removable.size
+    refused_before = @cluster.customers.refused_builds.size
     @cluster.deliver(ticket, @now)
 
     // These sets only grow, and keep their order.
@@ -207,6 +209,9 @@ fn Simulation.arrive(edit self, ticket: Ticket, is_last_copy: Bool) {
     for at in removable_before..registry.catalog.removable.size {
       @news.push(:removable(registry.catalog.removable.key_at(at)))
     }
+
+    refused = @cluster.customers.refused_builds
+    for at in refused_before..refused.size { @news.push(:refused(refused.key_at(at))) }
   }
 
   if is_last_copy { @cluster.discard(ticket) }

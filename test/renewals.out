@@ -33,6 +33,7 @@ Removable: v1, v2, v3
 
 requests made             40
 requests unanswered        0
+requests refused           0
 workflows starting         0
 workflows finished        80
 workflows live             0
