@@ -77,18 +77,20 @@ test "a build is removable soon after its own last workflow has left, while othe
 // rest is for the messages.
 const time_to_staff = 5m + 5m + 5m + 1m + 1m
 
-fn check_staffing(text: Str, seed: Int) {
+fn check_staffing(text: Str, seed: Int, from: Duration = calm) {
   var run = Simulation.new(scenario.parse(text), seed)
-  var last_served = List.filled(5, calm)
+  var last_served = List.filled(5, from)
   while run.advance() is not none {
     workflows = run.cluster.routers.flat_map(router => router.ledger.workflows.values())
     busy = Set.of(workflows.filter(owned => owned.wakes_at <= run.now).map(owned => owned.home))
-    workers = run.cluster.workers
+    var staffed = List<Build>()  // by each machine that's up
+    for machine, worker in run.cluster.workers {
+      if run.is_up(:machine(machine)) { staffed.push(worker.build) }
+    }
+
     for build, edit served in last_served {
-      is_owed = busy.has(build) and busy.size <= workers.size
-      if not is_owed or workers.any(worker => worker.build == build) {
-        served = max(served, run.now)
-      }
+      is_owed = busy.has(build) and busy.size <= staffed.size
+      if not is_owed or staffed.has(build) { served = max(served, run.now) }
 
       expect run.now <= served + time_to_staff
     }
@@ -107,6 +109,31 @@ test "it has one as soon while old messages of every kind keep arriving" (seed: 
 
 test "polls that stalled in a storm don't keep a step from getting a machine afterwards" {
   check_staffing(draw_scenario(75421193), 75421193)
+}
+
+// The step is due at 2d 01:01.
+fn after_a_storm(routers: Int, before: Str, after: Str) -> Text {
+  """
+    routers {routers}
+    build v1
+    workflow nap: sleep 2d1h
+    at 0d start 1 nap
+    {before}
+    at 1d faults repeat 50%, stall 50% for 12h
+    at 2d faults none
+    {after}
+    end 2d2h
+    """
+}
+
+test "late answers from a machine that's down don't keep a step from getting another" {
+  text = after_a_storm(3, "at 1h deploy v2", "at 2d crash machine 8 for 3d")
+  check_staffing(text, 5, from: 48h + 30m)
+}
+
+test "nor do its late polls" {
+  text = after_a_storm(1, "", "at 2d crash machine 1 for 3d\nat 2d deploy v2")
+  check_staffing(text, 30, from: 48h + 30m)
 }
 
 // Builds a and b have more steps due than the machines can run in time, and c has none.
