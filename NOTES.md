@@ -30,6 +30,8 @@ None.
     removable starts on that build.
 14. Whatever the faults, a request is refused only if its build is removable, and a refused request
     never starts.
+15. From half an hour after the faults stop and the last crash, a build with a step due has a
+    machine within 17 minutes, if only machines are down and enough are up.
 
 ## Other rules that a user would notice
 

@@ -136,6 +136,47 @@ test "nor do its late polls" {
   check_staffing(text, 30, from: 48h + 30m)
 }
 
+const long_storms: List<Text> = [
+  "repeat 50%, stall 50% for 12h",
+  "delay 6h",
+  "lose 30%, repeat 30%, stall 80% for 8h, crash every 30m for 15m",
+]
+
+// Some machines go down for good as a storm ends, on any of the builds. The last crash is by 7h,
+// and each old build has steps due in the hours after that.
+fn draw_lost_machines(seed: Int) -> Text {
+  var rng = random.new(seed)
+  machines = rng.between(2, 8)
+  var cues: List<(Int, Text)> = [
+    (0, "start {rng.between(1, 3)} nap over 5m"),
+    (10, "deploy v1"),
+    (20, "start {rng.between(1, 3)} nap over 5m"),
+    (if rng.chance(0.5) { 30 } else { rng.between(300, 420) }, "deploy v2"),
+    (60, "faults {long_storms[rng.below(long_storms.size)]}"),
+    (420, "faults none"),
+  ]
+  for _ in 0..rng.between(1, machines - 1) {
+    cues.push((rng.between(360, 420), "crash machine {rng.between(1, machines)} for 1w"))
+  }
+
+  lines = [
+    "routers {rng.between(1, if rng.chance(0.8) { 3 } else { 30 })}",
+    "machines {machines}",
+    "build v0",
+    "workflow nap: sleep {rng.between(400, 500)}m, work, sleep {rng.below(120)}m",
+  ]
+  timeline = cues.sorted_by(cue => cue.0).map(((minute, command)) => "at {minute}m {command}")
+  (lines + timeline + ["end 14h"]).join("\n")
+}
+
+// Rule 15
+test "half an hour after a storm and the last crash, a build with a step due soon has a machine" (
+  seed: Int,
+) {
+  set_time_limit(120s)
+  check_staffing(draw_lost_machines(seed), seed, from: 7h + 30m)
+}
+
 // Builds a and b have more steps due than the machines can run in time, and c has none.
 fn draw_outages(seed: Int) -> Text {
   var rng = random.new(seed), minute = 40

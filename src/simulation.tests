@@ -93,6 +93,22 @@ test "machines stay busy while messages overtake each other" {
   expect play(text, 1).simulation.cluster.finished() == 1000
 }
 
+test "old and new builds both get machines while every message takes hours" (seed: Int) {
+  set_time_limit(120s)
+  text = """
+    machines {each(2, 8)}
+    build a
+    workflow nap: sleep 1d
+    at 0m start 10 nap
+    at 1h deploy b
+    at 2h start 10 nap
+    at 3h deploy c
+    at 4h faults delay 6h
+    end 4d
+    """
+  expect play(text, seed).simulation.cluster.finished() == 20
+}
+
 test "a registry that's down for a second doesn't take the machines off a busy build" {
   text = """
     machines 4
