@@ -163,7 +163,7 @@ pub fn Cluster.deliver(edit self, ticket: Ticket, now: Duration) {
     :customers => @customers.receive(message)
     :registry => @deliver_to_registry(ticket, now)
     :router(number) => @deliver_to_router(ticket, number, now)
-    :machine(number) => @network.send(@workers[number].receive(message))
+    :machine(number) => @network.send(@workers[number].receive(message, now))
   }
 }
 

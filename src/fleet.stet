@@ -15,13 +15,18 @@ pub type Fleet {
   // On disk
   pub readonly plan: List<Build>,         // by machine
   // In memory
-  heard_at: Map<Size, Duration> = Map(),  // by machine
+  heard_at: Map<Size, Duration> = Map(),  // when an answer last arrived, by machine
+  alive_at: Map<Size, Duration> = Map(),  // when the newest of those was sent, by machine
   reports: Map<Size, Report> = Map(),     // by router
 }
 
 pub fn Fleet.new(machines: Size) -> Fleet { Fleet { plan: List.filled(machines, Build(0)) } }
 
-pub fn Fleet.hear_machine(edit self, machine: Size, now: Duration) { @heard_at[machine] = now }
+pub fn Fleet.hear_machine(edit self, machine: Size, sent_at: Duration, now: Duration) {
+  @heard_at[machine] = now
+  edit newest = @alive_at.get_or_insert(machine, sent_at)
+  newest = max(newest, sent_at)
+}
 
 pub fn Fleet.hear_router(edit self, router: Size, backlog: Backlog, now: Duration) {
   if @reports.get(router) is some(last) and last.backlog.sent_at > backlog.sent_at { return }
@@ -32,6 +37,7 @@ pub fn Fleet.crash(edit self) {
   claim @plan == old @plan
 
   @heard_at.clear()
+  @alive_at.clear()
   @reports.clear()
 }
 
@@ -94,20 +100,29 @@ fn apportion(machines: Size, demands: [Demand], current: Build) -> List<Build> {
   wanted
 }
 
+// A late answer may be from a machine that has gone down since. So those count only while the
+// network is so slow that there are no others.
 fn Fleet.machines_up(self, now: Duration) -> List<Size> {
-  claim result == heard_lately(@heard_at, @plan.size, now)
+  claim result == @taken_as_up(now)
   claim every j, later in result {
     every i in 0..j { result[i] < later }
   }
 
-  range_of(@plan.size).filter(machine => @is_up(machine, now))
+  prompt = recent(@alive_at, @plan.size, now)
+  if prompt.is_empty() { recent(@heard_at, @plan.size, now) } else { prompt }
+}
+
+// The machines whose time is recent enough.
+fn recent(times: Map<Size, Duration>, machines: Size, now: Duration) -> List<Size> {
+  claim result == lately(times, machines, now)
+  claim every j, later in result {
+    every i in 0..j { result[i] < later }
+  }
+
+  range_of(machines).filter(machine => times.get(machine) is some(at) and now - at <= patience)
 }
 
 fn range_of(count: Size) -> List<Size> { List.filled_by(count, i => Size(i)) }
-
-fn Fleet.is_up(self, machine: Size, now: Duration) -> Bool {
-  @heard_at.get(machine) is some(at) and now - at <= patience
-}
 
 // Each build's backlog over all the routers that are up, the longest-waiting first.
 fn add_up(reports: [Report], now: Duration) -> List<Demand> {

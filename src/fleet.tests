@@ -2,7 +2,7 @@ const current: Build = 9
 
 fn all_up(machines: Size) -> Fleet {
   var fleet = Fleet.new(machines)
-  for machine in 0..machines { fleet.hear_machine(machine, 0s) }
+  for machine in 0..machines { fleet.hear_machine(machine, 0s, 0s) }
   fleet
 }
 
@@ -44,9 +44,19 @@ test "a silent machine's build goes to another, and a silent router's backlog is
   var fleet = all_up(2)
   fleet.hear_router(0, backlog([(1, 1, 0s)]), 10m)
   expect fleet.planned(15m) == [1, current]
-  fleet.hear_machine(1, 20m)
+  fleet.hear_machine(1, 20m, 20m)
   expect fleet.planned(20m) == [1, 1]
   expect fleet.planned(30m) == [1, current]
+}
+
+test "a machine whose answers are all late is divided only while no other's are prompt" {
+  var fleet = Fleet.new(2)
+  fleet.hear_router(0, backlog([(1, 1, 0s)]), 1h)
+  fleet.hear_machine(0, 44m, 1h)
+  expect fleet.planned(1h) == [1, 0]
+  fleet.hear_machine(1, 45m, 1h)
+  fleet.hear_machine(1, 0m, 1h)
+  expect fleet.planned(1h) == [1, 1]
 }
 
 test "after a crash each machine stays where it was, unless that build is removable" {

@@ -10,7 +10,7 @@ pub spec fn Fleet.has_fair_plan(
   now: Duration,
 ) -> Bool {
   opaque
-  up = heard_lately(@heard_at, @plan.size, now)
+  up = @taken_as_up(now)
   @plan.size == earlier.size
     and (every machine, build in @plan {
       up.has(machine) or is_left_alone(earlier[machine], build, current, removable)
@@ -47,12 +47,20 @@ spec fn Fleet.waiting(self, build: Build, removable: Set<Build>, now: Duration) 
   if removable.has(build) { 0 } else { reported_steps(@reports.values(), build, now) }
 }
 
-// The machines that have answered in the last 15 minutes.
-spec fn heard_lately(heard_at: Map<Size, Duration>, machines: Size, now: Duration) -> [Int] {
+// The machines that are known to have been alive in the last 15 minutes. If there are none, it's
+// those from which any answer has arrived in that time.
+spec fn Fleet.taken_as_up(self, now: Duration) -> [Int] {
+  claim every machine in result { 0 <= machine < @plan.size }
+
+  alive = lately(@alive_at, @plan.size, now)
+  if alive.size > 0 { alive } else { lately(@heard_at, @plan.size, now) }
+}
+
+spec fn lately(times: Map<Size, Duration>, machines: Size, now: Duration) -> [Int] {
   claim every machine in result { 0 <= machine < machines }
 
   range_list(0, machines).filter(machine => {
-    Size.of(machine) is some(key) and heard_at.get(key) is some(at) and now - at <= 15m
+    Size.of(machine) is some(key) and times.get(key) is some(at) and now - at <= 15m
   })
 }
 

@@ -10,14 +10,15 @@ import ./workflow { Id }
 
 data Offer { router: Size, id: Id, step: Size, at: Duration }
 data Heard { router: Size, backlog: Backlog, at: Duration }
+data Sign { machine: Size, sent_at: Duration, heard_at: Duration }
 data Order { build: Build, sent_at: Duration }
 
 pub type MachineAudit {
   // What the routers have sent, and the registry has heard, since each last crashed
   offers: List<Offer> = [],
   backlogs: List<Heard> = [],
-  signs_of_life: Map<Size, Duration> = Map(),  // by machine
-  orders: Map<Size, Order> = Map(),  // the newest that has reached each machine
+  signs_of_life: List<Sign> = [],
+  orders: Map<Size, Order> = Map(),   // the newest that has reached each machine
   sent_to: Map<Size, Build> = Map(),  // the last that the registry has sent to each machine
 }
 
@@ -41,9 +42,11 @@ pub fn MachineAudit.delivered(edit self, envelope: Envelope, replies: [Envelope]
         @backlogs.push(Heard { router, backlog, at: now })
       }
     }
-    (:registry, :alive(machine)) => @signs_of_life[machine] = now
+    (:registry, :alive(machine, sent_at)) => {
+      @signs_of_life.push(Sign { machine, sent_at, heard_at: now })
+    }
     (:machine(machine), :assign(build, sent_at)) => {
-      expect replies == [Envelope { to: :registry, message: :alive(machine) }]
+      expect replies == [Envelope { to: :registry, message: :alive(machine, now) }]
       if sent_at >= @order_for(machine).sent_at { @orders[machine] = Order { build, sent_at } }
     }
     (:router(router), :poll(_, _, _)) => if replies is [Envelope { message: :task(_, task), .. }] {
@@ -101,12 +104,15 @@ fn MachineAudit.waiting_steps(self, ledger: Ledger, now: Duration) -> List<Deman
 fn MachineAudit.check_plan(edit self, cluster: Cluster, sent: [Envelope], now: Duration) {
   var given = List<Build>()  // to each machine that the registry has heard from lately
   current = cluster.registry.catalog.current
+  @signs_of_life.retain(sign => now - sign.heard_at <= 15m)
+  prompt = @signs_of_life.filter(sign => now - sign.sent_at <= 15m)
+  believed = if prompt.is_empty() { @signs_of_life } else { prompt }
   for machine in 0..cluster.workers.size {
     [Envelope { message: :assign(build, sent_at), .. }] = sent.filter(
       envelope => envelope.to == :machine(machine)
     ) else panic("each machine is given out exactly once")
     expect sent_at == now
-    is_up = @signs_of_life.get(machine) is some(at) and now - at <= 15m
+    is_up = believed.any(sign => sign.machine == machine)
     was = @sent_to.get(machine) else 0
     if is_up {
       given.push(build)

@@ -29,7 +29,7 @@ pub type Message =
   // machine answers.
   | backlog(router: Size, Backlog, wanted: List<Build>)
   | assign(Build, sent_at: Duration)
-  | alive(machine: Size)
+  | alive(machine: Size, sent_at: Duration)
 
 pub data Envelope { to: Node, message: Message }
 

@@ -187,7 +187,7 @@ pub fn Registry.receive(edit self, message: Message, now: Duration) {
       @fleet.hear_router(router, backlog, now)
       for build in wanted { @reprieve(build) }
     }
-    :alive(machine) => @fleet.hear_machine(machine, now)
+    :alive(machine, sent_at) => @fleet.hear_machine(machine, sent_at, now)
     else => panic("that message isn't for the registry")
   }
 }

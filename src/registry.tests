@@ -112,7 +112,7 @@ test "each machine is told its build on each tick" {
   registry.count([0])
   backlog = Backlog { sent_at: 0s, demands: [Demand { build: 0, steps: 1, since: 0s }] }
   registry.receive(:backlog(1, backlog, []), 0s)
-  for machine in 0..2 { registry.receive(:alive(machine), 0s) }
+  for machine in 0..2 { registry.receive(:alive(machine, 0s), 0s) }
   expect registry.tick(5m) == [
     Envelope { to: :machine(0), message: :assign(0, 5m) },
     Envelope { to: :machine(1), message: :assign(1, 5m) },

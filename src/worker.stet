@@ -26,7 +26,7 @@ pub fn Worker.new(number: Size, routers: RouterCount) -> Worker {
   Worker { number, routers, next_router: number % routers }
 }
 
-pub fn Worker.receive(edit self, message: Message) -> List<Envelope> {
+pub fn Worker.receive(edit self, message: Message, now: Duration) -> List<Envelope> {
   claim if message is :assign(build, sent_at) and sent_at >= old @assigned_at {
     @assigned == build and @assigned_at == sent_at
   } else {
@@ -45,7 +45,7 @@ pub fn Worker.receive(edit self, message: Message) -> List<Envelope> {
         @assigned_at = sent_at
       }
 
-      [Envelope { to: :registry, message: :alive(@number) }]
+      [Envelope { to: :registry, message: :alive(@number, now) }]
     }
     else => panic("that message isn't for a worker")
   }
