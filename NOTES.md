@@ -75,12 +75,15 @@ None.
   minutes after it's back.
 - A parent doesn't wait for its child. A child's kind has to be defined above its parent's.
 - A build's backlog is its steps that are due and not out with a machine, as the routers last
-  reported them.
+  reported them. A step that's out only for a poll over 15 minutes old still counts, and a prompt
+  poll can take it over for the rest of its 5 minutes.
 - No build gets more machines for its backlog than it has steps due. Spare machines run the current
   build. With too few to go round, the builds whose steps have waited longest go first.
 - The registry leaves out a machine or a router that has been silent for 15 minutes. Such a machine
   keeps its assignment, unless that build is removable. At the start and after a crash the registry
   has heard from none, so it divides nothing until its second round.
+- It leaves out a machine whose answers were all sent over 15 minutes ago too, unless that's so of
+  every machine.
 - Crashes that overlap make one outage. The timeline shows it from its first scripted crash until
   the node is really back.
 - A deploy or a declaration waits while the registry is down.

@@ -121,6 +121,9 @@ late,** however early it was made.
   that can continue it, and leases due steps to workers that run that build.
 - **A worker** (src/worker.stet) runs one build at a time, and asks each router in turn for a step.
   It tells them all when it changes build, so that no step is leased to one of its late polls.
+  Its polls and its answers to the registry say when they were sent, by a clock that all nodes
+  share. One that's over 15 minutes old may be from a machine that has gone down since. So a step
+  that's leased to it stays in the backlog, and the registry prefers machines with newer answers.
 - **The registry** (src/registry.stet, src/fleet.stet) divides the machines by backlog, and
   publishes numbered editions of the catalog of builds and declarations. It sends a deploy's edition
   at once, and any other at its next round. Each router takes a tally of what it holds as it adopts
@@ -177,14 +180,15 @@ These hold for one function at a time, given what it's passed:
   census is made of one tally from each router. Merging them loses no workflow, invents none, and
   puts each under exactly one build. If two tallies have the same workflow, its owner's counts.
 - **Rule 5.** Each time that the registry divides the machines, it sends each of them one
-  assignment. It goes by the machines and backlogs that it has noted in the last 15 minutes. That
-  those match what's really up and waiting is only tested.
+  assignment. It goes by the machines and backlogs that it has noted in the last 15 minutes. If
+  any machine's answer was also sent in that time, it takes just such machines as up. That those
+  match what's really up and waiting is only tested.
   - No old build gets more of those machines than it has steps waiting, and a removable one gets
     none.
   - While a build has more steps waiting than machines, no machine is spare, and the shares are in
     proportion to the backlogs (by Adams's method of rounding).
   - A build with steps waiting goes without only if there aren't enough machines for one each.
-  - A machine that the registry hasn't heard from keeps its assignment, even if the registry has
+  - A machine that the registry doesn't take as up keeps its assignment, even if the registry has
     crashed. If that build is removable, it gets the current one.
   - A worker ignores an assignment that's older than the one it has. It takes any other, and loads
     that build at its next tick.
@@ -242,6 +246,10 @@ progress is only tested, and so are the other things here.
 - **Rule 13.** In scenarios drawn from a seed (src/promptness.tests), a request made a minute or
   more before its build is removable starts there. They have deploys seconds apart, outages of the
   registry, and censuses that were held up.
+- **Rule 15.** In storms drawn from a seed (src/promptness.tests), machines go down for good while
+  their messages are still on the way. From half an hour after that and the storm, a build with a
+  step due has a machine that's up within 17 minutes, if enough are. Old builds' steps also run
+  while every message takes up to six hours (src/simulation.tests).
 - **Reading scenarios and printing reports.** A census's dates and the timeline's outages are
   checked against what really happened (src/report.tests). test/compatible.sh runs two years of
   builds that each continue all the earlier ones. test/daily.sh runs 60 daily deploys and 100,000

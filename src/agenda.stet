@@ -20,7 +20,13 @@ fn Alarm.is_wanted(self, workflows: Map<Id, Workflow>) -> Bool {
 
 // A step's result can arrive while it's queued to be offered again. Its alarm then stays until it's
 // first in the queue, and is counted in `recorded`.
-type Queue { alarms: Deque<Alarm> = Deque(), recorded: Size = 0 }
+type Queue {
+  alarms: Deque<Alarm> = Deque(),
+  recorded: Size = 0,
+  // The steps that are leased to late polls, and since when each had waited. Their machines may be
+  // long gone, so these still count as waiting.
+  in_doubt: Map<Id, Duration> = Map(),
+}
 
 fn Queue.skip_recorded(edit self, workflows: Map<Id, Workflow>) {
   while @recorded > 0 and not @alarms[0].is_wanted(workflows) {
@@ -29,11 +35,18 @@ fn Queue.skip_recorded(edit self, workflows: Map<Id, Workflow>) {
   }
 }
 
+fn Queue.demand(self, build: Build) -> Demand {
+  var times = @in_doubt.values()
+  if @alarms.first() is some(first) { times.push(first.at) }
+  since = times.min() else panic("an empty queue has no demand")
+  Demand { build, steps: @alarms.size - @recorded + @in_doubt.size, since }
+}
+
 // A workflow doesn't change its home while a step is due, so that step stays in one queue.
 pub type Agenda {
   alarms: Heap<Alarm> = Heap(),
   queues: Map<Build, Queue> = Map(),
-  leased: Set<Id> = Set(),  // A due step is in no queue while it's here.
+  leased: Set<Id> = Set(),  // A due step is in no queue's alarms while it's here.
 }
 
 pub fn Agenda.of(workflows: Map<Id, Workflow>) -> Agenda {
@@ -51,22 +64,33 @@ fn Agenda.wake(edit self, workflows: Map<Id, Workflow>, now: Duration) {
     alarm = @alarms.pop(is_earlier) else panic("the heap has a first alarm")
     if alarm.is_wanted(workflows) {
       @leased.swap_remove(alarm.id)
-      @queues.get_or_insert(workflows[alarm.id].home, Queue {}).alarms.push_back(alarm)
+      edit queue = @queues.get_or_insert(workflows[alarm.id].home, Queue {})
+      queue.in_doubt.swap_remove(alarm.id)
+      queue.alarms.push_back(alarm)
     }
   }
 }
 
-// Leases out the step that has waited longest for `build`, and returns its workflow.
+// Leases out the step that has waited longest for `build`, and returns its workflow. If there's
+// none, a prompt poll takes over what's left of a late one's lease.
 pub fn Agenda.lease_next(
   edit self,
   build: Build,
   workflows: Map<Id, Workflow>,
   now: Duration,
+  is_late: Bool = false,
 ) -> Id? {
   @wake(workflows, now)
   edit queue = @queues.get(build) else return none
   queue.skip_recorded(workflows)
-  alarm = try queue.alarms.pop_front()
+  alarm = queue.alarms.pop_front() else {
+    if is_late or queue.in_doubt.is_empty() { return none }
+    id = copy queue.in_doubt.key_at(0)
+    queue.in_doubt.swap_remove(id)
+    return id
+  }
+
+  if is_late { queue.in_doubt[alarm.id] = alarm.at }
   @leased.add(alarm.id)
   @alarms.push(Alarm { ..alarm, at: now + lease }, is_earlier)
   alarm.id
@@ -74,17 +98,19 @@ pub fn Agenda.lease_next(
 
 // Takes a workflow's due step out of the backlog, just before its result is recorded.
 pub fn Agenda.cross_off(edit self, id: Id, workflows: Map<Id, Workflow>, now: Duration) {
-  if @leased.swap_remove(id) { return }
-  @wake(workflows, now)
-  @queues[workflows[id].home].recorded += 1
+  home = workflows[id].home
+  if @leased.swap_remove(id) {
+    if edit @queues.get(home) is some(queue) { queue.in_doubt.swap_remove(id) }
+  } else {
+    @wake(workflows, now)
+    @queues[home].recorded += 1
+  }
 }
 
-// The steps that are due and not leased out.
+// The steps that are due, and not leased to a prompt poll.
 pub fn Agenda.backlog(edit self, workflows: Map<Id, Workflow>, now: Duration) -> List<Demand> {
   @wake(workflows, now)
   for _, edit queue in @queues { queue.skip_recorded(workflows) }
-  @queues.retain((_, queue) => not queue.alarms.is_empty())
-  @queues.map((build, queue) => {
-    Demand { build, steps: queue.alarms.size - queue.recorded, since: queue.alarms[0].at }
-  })
+  @queues.retain((_, queue) => not queue.alarms.is_empty() or not queue.in_doubt.is_empty())
+  @queues.map((build, queue) => queue.demand(build))
 }

@@ -37,3 +37,22 @@ test "a step is offered again when its lease runs out, until it's recorded" {
   workflows[[0]].step = 1
   expect agenda.backlog(workflows, 10m).is_empty() and agenda.lease_next(0, workflows, 1h) is none
 }
+
+test "a step that's leased to a late poll stays in the backlog, until a prompt one takes it" {
+  workflows = sleepers([(0, 1m)])
+  var agenda = Agenda.of(workflows)
+  expect agenda.lease_next(0, workflows, 2m, is_late: true) == [0]
+  expect agenda.lease_next(0, workflows, 3m, is_late: true) is none
+  expect agenda.backlog(workflows, 3m) == [Demand { build: 0, steps: 1, since: 1m }]
+  expect agenda.lease_next(0, workflows, 4m) == [0]
+  expect agenda.lease_next(0, workflows, 4m) is none and agenda.backlog(workflows, 4m).is_empty()
+  expect agenda.backlog(workflows, 9m) == [Demand { build: 0, steps: 1, since: 7m }]
+}
+
+test "it also leaves the backlog once it's recorded" {
+  workflows = sleepers([(0, 1m)])
+  var agenda = Agenda.of(workflows)
+  expect agenda.lease_next(0, workflows, 2m, is_late: true) == [0]
+  agenda.cross_off([0], workflows, 3m)
+  expect agenda.backlog(workflows, 3m).is_empty()
+}

@@ -41,7 +41,7 @@ fn Game.sent_since(self, first: Ticket) -> List<Envelope> {
 fn Game.deliver(edit self, ticket: Ticket) {
   first = @cluster.network.next_ticket
   @cluster.deliver(ticket, @now)
-  @machine_audit.delivered(@cluster.network.in_flight[ticket], @sent_since(first), @now)
+  @machine_audit.delivered(@cluster, @cluster.network.in_flight[ticket], @sent_since(first), @now)
 }
 
 fn Game.tick(edit self, node: Node) {

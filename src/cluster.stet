@@ -207,7 +207,7 @@ pub fn Cluster.tick(edit self, node: Node, now: Duration) {
     :customers => @network.send(@customers.tick(now))
     :registry => @network.send(@registry.tick(now))
     :router(number) => @network.send(@routers[number].tick(now))
-    :machine(number) => @network.send(@workers[number].tick(@programs))
+    :machine(number) => @network.send(@workers[number].tick(@programs, now))
   }
 }
 

@@ -6,7 +6,7 @@ import ./catalog { Build }
 import ./shares
 
 // A machine or a router that's silent for longer than this is taken to be down.
-const patience = 15m
+pub const patience = 15m
 
 pub data Backlog { sent_at: Duration, demands: List<Demand> }
 data Report { heard_at: Duration, backlog: Backlog }

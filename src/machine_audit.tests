@@ -6,9 +6,10 @@ import ./cluster { Cluster }
 import ./fleet { Backlog }
 import ./ledger { Ledger }
 import ./message { Envelope, Message, Node }
-import ./workflow { Id }
+import ./workflow { Id, Workflow }
 
-data Offer { router: Size, id: Id, step: Size, at: Duration }
+// `waiting_since` is for a step that only a late poll has taken, which still counts as waiting.
+data Offer { router: Size, id: Id, step: Size, at: Duration, waiting_since: Duration? }
 data Heard { router: Size, backlog: Backlog, at: Duration }
 data Sign { machine: Size, sent_at: Duration, heard_at: Duration }
 data Order { build: Build, sent_at: Duration }
@@ -32,7 +33,13 @@ pub fn MachineAudit.crashed(edit self, node: Node) {
   }
 }
 
-pub fn MachineAudit.delivered(edit self, envelope: Envelope, replies: [Envelope], now: Duration) {
+pub fn MachineAudit.delivered(
+  edit self,
+  cluster: Cluster,
+  envelope: Envelope,
+  replies: [Envelope],
+  now: Duration,
+) {
   match (envelope.to, envelope.message) {
     (:registry, :backlog(router, backlog, _)) => {
       if @backlogs.all(
@@ -49,12 +56,46 @@ pub fn MachineAudit.delivered(edit self, envelope: Envelope, replies: [Envelope]
       expect replies == [Envelope { to: :registry, message: :alive(machine, now) }]
       if sent_at >= @order_for(machine).sent_at { @orders[machine] = Order { build, sent_at } }
     }
-    (:router(router), :poll(_, _, _)) => if replies is [Envelope { message: :task(_, task), .. }] {
-      @offers.retain(offer => offer.id != task.id)
-      @offers.push(Offer { router, id: task.id, step: task.step, at: now })
+    (:router(router), :poll(_, _, _, sent_at)) => {
+      if replies is [Envelope { message: :task(_, task), .. }] {
+        @note_offer(
+          router,
+          task.id,
+          cluster.routers[router].ledger.workflows[task.id],
+          sent_at,
+          now,
+        )
+      }
     }
     else => {}
   }
+}
+
+fn MachineAudit.last_offer(self, id: Id, owned: Workflow) -> Offer? {
+  @offers.first_where(offer => offer.id == id and offer.step == owned.step)
+}
+
+// Only a prompt poll may take a step within 5 minutes of its offer, and only from a late poll.
+fn MachineAudit.note_offer(
+  edit self,
+  router: Size,
+  id: Id,
+  owned: Workflow,
+  polled_at: Duration,
+  now: Duration,
+) {
+  is_late = now - polled_at > 15m
+  last = @last_offer(id, owned)
+  free_at = if last is some(earlier) { earlier.at + 5m } else { owned.wakes_at }
+  expect free_at <= now or (not is_late and last?.waiting_since is not none)
+  @offers.retain(offer => offer.id != id)
+  @offers.push(Offer {
+    router,
+    id,
+    step: owned.step,
+    at: if free_at <= now { now } else { free_at - 5m },
+    waiting_since: if is_late { free_at } else { none },
+  })
 }
 
 pub fn MachineAudit.ticked(
@@ -90,11 +131,15 @@ fn totals(demands: [Demand]) -> List<Demand> {
   })
 }
 
-// The steps that are due, and haven't been offered in the last 5 minutes.
+// The steps that are due, and haven't been offered to a prompt poll in the last 5 minutes.
 fn MachineAudit.waiting_steps(self, ledger: Ledger, now: Duration) -> List<Demand> {
   each_step = ledger.workflows.map((id, owned) => {
-    offered = @offers.first_where(offer => offer.id == id and offer.step == owned.step)
-    since = if offered is some(offer) { offer.at + 5m } else { owned.wakes_at }
+    since = match @last_offer(id, owned) {
+      some(Offer { at, waiting_since: some(since), .. }) if now < at + 5m => since
+      some(offer) => offer.at + 5m
+      none => owned.wakes_at
+    }
+
     Demand { build: owned.home, steps: 1, since }
   })
 

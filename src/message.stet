@@ -16,7 +16,7 @@ pub type Message =
   | start(router: Size, Start, Frozen<Catalog>)
   | started(Id)
   // A machine asks a router for a step, and reports what the step did.
-  | poll(machine: Size, Build, moves: Size)
+  | poll(machine: Size, Build, moves: Size, sent_at: Duration)
   | task(router: Size, Task)
   | done(StepResult)
   // A machine tells each router when it changes build. `moves` is how many times it has done so.

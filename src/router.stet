@@ -1,7 +1,7 @@
 // The node that accepts starts, owns a share of the workflows, and hands their steps to workers.
 import ./agenda { Agenda }
 import ./catalog { Build, Catalog, Declaration }
-import ./fleet { Backlog }
+import ./fleet { Backlog, patience }
 import ./ledger { Ledger }
 import ./message { Envelope, Message }
 import ./workflow { Id, Request, Start, StepResult, Task }
@@ -148,7 +148,7 @@ pub fn Router.receive(edit self, message: Message, now: Duration) -> List<Envelo
       @ledger.acknowledge(id)
       []
     }
-    :poll(machine, build, moves) => @on_poll(machine, build, moves, now)
+    :poll(machine, build, moves, sent_at) => @on_poll(machine, build, moves, sent_at, now)
     :moved(machine, moves) => {
       @note_moves(machine, moves)
       []
@@ -279,11 +279,13 @@ fn Router.on_poll(
   machine: Size,
   build: Build,
   moves: Size,
+  sent_at: Duration,
   now: Duration,
 ) -> List<Envelope> {
   @note_moves(machine, moves)
   if moves < @moves[machine] { return [] }
-  id = @agenda.lease_next(build, @ledger.workflows, now) else return []
+  is_late = now - sent_at > patience
+  id = @agenda.lease_next(build, @ledger.workflows, now, is_late) else return []
   [Envelope { to: :machine(machine), message: :task(@number, @ledger.next_task(id)) }]
 }
 

@@ -135,19 +135,19 @@ test "a request for a removable build is refused, unless it was accepted before"
 test "a step goes to a machine on its build, and again at once after a crash" {
   var router = with_a_workflow()
   task = Task { id: [1], kind: 0, step: 0, build: 0, authors: [0] }
-  expect router.receive(:poll(5, 1, 0), 0s).is_empty()
-  expect router.receive(:poll(5, 0, 1), 0s)
+  expect router.receive(:poll(5, 1, 0, 0s), 0s).is_empty()
+  expect router.receive(:poll(5, 0, 1, 0s), 0s)
     == [Envelope { to: :machine(5), message: :task(1, task) }]
-  expect router.receive(:poll(6, 0, 0), 0s).is_empty()
+  expect router.receive(:poll(6, 0, 0, 0s), 0s).is_empty()
   router.crash()
-  expect router.receive(:poll(6, 0, 0), 0s).size == 1
+  expect router.receive(:poll(6, 0, 0, 0s), 0s).size == 1
 }
 
 test "a poll from before its machine changed build gets no step" {
   var router = with_a_workflow()
-  expect router.receive(each(Message.moved(5, 1), Message.poll(5, 1, 1)), 0s).is_empty()
-  expect router.receive(:poll(5, 0, 0), 0s).is_empty()
-  expect router.receive(:poll(5, 0, 2), 0s).size == 1
+  expect router.receive(each(Message.moved(5, 1), Message.poll(5, 1, 1, 0s)), 0s).is_empty()
+  expect router.receive(:poll(5, 0, 0, 0s), 0s).is_empty()
+  expect router.receive(:poll(5, 0, 2, 0s), 0s).size == 1
 }
 
 test "a step that's reported twice starts one child" {
@@ -166,7 +166,7 @@ test "a router reports its backlog on each tick" {
 
 test "a step whose result comes late leaves the backlog, even from the middle of its queue" {
   var router = with_a_workflow()
-  _ = router.receive(:poll(5, 0, 0), 0s)
+  _ = router.receive(:poll(5, 0, 0, 0s), 0s)
   _ = router.receive(:start(0, Start { id: [3], kind: 0, build: 0 }, router.ledger.catalog), 0s)
   if each(true, false) { router.crash() }
   _ = router.tick(5m)

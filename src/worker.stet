@@ -52,7 +52,7 @@ pub fn Worker.receive(edit self, message: Message, now: Duration) -> List<Envelo
 }
 
 // Finishes the step in hand, and then loads its assigned build, or asks the next router for more.
-pub fn Worker.tick(edit self, programs: [Program]) -> List<Envelope> {
+pub fn Worker.tick(edit self, programs: [Program], now: Duration) -> List<Envelope> {
   claim @build == old @assigned
 
   // A result is for the step in hand, and names the build that really ran it.
@@ -82,7 +82,7 @@ pub fn Worker.tick(edit self, programs: [Program]) -> List<Envelope> {
       out.push(Envelope { to: :router(router), message: :moved(@number, @moves) })
     }
   } else {
-    out.push(Envelope { to: :router(@next_router), message: :poll(@number, @build, @moves) })
+    out.push(Envelope { to: :router(@next_router), message: :poll(@number, @build, @moves, now) })
     @next_router = (@next_router + 1) % @routers
   }
 

@@ -4,12 +4,13 @@ fn task(step: Size, build: Build) -> Message {
   :task(1, Task { id: [1], kind: 0, step, build, authors: [build] })
 }
 
-fn Worker.sends(edit self) -> List<Message> { @tick(programs).map(sent => sent.message) }
+fn Worker.sends(edit self) -> List<Message> { @tick(programs, 10m).map(sent => sent.message) }
 
 test "a worker asks each router in turn" {
   var worker = Worker.new(3, 2)
   for router in [1, 0, 1] {
-    expect worker.tick(programs) == [Envelope { to: :router(router), message: :poll(3, 0, 0) }]
+    expect worker.tick(programs, 10m)
+      == [Envelope { to: :router(router), message: :poll(3, 0, 0, 10m) }]
   }
 }
 
@@ -18,7 +19,7 @@ test "a worker runs one step at a time, and the one after the last action finish
   _ = worker.receive(task(1, 0), 10m)
   _ = worker.receive(task(0, 0), 10m)
   expect worker.sends()
-    == [:done(StepResult { id: [1], step: 1, build: 0, action: :finish }), :poll(3, 0, 0)]
+    == [:done(StepResult { id: [1], step: 1, build: 0, action: :finish }), :poll(3, 0, 0, 10m)]
 }
 
 test "a worker finishes its step before it changes build, and then drops the old build's steps" {
@@ -31,7 +32,7 @@ test "a worker finishes its step before it changes build, and then drops the old
     :moved(3, 1),
   ]
   _ = worker.receive(task(1, 0), 10m)
-  expect worker.sends() == [:poll(3, 1, 1)]
+  expect worker.sends() == [:poll(3, 1, 1, 10m)]
 }
 
 test "an assignment that was overtaken is ignored" {
@@ -47,5 +48,5 @@ test "a crash loses the step in hand" {
   var worker = Worker.new(3, 2)
   _ = worker.receive(task(0, 0), 10m)
   worker.crash()
-  expect worker.sends() == [:poll(3, 0, 0)]
+  expect worker.sends() == [:poll(3, 0, 0, 10m)]
 }
