@@ -516,6 +516,135 @@ test "a plan's date can be later than any time in a scenario" with scenarios {
   })
 }
 
+test "a plan names the build that a due workflow would move to" with scenarios {
+  with_tool(() => {
+    input = """
+      build v1
+      workflow order: work, sleep 3w
+      at 0d start 1 order
+      at 1d start 100 order
+      at 1d10s deploy v2 continues v1
+      at 1d20s deploy v3
+      at 1d50m report
+      at 1d50m declare v3 continues v1, v2
+      end 1d3h
+      """
+    expect output_of("--plan --list 0", [input]) == """
+       1d 00:00  v2 is deployed, and continues v1
+       1d 00:00  v3 is deployed
+
+      Report at 1d 00:50. The census of 1d 00:00 found 101 workflows.
+      build  status   machines  asleep  due  starting
+      v1     needed          0       0  100         0
+      v2     needed          0       1    0         0
+      v3     current         8       0    0         0
+      Removable: none
+      Plan:
+      v1 is needed for now
+        100 workflows: declare v3 continues v1, v2
+      v2 is needed until at least 21d 00:02, by order 1
+        1 workflow: declare v3 continues v1
+      For all of them: declare v3 continues v1, v2
+
+       1d 00:50  v3 is declared to continue v1, v2
+       1d 00:58  v1 is removable
+       1d 00:58  v2 is removable
+
+      Report at 1d 03:00. The census of 1d 02:03 found 101 workflows.
+      build  status   machines  asleep  due  starting
+      v3     current         8     101    0         0
+      Removable: v1, v2
+      Plan: none
+
+      requests made           101
+      requests unanswered       0
+      requests refused          0
+      workflows starting        0
+      workflows finished        0
+      workflows live          101
+      messages sent        20,116
+      messages lost             0
+      messages repeated         0
+      crashes                   0
+
+      """
+  })
+}
+
+test "that's the newest that could continue it, unless the current one can" with scenarios {
+  with_tool(() => {
+    input = """
+      machines 0
+      build v1
+      workflow w: work, sleep 3w
+      at 0s start 2 w
+      at 1h deploy v2
+      at 1h10s start 1 w on v2
+      at 2h deploy v3
+      at 2h10s start 1 w on v3
+      at 3h deploy v4
+      at 4h declare v2 continues v1
+      at 4h declare v3 continues v1
+      at 5h report
+      at 6h declare v4 continues v1
+      end 7h
+      """
+    expect output_of("--plan --list 0", [input]) == """
+       0d 01:00  v2 is deployed
+       0d 02:00  v3 is deployed
+       0d 03:00  v4 is deployed
+       0d 04:00  v2 is declared to continue v1
+       0d 04:00  v3 is declared to continue v1
+
+      Report at 0d 05:00. The census of 0d 04:03 found 4 workflows.
+      build  status   machines  asleep  due  starting
+      v1     needed          0       0    2         0
+      v2     needed          0       0    1         0
+      v3     needed          0       0    1         0
+      v4     current         0       0    0         0
+      Removable: none
+      Plan:
+      v1 is needed for now
+        2 workflows: declare v4 continues v1, v3
+      v2 is needed until at least 21d 04:03, by w 3
+        1 workflow: declare v4 continues v2
+      v3 is needed until at least 21d 04:03, by w 4
+        1 workflow: declare v4 continues v3
+      For all of them: declare v4 continues v1, v2, v3
+
+       0d 06:00  v4 is declared to continue v1
+
+      Report at 0d 07:00. The census of 0d 06:03 found 4 workflows.
+      build  status   machines  asleep  due  starting
+      v1     needed          0       0    2         0
+      v2     needed          0       0    1         0
+      v3     needed          0       0    1         0
+      v4     current         0       0    0         0
+      Removable: none
+      Plan:
+      v1 is needed for now
+        2 workflows: already declared
+      v2 is needed until at least 21d 06:03, by w 3
+        1 workflow: declare v4 continues v2
+      v3 is needed until at least 21d 06:03, by w 4
+        1 workflow: declare v4 continues v3
+      For all of them: declare v4 continues v2, v3
+
+      requests made          4
+      requests unanswered    0
+      requests refused       0
+      workflows starting     0
+      workflows finished     0
+      workflows live         4
+      messages sent        304
+      messages lost          0
+      messages repeated      0
+      crashes                0
+
+      """
+  })
+}
+
 test "a request starts on the build that it names, and is numbered with the rest" with scenarios {
   with_tool(() => {
     input = """
