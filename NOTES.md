@@ -32,6 +32,8 @@ None.
     never starts.
 15. From half an hour after the faults stop and the last crash, a build with a step due has a
     machine within 17 minutes, if only machines are down and enough are up.
+16. A plan's line for a workflow that could run first also covers the build that it would move to
+    after that step.
 
 ## Other rules that a user would notice
 

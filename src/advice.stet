@@ -15,18 +15,30 @@ fn could_run_first(entry: Entry, now: Duration) -> Bool {
   }
 }
 
-// Whether `build` started a workflow, had run one of its steps, or could run one within the hour.
-spec fn is_or_may_be_author(build: Build, entry: Entry, now: Duration) -> Bool {
-  build == entry.started_by
-    or entry.continued_by.has(build)
-    or (build == entry.build and not (entry.state is :asleep(until) and until > now + 1h))
+// Whether a workflow could move to `build`, once it has run a step where it's counted.
+spec fn could_move_to(build: Build, entry: Entry, catalog: Catalog) -> Bool {
+  entry.build < build <= catalog.current
+    and not catalog.removable.has(build)
+    and catalog.can_continue(build, [entry.started_by, entry.build])
+    and catalog.can_continue(build, entry.continued_by)
+}
+
+// Whether `build` started a workflow or had run one of its steps. Or else the workflow could run a
+// step within the hour, and `build` would run it or is the newest that it could move to afterwards.
+spec fn is_or_may_be_author(build: Build, entry: Entry, catalog: Catalog, now: Duration) -> Bool {
+  if build == entry.started_by or entry.continued_by.has(build) { return true }
+  if entry.state is :asleep(until) and until > now + 1h { return false }
+  build == entry.build
+    or (could_move_to(build, entry, catalog) and every newer: Build {
+      newer <= build or not could_move_to(newer, entry, catalog)
+    })
 }
 
 // The builds that the current one has yet to be declared to continue, in deploy order.
 fn undeclared(entry: Entry, catalog: Catalog, now: Duration) -> List<Build> {
   claim every author: Build {
     result.has(author)
-      == (is_or_may_be_author(author, entry, now)
+      == (is_or_may_be_author(author, entry, catalog, now)
         and author != catalog.current
         and not catalog.declared.has(Declaration { build: catalog.current, author }))
   }

@@ -125,3 +125,57 @@ test "each workflow is in one line, whose declaration soon ends its sleeps on th
     }
   }
 }
+
+// Deploys that come in quick succession while steps are due or soon will be, so that the census is
+// soon out of date. Some builds only inherit workflows. Its last line is at 40m or before.
+fn draw_rush(edit rng: random.Rng, newest: Int) -> Text {
+  var second = 20 * 60
+  var text = """
+    routers {rng.between(1, 3)}
+    machines {rng.between(2, 6)}
+    build v0
+    workflow order: sleep {rng.below(90)}m, work, work, sleep 3w
+    workflow quick: work, sleep 3w
+    at 0m start 1 quick
+    at 0m start {rng.below(4)} order
+    """
+  longest_gap = if rng.chance(0.7) { 10 } else { 300 }
+  for build in 1..=newest {
+    if build == 1 or rng.chance(0.3) { text.add("\nat {second}s start {rng.below(20)} quick") }
+    second += rng.below(longest_gap)
+    text.add("\nat {second}s deploy v{build}")
+    for author in 0..build {
+      if rng.chance(0.4) {
+        text.add("\nat {second}s declare v{build} continues v{author}")
+      }
+    }
+  }
+
+  text
+}
+
+// Rule 16
+test "once `For all of them` is declared, no counted workflow sleeps on any old build" (seed: Int) {
+  set_time_limit(120s)
+  var rng = random.new(seed)
+  newest = rng.between(2, 4)
+  history = draw_rush(edit rng, newest)
+  minute = rng.between(50, 100)
+  story = scenario.parse("{history}\nend {minute}m")
+  var planned = Simulation.new(story, seed)
+  while planned.advance() is not none {}
+
+  printed = report.builds(story, planned, 0, has_plan: true)
+  command = (printed.cut_text("For all of them: ").1 else "already declared").trim()
+  cue = if command == "already declared" { "" } else { "at {minute}m {command}" }
+  counted = planned.cluster.registry.census.workflows()
+  var run = Simulation.new(scenario.parse("{history}\n{cue}\nend {minute + 240}m"), seed)
+  while run.advance() is not none {
+    if run.now < planned.now + 10m { continue }
+    for router in run.cluster.routers {
+      for id, owned in router.ledger.workflows {
+        expect owned.home == newest or owned.wakes_at <= run.now or not counted.has(id)
+      }
+    }
+  }
+}
