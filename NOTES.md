@@ -2,7 +2,10 @@
 
 ## Open questions about the spec
 
-None.
+- **Should a plan look past a closed build?** For a workflow that could run first, it names the
+  newest build that isn't removable and could continue it, as was asked. But no workflow moves to a
+  closed build, and one can stay needed for weeks, as after a late request with `on`. The workflow
+  then goes to an older open build, which its line doesn't name. Naming both would cover that.
 
 ## Rules that must always hold
 

@@ -60,8 +60,10 @@ took time. Steps, backlogs, faults and the censuses that removal takes all make 
 **The declarations** are what the current build still has to continue: the build that started a
 workflow, and each that had run one of its steps. Above, v3's workflows have only slept there, so v3
 isn't named. It would be for one that's due, is starting, or wakes within an hour of the report,
-since that could run there first. Workflows that need the same builds share a line, with the largest
-count first, and those that need none are `already declared`.
+since that could run there first. Such a workflow also needs the build that it would move to after
+that step, if any: the newest that isn't removable and is declared able to continue it then.
+Workflows that need the same builds share a line, with the largest count first, and those that need
+none are `already declared`.
 
 ## Scenarios
 
@@ -194,10 +196,10 @@ These hold for one function at a time, given what it's passed:
     that build at its next tick.
 - **Rule 9, in small part.** A plan's check of whether a workflow could move to a newer build allows
   every move that a router with the same catalog would make. The dates are only tested.
-- **Rule 10.** Each workflow counted under a build is in exactly one of that build's lines in the
-  plan. The line names just the declarations that the workflow lacks, as "Plans" describes, and its
-  count is right. `For all of them` names each build from those lines once, and no other. That
-  making the declarations frees the build is only tested.
+- **Rules 10 and 16.** Each workflow counted under a build is in exactly one of that build's lines
+  in the plan. The line names just the declarations that the workflow lacks, as "Plans" describes,
+  and its count is right. `For all of them` names each build from those lines once, and no other.
+  That making the declarations frees the build is only tested.
 - **Rule 12.** A router makes a new request's start on the build that it names, and replies. A
   request that names none gets the newest build that the router knows of. If the router hasn't heard
   of the named build, or has it as closed with no reprieve, it starts nothing and doesn't reply. It
@@ -250,6 +252,9 @@ progress is only tested, and so are the other things here.
   their messages are still on the way. From half an hour after that and the storm, a build with a
   step due has a machine that's up within 17 minutes, if enough are. Old builds' steps also run
   while every message takes up to six hours (src/simulation.tests).
+- **Rule 16's purpose.** Scenarios drawn from a seed, with deploys seconds apart and no `on`, are
+  replayed with `For all of them`. From ten minutes later, no workflow that was counted sleeps on
+  any old build (src/plan_audit.tests).
 - **Reading scenarios and printing reports.** A census's dates and the timeline's outages are
   checked against what really happened (src/report.tests). test/compatible.sh runs two years of
   builds that each continue all the earlier ones. test/daily.sh runs 60 daily deploys and 100,000

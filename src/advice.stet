@@ -8,11 +8,27 @@ const notice = 1h
 // How many workflows need the current build to be declared to continue just these builds.
 pub data Line { builds: List<Build>, workflows: Int }
 
-fn could_run_first(entry: Entry, now: Duration) -> Bool {
-  match entry.state {
+// All that a workflow's line depends on.
+data Prospect { build: Build, authors: List<Build>, could_run_first: Bool }
+
+fn Prospect.of(entry: Entry, now: Duration) -> Prospect {
+  could_run_first = match entry.state {
     :starting | :due => true
     :asleep(until) => until <= now + notice
   }
+
+  Prospect { build: entry.build, authors: entry.authors(), could_run_first }
+}
+
+// The builds that the current one has yet to be declared to continue, in deploy order.
+fn Prospect.undeclared(self, catalog: Catalog) -> List<Build> {
+  var authors = copy @authors
+  if @could_run_first {
+    authors.push(@build)
+    if catalog.newest_heir(@build, authors) is some(heir) { authors.push(heir) }
+  }
+
+  in_deploy_order(authors.filter(author => not catalog.can_continue(catalog.current, [author])))
 }
 
 // Whether a workflow could move to `build`, once it has run a step where it's counted.
@@ -29,12 +45,11 @@ spec fn is_or_may_be_author(build: Build, entry: Entry, catalog: Catalog, now: D
   if build == entry.started_by or entry.continued_by.has(build) { return true }
   if entry.state is :asleep(until) and until > now + 1h { return false }
   build == entry.build
-    or (could_move_to(build, entry, catalog) and every newer: Build {
-      newer <= build or not could_move_to(newer, entry, catalog)
-    })
+    or (could_move_to(build, entry, catalog)
+      and every newer: Build { newer <= build or not could_move_to(newer, entry, catalog) })
 }
 
-// The builds that the current one has yet to be declared to continue, in deploy order.
+// Rules 10 and 16: what a workflow's line names.
 fn undeclared(entry: Entry, catalog: Catalog, now: Duration) -> List<Build> {
   claim every author: Build {
     result.has(author)
@@ -43,9 +58,7 @@ fn undeclared(entry: Entry, catalog: Catalog, now: Duration) -> List<Build> {
         and not catalog.declared.has(Declaration { build: catalog.current, author }))
   }
 
-  var authors = entry.authors()
-  if could_run_first(entry, now) { authors.push(entry.build) }
-  in_deploy_order(authors.filter(author => not catalog.can_continue(catalog.current, [author])))
+  Prospect.of(entry, now).undeclared(catalog)
 }
 
 fn in_deploy_order(take builds: List<Build>) -> List<Build> {
@@ -70,6 +83,8 @@ pub fn lines(counted: [Entry], catalog: Catalog, now: Duration) -> List<Line> {
 
   claim result.sum(line => line.workflows) == counted.size
 
+  // Most workflows have the same prospect, and there can be hundreds of newer builds to try.
+  var known = Map<Prospect, List<Build>>()
   var counts = Map<List<Build>, Int>()
   for at, entry in counted {
     invariant every builds: List<Build> {
@@ -79,8 +94,10 @@ pub fn lines(counted: [Entry], catalog: Catalog, now: Duration) -> List<Line> {
 
     invariant every seen in counted[..at] { counts.has(undeclared(seen, catalog, now)) }
     invariant counts.values().sum() == at
+    invariant every prospect, builds in known { builds == prospect.undeclared(catalog) }
 
-    counts.increment(undeclared(entry, catalog, now))
+    prospect = Prospect.of(entry, now)
+    counts.increment(known.get_or_insert_by(prospect, () => prospect.undeclared(catalog)))
   }
 
   counts

@@ -30,6 +30,25 @@ test needs_at_10h {
   [0], :due, [0, 2]           => []
 }
 
+// Build 3 could continue the workflow, once it has run a step on build 2.
+fn needs_with_an_heir(state: State, declared: [Build], is_removable: Bool) -> List<Build> {
+  var latest = catalog_continuing(declared)
+  latest.declare(Declaration { build: 3, author: 2 })
+  latest.close(3)
+  if is_removable { latest.remove(3) }
+  undeclared(written_by([0], state), latest, 10h)
+}
+
+test needs_with_an_heir {
+  :due, [], false               => [0, 2, 3]
+  :starting, [0], false         => [2, 3]
+  :asleep(11h), [], false       => [0, 2, 3]
+  :asleep(11h + 1us), [], false => [0]
+  :due, [3], false              => [0, 2]
+  :due, [0, 2], false           => []
+  :due, [], true                => [0, 2]
+}
+
 test "the largest count is first, and then the oldest builds, with a list before a longer one" {
   histories: List<List<Build>> = [[1], [0, 2], [2], [0, 1, 2], [0], [0, 1], [2]]
   counted = histories.map(authors => written_by(authors))

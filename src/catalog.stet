@@ -72,6 +72,26 @@ pub fn Catalog.best_home(self, home: Build, authors: [Build]) -> Build {
   home
 }
 
+// The newest build that a workflow on `home` could move to. Unlike best_home, this counts closed
+// builds until they're removable, since a router may not have heard that they're closed.
+pub fn Catalog.newest_heir(self, home: Build, authors: [Build]) -> Build? {
+  claim if result is some(heir) {
+    home < heir <= @current and not @removable.has(heir) and @can_continue(heir, authors)
+  }
+
+  claim every newer in (result else home) + 1..=@current {
+    @removable.has(newer) or not @can_continue(newer, authors)
+  }
+
+  var build = @current
+  while build > home {
+    if not @removable.has(build) and @can_continue(build, authors) { return build }
+    build -= 1
+  }
+
+  none
+}
+
 pub fn Catalog.deploy(edit self) {
   @current += 1
   @edition += 1

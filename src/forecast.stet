@@ -55,7 +55,6 @@ fn possible_moves(catalog: Catalog, build: Build, authors: [Build]) -> Moves {
   }
 }
 
-// Unlike Catalog.best_home, this counts closed builds, since a router may not have heard of that.
 fn could_move(catalog: Catalog, from: Build, authors: [Build]) -> Bool {
   claim result == any newer in from + 1..=catalog.current {
     not catalog.removable.has(newer) and catalog.can_continue(newer, authors)
@@ -64,11 +63,7 @@ fn could_move(catalog: Catalog, from: Build, authors: [Build]) -> Bool {
   // Rule 9 depends on this: a router with this catalog makes no move that the forecast rules out.
   claim result or catalog.best_home(from, authors) == from
 
-  for newer in from + 1..=catalog.current {
-    if not catalog.removable.has(newer) and catalog.can_continue(newer, authors) { return true }
-  }
-
-  false
+  catalog.newest_heir(from, authors) is not none
 }
 
 // When a workflow or a future descendant would last run a step on the build that it's counted
