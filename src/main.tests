@@ -1162,6 +1162,41 @@ test "a cluster may have 1,000 routers and 10,000 machines, and no more" with sc
   })
 }
 
+test "each `start` line may ask for 1,000,000 workflows, and no more" with scenarios {
+  with_tool(() => {
+    input = """
+      build v1
+      workflow w
+      at 0s start 1000000 w over 1000000h
+      at 10m start 1000000 w over 1000000h
+      end 2h30m
+      """
+    expect output_of("", [input]) == """
+
+      Report at 0d 02:30. The census of 0d 02:08 found 0 workflows.
+      build  status   machines  asleep  due  starting
+      v1     current         8       0    0         0
+      Removable: none
+
+      requests made            6
+      requests unanswered      0
+      requests refused         0
+      workflows starting       0
+      workflows finished       6
+      workflows live           0
+      messages sent        1,818
+      messages lost            0
+      messages repeated        0
+      crashes                  0
+
+      """
+
+    too_many = "build v1\nworkflow w\nat 0s start 1000001 w over 1000000h\nend 1h\n"
+    expect run_command("", input: too_many)
+      == refusal("line 3: expected a number of workflows up to 1,000,000, but found `1000001`")
+  })
+}
+
 test "each way of failing has its message and exit code" with scenarios {
   with_tool(() => {
     expect run_command("", input: "build a\nend soon") == CommandResult {

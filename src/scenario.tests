@@ -76,6 +76,11 @@ test start_complaint {
   "over 1h on v1"          => "3: expected the end of the line, but found `on`"
 }
 
+test "a start of billions is a mistake" {
+  expect complaint("workflow w\nat 0s start 4000000000 w\nend 1d")
+    == "3: expected a number of workflows up to 1,000,000, but found `4000000000`"
+}
+
 test "the first build has to be named" { expect parse("end 1d") fails BadScenario { line: 1, .. } }
 
 test "damaged text is read or refused, with no panic" (position: u16, new_byte: u8?) {
