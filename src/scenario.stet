@@ -45,6 +45,11 @@ pub data BadScenario { line: Int, message: Text }
 pub fn parse(text: Str) -> Scenario {
   // These are the limits that README.md gives.
   claim if succeeds { result.routers <= 1000 and result.machines <= 10_000 }
+  claim if succeeds {
+    every cue in result.cues {
+      if cue.command is :start(count, _, _) { count <= 1_000_000 }
+    }
+  }
 
   var draft = Draft {}, line_number = 0
   for line in text.lines() {
