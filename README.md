@@ -88,7 +88,7 @@ lines go in order of time. `#` begins a comment. Only `build` and `end` are requ
     end 30d                    # prints a last report
 
 A second `routers` or `machines` line is a mistake, and so is a `faults` line that names a fault
-twice, even if the values agree.
+twice, even if the values agree. One `start` line may ask for at most 1,000,000 workflows.
 
 Each `faults` line replaces the one before. A message takes up to `delay` (1s by default), and one
 that stalls takes up to the stall's time longer. Random crashes come `every` so often on average.
@@ -205,7 +205,8 @@ These hold for one function at a time, given what it's passed:
   of the named build, or has it as closed with no reprieve, it starts nothing and doesn't reply. It
   always replies to a repeat of a request that it has accepted. That a reprieve comes, and that the
   first step runs on the named build, are only tested.
-- **Limits.** No scenario that's accepted has more than 1,000 routers or 10,000 machines.
+- **Limits.** No scenario that's accepted has more than 1,000 routers or 10,000 machines, or a
+  `start` line for more than 1,000,000 workflows.
 
 ## What's only tested
 
@@ -260,6 +261,7 @@ progress is only tested, and so are the other things here.
   builds that each continue all the earlier ones. test/daily.sh runs 60 daily deploys and 100,000
   workflows with their children, which takes 4 to 12 seconds, depending on the computer.
   test/largest.sh deploys to the largest cluster, which takes about 600 MB of memory.
+  test/million.sh starts 1,000,000 workflows at once.
 
 Indexes, arithmetic, and that a message reaches the right kind of node are checked at run time. The
 proofs don't rule out a panic there.

@@ -7,6 +7,7 @@ import ./workflow { Action, Kind, Program, Request }
 
 const max_routers = 1000
 const max_machines = 10_000
+const max_starts = 1_000_000  // on one line
 
 pub data Faults {
   delay: Duration = 1s,  // Each message takes up to this long.
@@ -76,6 +77,9 @@ type Draft {
   settings: Set<Text> = Set(),  // those that a line has given
 }
   claim @routers <= max_routers and @machines <= max_machines
+  claim every cue in @cues {
+    if cue.command is :start(count, _, _) { count <= max_starts }
+  }
 
 fn mistake(take message: Text) -> Mistake { Mistake { message } }
 
@@ -159,7 +163,7 @@ fn Draft.read_command(edit self, edit words: Words) -> Command {
     build = @read_build(edit words)
     :change(Change { is_deploy: false, build, continues: @read_continues(edit words) })
   } else if words.skip("start") {
-    count = words.number()
+    count = words.number_up_to(max_starts, "workflows")
     kind = @read_kind(edit words)
     build: Build? = if words.skip("on") { @read_build(edit words) } else { none }
     :start(count, Request { kind, build }, if words.skip("over") { words.duration() } else { 0s })
