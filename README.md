@@ -159,18 +159,20 @@ in src/cluster_proof.stet and src/journal.stet):
   build that started the workflow, and each build whose earlier step was recorded.
 - **Rule 2.** No live workflow or unacknowledged start is on a removable build, and no router
   accepts a new request for such a build. Every live workflow is on a build that's declared able to
-  continue it. **This doesn't cover a request that no router has accepted yet:** the build that it
-  names can become removable while it waits, and then it never starts. A machine can also still be
-  on a removable build.
+  continue it. **This doesn't cover a request that no router has accepted yet.** That one which
+  was made in time keeps its build is rule 13, and is only tested. A machine can also still be on a
+  removable build.
 - **Rule 3.** The last census has every workflow that's live or has an unacknowledged start, apart
   from those whose start a router made after taking its own tally.
-- **Rule 4.** The customers keep a request until a router has made its start, which may be never. A
-  recorded step that asks for a child has made the child's start. A router keeps a start until its
-  workflow has begun, and the workflow is then live until a step that finishes it is recorded. No
-  start is made twice and no workflow begins twice, on one router or on two. A workflow's steps are
-  recorded in order, with none repeated or skipped.
+- **Rule 4.** The customers keep a request until it's refused or a router has made its start, which
+  may be never. A recorded step that asks for a child has made the child's start. A router keeps a
+  start until its workflow has begun, and the workflow is then live until a step that finishes it is
+  recorded. No start is made twice and no workflow begins twice, on one router or on two. A
+  workflow's steps are recorded in order, with none repeated or skipped.
 - **Rule 8.** The workflows that count as starting are exactly those whose start has been made and
   that haven't begun. One that has begun is either live or finished, and never both.
+- **Rule 14.** A request that the customers have as refused named a build that's removable. No
+  router has made its start, or ever does.
 
 These hold for one function at a time, given what it's passed:
 
@@ -202,20 +204,21 @@ These hold for one function at a time, given what it's passed:
   That making the declarations frees the build is only tested.
 - **Rule 12.** A router makes a new request's start on the build that it names, and replies. A
   request that names none gets the newest build that the router knows of. If the router hasn't heard
-  of the named build, or has it as closed with no reprieve, it starts nothing and doesn't reply. It
-  always replies to a repeat of a request that it has accepted. That a reprieve comes, and that the
-  first step runs on the named build, are only tested.
+  of the named build, or has it as closed with no reprieve, it starts nothing. It then refuses the
+  request if it has that build as removable, and otherwise doesn't reply. A repeat of a request that
+  it has accepted is always accepted again. That a reprieve or a refusal comes, and that the first
+  step runs on the named build, are only tested.
 - **Limits.** No scenario that's accepted has more than 1,000 routers or 10,000 machines, or a
   `start` line for more than 1,000,000 workflows.
 
 ## What's only tested
 
-The proofs say what never happens, and a cluster that did nothing would keep rules 1 to 4. So all
-progress is only tested, and so are the other things here.
+The proofs say what never happens, and a cluster that did nothing would keep rules 1 to 4 and 14.
+So all progress is only tested, and so are the other things here.
 
 - **An auditor** (src/audit.tests) keeps its own history of each workflow and its own tallies, and
-  checks rules 1 to 4 after every event, under a hostile network and in simulated storms. It also
-  checks that a step waits until its sleep is over, that a workflow takes exactly its program's
+  checks rules 1 to 4 and 14 after every event, under a hostile network and in simulated storms. It
+  also checks that a step waits until its sleep is over, that a workflow takes exactly its program's
   steps, and that a sleeping one moves to the newest build that it can.
 - **Rule 5's inputs and ties.** Under the hostile network, a second auditor
   (src/machine_audit.tests) checks that a router reports exactly the steps that are waiting, that

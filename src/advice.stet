@@ -12,6 +12,9 @@ pub data Line { builds: List<Build>, workflows: Int }
 data Prospect { build: Build, authors: List<Build>, could_run_first: Bool }
 
 fn Prospect.of(entry: Entry, now: Duration) -> Prospect {
+  claim result.build == entry.build and result.authors == [entry.started_by] + entry.continued_by
+  claim result.could_run_first == not (entry.state is :asleep(until) and until > now + 1h)
+
   could_run_first = match entry.state {
     :starting | :due => true
     :asleep(until) => until <= now + notice
@@ -20,45 +23,47 @@ fn Prospect.of(entry: Entry, now: Duration) -> Prospect {
   Prospect { build: entry.build, authors: entry.authors(), could_run_first }
 }
 
+// Whether `build` started the workflow or had run one of its steps. Or else the workflow could run
+// first, and `build` would run that step or is the one that it would move to afterwards.
+spec fn Prospect.may_have_author(self, build: Build, catalog: Catalog) -> Bool {
+  @authors.has(build) or (@could_run_first and (build == @build or @would_move_to(build, catalog)))
+}
+
+spec fn Prospect.would_move_to(self, build: Build, catalog: Catalog) -> Bool {
+  @build < build <= catalog.current
+    and @could_move_to(build, catalog)
+    and every newer in build + 1..=catalog.current { not @could_move_to(newer, catalog) }
+}
+
+spec fn Prospect.could_move_to(self, build: Build, catalog: Catalog) -> Bool {
+  not catalog.removable.has(build)
+    and catalog.can_continue(build, @authors)
+    and catalog.can_continue(build, [@build])
+}
+
 // The builds that the current one has yet to be declared to continue, in deploy order.
 fn Prospect.undeclared(self, catalog: Catalog) -> List<Build> {
-  var authors = copy @authors
-  if @could_run_first {
-    authors.push(@build)
-    if catalog.newest_heir(@build, authors) is some(heir) { authors.push(heir) }
-  }
-
-  in_deploy_order(authors.filter(author => not catalog.can_continue(catalog.current, [author])))
-}
-
-// Whether a workflow could move to `build`, once it has run a step where it's counted.
-spec fn could_move_to(build: Build, entry: Entry, catalog: Catalog) -> Bool {
-  entry.build < build <= catalog.current
-    and not catalog.removable.has(build)
-    and catalog.can_continue(build, [entry.started_by, entry.build])
-    and catalog.can_continue(build, entry.continued_by)
-}
-
-// Whether `build` started a workflow or had run one of its steps. Or else the workflow could run a
-// step within the hour, and `build` would run it or is the newest that it could move to afterwards.
-spec fn is_or_may_be_author(build: Build, entry: Entry, catalog: Catalog, now: Duration) -> Bool {
-  if build == entry.started_by or entry.continued_by.has(build) { return true }
-  if entry.state is :asleep(until) and until > now + 1h { return false }
-  build == entry.build
-    or (could_move_to(build, entry, catalog)
-      and every newer: Build { newer <= build or not could_move_to(newer, entry, catalog) })
-}
-
-// Rules 10 and 16: what a workflow's line names.
-fn undeclared(entry: Entry, catalog: Catalog, now: Duration) -> List<Build> {
   claim every author: Build {
     result.has(author)
-      == (is_or_may_be_author(author, entry, catalog, now)
+      == (@may_have_author(author, catalog)
         and author != catalog.current
         and not catalog.declared.has(Declaration { build: catalog.current, author }))
   }
 
-  Prospect.of(entry, now).undeclared(catalog)
+  var authors = copy @authors
+  if @could_run_first {
+    authors.push(@build)
+    heir = catalog.newest_heir(@build, authors)
+    prove every build: Build {
+      @could_move_to(build, catalog)
+        == (not catalog.removable.has(build) and catalog.can_continue(build, authors))
+    }
+
+    prove every build: Build { @would_move_to(build, catalog) == (heir == build) }
+    if heir is some(build) { authors.push(build) }
+  }
+
+  in_deploy_order(authors.filter(author => not catalog.can_continue(catalog.current, [author])))
 }
 
 fn in_deploy_order(take builds: List<Build>) -> List<Build> {
@@ -74,11 +79,12 @@ fn in_deploy_order(take builds: List<Build>) -> List<Build> {
 pub fn lines(counted: [Entry], catalog: Catalog, now: Duration) -> List<Line> {
   // Rule 10: each workflow is in exactly one line.
   claim every entry in counted {
-    any line in result { line.builds == undeclared(entry, catalog, now) }
+    any line in result { line.builds == Prospect.of(entry, now).undeclared(catalog) }
   }
 
   claim every line in result {
-    line.workflows == counted.count(entry => undeclared(entry, catalog, now) == line.builds)
+    line.workflows
+      == counted.count(entry => Prospect.of(entry, now).undeclared(catalog) == line.builds)
   }
 
   claim result.sum(line => line.workflows) == counted.size
@@ -89,10 +95,10 @@ pub fn lines(counted: [Entry], catalog: Catalog, now: Duration) -> List<Line> {
   for at, entry in counted {
     invariant every builds: List<Build> {
       (counts.get(builds) else 0)
-        == counted[..at].count(seen => undeclared(seen, catalog, now) == builds)
+        == counted[..at].count(seen => Prospect.of(seen, now).undeclared(catalog) == builds)
     }
 
-    invariant every seen in counted[..at] { counts.has(undeclared(seen, catalog, now)) }
+    invariant every seen in counted[..at] { counts.has(Prospect.of(seen, now).undeclared(catalog)) }
     invariant counts.values().sum() == at
     invariant every prospect, builds in known { builds == prospect.undeclared(catalog) }
 

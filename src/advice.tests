@@ -16,7 +16,7 @@ fn written_by(authors: [Build], state: State = :asleep(100h)) -> Entry {
 }
 
 fn needs_at_10h(authors: [Build], state: State, declared: [Build]) -> List<Build> {
-  undeclared(written_by(authors, state), catalog_continuing(declared), 10h)
+  Prospect.of(written_by(authors, state), 10h).undeclared(catalog_continuing(declared))
 }
 
 test needs_at_10h {
@@ -36,7 +36,7 @@ fn needs_with_an_heir(state: State, declared: [Build], is_removable: Bool) -> Li
   latest.declare(Declaration { build: 3, author: 2 })
   latest.close(3)
   if is_removable { latest.remove(3) }
-  undeclared(written_by([0], state), latest, 10h)
+  Prospect.of(written_by([0], state), 10h).undeclared(latest)
 }
 
 test needs_with_an_heir {

@@ -71,10 +71,10 @@ pub type Cluster {
       }
     }
   }
-  // Rule 4, with the claims on Ledger. Nothing is lost: a request is repeated until a router has
-  // made its start, and that router keeps the start until its workflow has begun.
+  // Rule 4, with the claims on Ledger. Nothing is lost: a request is repeated until it's refused or
+  // a router has made its start, and that router keeps the start until its workflow has begun.
   claim every number in 1..=@customers.requested {
-    @customers.waiting.has(number) or is_made(@routers, [number])
+    @customers.waiting.has(number) or @customers.refused.has(number) or is_made(@routers, [number])
   }
   claim every router in @routers {
     every made in router.ledger.journal.made {
@@ -91,6 +91,11 @@ pub type Cluster {
       number == owner_of(start.id, router.routers) and has_start(@routers, start)
     }
   }
+  // Rule 14: a refused request named a build that's removable, and no router has made its start.
+  claim every number in @customers.refused {
+    names_removable(@customers, number, @registry.catalog) and not is_made(@routers, [number])
+  }
+  claim every build in @customers.refused_builds { @registry.catalog.removable.has(build) }
   // No crash, or anything else, takes back what a router has written.
   claim every method {
     @routers.size == old @routers.size and every number, router in @routers {
@@ -103,6 +108,8 @@ pub type Cluster {
   claim relies_only_on_declarations(@registry, @routers, @network)
   claim tasks_are_genuine(@routers, @workers, @network)
   claim handovers_are_genuine(@routers, @network)
+  claim removals_are_genuine(@registry, @routers, @network)
+  claim refusals_are_genuine(@customers, @registry.catalog, @routers, @network)
   claim editions_are_in_order(@registry, @routers, @network)
   claim tallies_are_genuine(@registry, @routers, @network)
   claim empty_builds_stay_empty(@registry, @routers, @network)
@@ -117,6 +124,12 @@ spec fn may_run(catalog: Catalog, journal: Journal, id: Id, step: Size, build: B
       author == build or catalog.declared.has(Declaration { build, author })
     }
   }
+}
+
+spec fn names_removable(customers: Customers, number: Size, catalog: Catalog) -> Bool {
+  customers.request_numbered(number) is some(request)
+    and request.build is some(named)
+    and catalog.removable.has(named)
 }
 
 // A request's start is made by the router that it was sent to, and a child's by its parent's owner.
@@ -196,7 +209,72 @@ fn Cluster.deliver_to_registry(edit self, ticket: Ticket, now: Duration) {
 fn Cluster.deliver_to_router(edit self, ticket: Ticket, number: Size, now: Duration) {
   proved require @network.in_flight.has(ticket), @network.in_flight[ticket].to == :router(number)
 
-  @network.send(@routers[number].receive(@network.in_flight[ticket].message, now))
+  spec before = @routers
+  spec message = @network.in_flight[ticket].message
+  prove if message is :started(id) { has_begun(before, id) }
+  prove if message is :request(asked, request) {
+    @customers.request_numbered(asked) == request
+      and number == gateway_of(asked, @routers[number].routers)
+  }
+
+  // Only the router that a request is sent to could have made its start.
+  prove if message is :request(asked, _) {
+    before[number].ledger.journal.has_made([asked]) or not is_made(before, [asked])
+  }
+
+  replies = @routers[number].receive(@network.in_flight[ticket].message, now)
+  prove every id: Id {
+    if has_begun(before, id) { has_begun(@routers, id) }
+  }
+
+  prove every id: Id {
+    if is_made(before, id) { is_made(@routers, id) }
+  }
+
+  prove every start: Start {
+    if has_start(before, start) { has_start(@routers, start) }
+  }
+
+  prove every id: Id {
+    if @routers[number].ledger.journal.has_made(id) { is_made(@routers, id) }
+  }
+
+  prove every made in @routers[number].ledger.journal.made {
+    @routers[number].ledger.starts.has(made.start.id) or has_begun(before, made.start.id)
+  }
+
+  // By rule 2, it can't have taken a request for a removable build.
+  prove every asked: Size {
+    if names_removable(@customers, asked, @registry.catalog)
+        and @routers[number].ledger.journal.has_made([asked]) {
+      before[number].ledger.journal.has_made([asked])
+    }
+  }
+
+  prove every asked: Size {
+    if names_removable(@customers, asked, @registry.catalog) and is_made(@routers, [asked]) {
+      is_made(before, [asked])
+    }
+  }
+
+  prove if message is :request(asked, _) {
+    @routers[number].ledger.journal.has_made([asked]) or not is_made(@routers, [asked])
+  }
+
+  prove every _, sent in @network.in_flight {
+    fits_its_request(@customers, @registry.catalog, @routers, sent.message)
+  }
+
+  prove every build in @routers[number].ledger.catalog.removable {
+    @registry.catalog.removable.has(build)
+  }
+
+  prove every sent in replies {
+    fits_its_request(@customers, @registry.catalog, @routers, sent.message)
+  }
+
+  @network.send(replies)
+
   proof removable_builds_are_empty(@registry, @routers, @network)
 }
 

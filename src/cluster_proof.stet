@@ -1,5 +1,5 @@
-// Why a cluster keeps rules 1 to 4. Each of these facts holds at first, and everything that can
-// happen to a cluster preserves it.
+// Why a cluster keeps rules 1 to 4 and 14. Each of these facts holds at first, and everything that
+// can happen to a cluster preserves it.
 part of cluster
 
 // Nothing anywhere relies on a declaration that the registry doesn't have.
@@ -56,6 +56,45 @@ spec fn is_genuine_handover(routers: [Router], sent: Envelope) -> Bool {
       has_start(routers, start) and sent.to is :router(to) and to == owner_of(start.id, count)
     }
     :started(id) => has_begun(routers, id)
+    else => true
+  }
+}
+
+// No copy of the catalog has a build as removable unless the registry does.
+spec fn removals_are_genuine(registry: Registry, routers: [Router], network: Network) -> Bool {
+  opaque
+  every build: Build {
+    if not registry.catalog.removable.has(build) {
+      (every router in routers { not router.ledger.catalog.removable.has(build) })
+        and every _, sent in network.in_flight { not sent.message.calls_removable(build) }
+    }
+  }
+}
+
+// Every copy of a request names the same build. So once one is refused, rule 2 keeps out the rest.
+spec fn refusals_are_genuine(
+  customers: Customers,
+  catalog: Catalog,
+  routers: [Router],
+  network: Network,
+) -> Bool {
+  opaque
+  every _, sent in network.in_flight { fits_its_request(customers, catalog, routers, sent.message) }
+}
+
+spec fn fits_its_request(
+  customers: Customers,
+  catalog: Catalog,
+  routers: [Router],
+  message: Message,
+) -> Bool {
+  match message {
+    :request(number, request) => customers.request_numbered(number) == request
+    :refused(number, build) => {
+      catalog.removable.has(build)
+        and names_removable(customers, number, catalog)
+        and not is_made(routers, [number])
+    }
     else => true
   }
 }

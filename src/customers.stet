@@ -21,17 +21,33 @@ pub type Customers {
   pub readonly waiting: Map<Size, Unanswered> = Map(),  // by the request's number
   pub readonly refused: Set<Size> = Set(),
   pub readonly refused_builds: Set<Build> = Set(),
+  pub readonly history: ProofOnly<List<Request>> = proof_only([]),  // every request, in order
 }
+  claim @history.size == @requested
+  claim every number, asked in @waiting { @request_numbered(number) == asked.request }
+  claim every method {
+    every number in old @refused { @refused.has(number) }
+  }
+
+pub spec fn Customers.request_numbered(self, number: Size) -> Request? { @history.get(number - 1) }
 
 pub fn Customers.new(routers: RouterCount) -> Customers { Customers { routers } }
 
 pub fn Customers.request(edit self, request: Request, now: Duration) -> Envelope {
   @requested += 1
+  @history = proof_only(@history + [request])
   @waiting[@requested] = Unanswered { request, made_at: now }
   @ask(@requested, request)
 }
 
 pub fn Customers.tick(self, now: Duration) -> List<Envelope> {
+  claim every sent in result {
+    sent.message is :request(number, request)
+      and @request_numbered(number) == request
+      and sent.to is :router(to)
+      and to == gateway_of(number, @routers)
+  }
+
   var out = List<Envelope>()
   for number, asked in @waiting {
     if asked.is_overdue(now) { out.push(@ask(number, asked.request)) }

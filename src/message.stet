@@ -59,6 +59,13 @@ pub spec fn Message.lacks(self, id: Id, since: Int) -> Bool {
   if self is :start(_, start, catalog) { catalog.edition < since or start.id != id } else { true }
 }
 
+pub spec fn Message.calls_removable(self, build: Build) -> Bool {
+  match self {
+    :start(_, _, catalog) | :edition(catalog) => catalog.removable.has(build)
+    else => false
+  }
+}
+
 // Whether any catalog that a message carries is of this edition or an earlier one.
 pub spec fn Message.is_no_later_than(self, edition: Int) -> Bool {
   match self {

@@ -149,6 +149,7 @@ pub fn Registry.receive(edit self, message: Message, now: Duration) {
   claim identical(@catalog.declared, (old @catalog).declared)
   claim @follows(old self)
   claim @fleet.plan == old @fleet.plan
+  claim every build in (old @catalog).removable { @catalog.removable.has(build) }
   claim every router, answer in @tallies {
     answer is none
       or identical(answer, (old @tallies)[router])

@@ -35,11 +35,15 @@ pub spec fn owner_of(id: [Size], routers: RouterCount) -> Int {
   id.sum() % routers
 }
 
-// Whether it has on disk each start that it sends or acknowledges, and sends a start to its owner.
+// Whether it has on disk each start that it sends or acknowledges, sends a start to its owner,
+// and refuses only a request that it hasn't accepted.
 pub spec fn Router.stands_behind(self, sent: Envelope) -> Bool {
   match sent.message {
     :request(_, _) => false
     :accepted(number) => @ledger.journal.has_made([number])
+    :refused(number, build) => {
+      @ledger.catalog.removable.has(build) and not @ledger.journal.has_made([number])
+    }
     :start(_, start, _) => {
       @ledger.journal.has_start(start)
         and sent.to is :router(to)
@@ -65,7 +69,9 @@ pub spec fn Router.has_acted_on(self, earlier: Router, message: Message) -> Bool
       past.made.has(made)
         or (@ledger.starts.has(made.start.id)
           and if made.start.id.size == 1 {
-            message is :request(number, _) and made.start.id[0] == number
+            message is :request(number, request)
+              and made.start.id[0] == number
+              and if request.build is some(named) { earlier.ledger.catalog.takes_requests(named) }
           } else {
             message is :done(done)
               and past.has_begun(done.id)
@@ -108,6 +114,17 @@ pub fn Router.receive(edit self, message: Message, now: Duration) -> List<Envelo
   claim @has_acted_on(old self, message)
   claim every task: Task {
     if (old @ledger).journal.backs(task) { @ledger.journal.backs(task) }
+  }
+
+  // It refuses only the request in hand, and hears of a removal only from a message.
+  claim every sent in result {
+    if sent.message is :refused(number, build) {
+      message is :request(asked, request) and asked == number and request.build == build
+    }
+  }
+
+  claim every build in @ledger.catalog.removable {
+    (old @ledger).catalog.removable.has(build) or message.calls_removable(build)
   }
 
   // It takes a new tally only for a later edition, which the message brought.
@@ -162,7 +179,7 @@ pub fn Router.receive(edit self, message: Message, now: Duration) -> List<Envelo
 // Sends each unacknowledged start again, and reports the backlog and the builds that are wanted.
 pub fn Router.tick(edit self, now: Duration) -> List<Envelope> {
   claim every sent in result { @vouches_for(sent.message) }
-  claim every sent in result { @stands_behind(sent) }
+  claim every sent in result { @stands_behind(sent) and sent.message is not :refused(_, _) }
 
   var out = @ledger.starts.map((_, start) => @hand_over(start))
   backlog = Backlog { sent_at: now, demands: @agenda.backlog(@ledger.workflows, now) }
@@ -203,7 +220,9 @@ spec fn is_handled(
   if request.build is some(named) and not before.catalog.takes_requests(named) {
     return identical(after, before)
       and if before.catalog.removable.has(named) {
-        out == [Envelope { to: :customers, message: :refused(number, named) }]
+        out is [Envelope { to: :customers, message: :refused(refused, build) }]
+          and refused == number
+          and build == named
       } else {
         out.is_empty()
       }

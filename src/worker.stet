@@ -53,7 +53,8 @@ pub fn Worker.receive(edit self, message: Message, now: Duration) -> List<Envelo
 
 // Finishes the step in hand, and then loads its assigned build, or asks the next router for more.
 pub fn Worker.tick(edit self, programs: [Program], now: Duration) -> List<Envelope> {
-  claim @build == old @assigned
+  claim @build == old @assigned and @job is none
+  claim every sent in result { sent.message is :done(_) | :moved(_, _) | :poll(_, _, _, _) }
 
   // A result is for the step in hand, and names the build that really ran it.
   claim every sent in result {
