@@ -36,7 +36,7 @@
 15. From half an hour after the faults stop and the last crash, a build with a step due has a
     machine within 17 minutes, if only machines are down and enough are up.
 16. A plan's line for a workflow that could run first also covers the build that it would move to
-    after that step.
+    after that step: the newest that isn't removable and is declared able to continue it then.
 
 ## Other rules that a user would notice
 
@@ -52,8 +52,8 @@
 - A step that isn't reported within 5 minutes is offered again. So a step can run more than once,
   even after its workflow has finished, and only its first result counts.
 - Starts are resent, backlogs reported and machines divided every 5 minutes.
-- A census begins when the catalog changes, or an hour after the last one ended. It needs every
-  router, so nothing becomes removable while one is down.
+- A census begins when the catalog changes, other than by a removal, or an hour after the last one
+  ended. It needs every router, so nothing becomes removable while one is down.
 - With no faults, an old build is removable about an hour and a quarter at most after its last
   workflow has finished or moved, whatever is live on other builds.
 - A report's counts come from the last census that ended, and are 0 before the first. Its machines

@@ -122,7 +122,7 @@ late,** however early it was made.
   router that owns that workflow acknowledges it. It keeps each of its workflows on the newest build
   that can continue it, and leases due steps to workers that run that build.
 - **A worker** (src/worker.stet) runs one build at a time, and asks each router in turn for a step.
-  It tells them all when it changes build, so that no step is leased to one of its late polls.
+  It tells them all when it changes build, so that no step is leased to a poll from before that.
   Its polls and its answers to the registry say when they were sent, by a clock that all nodes
   share. One that's over 15 minutes old may be from a machine that has gone down since. So a step
   that's leased to it stays in the backlog, and the registry prefers machines with newer answers.
@@ -159,8 +159,8 @@ in src/cluster_proof.stet and src/journal.stet):
   build that started the workflow, and each build whose earlier step was recorded.
 - **Rule 2.** No live workflow or unacknowledged start is on a removable build, and no router
   accepts a new request for such a build. Every live workflow is on a build that's declared able to
-  continue it. **This doesn't cover a request that no router has accepted yet.** That one which
-  was made in time keeps its build is rule 13, and is only tested. A machine can also still be on a
+  continue it. **This doesn't cover a request that no router has accepted yet.** Rule 13 says
+  when such a request keeps its build, and is only tested. A machine can also still be on a
   removable build.
 - **Rule 3.** The last census has every workflow that's live or has an unacknowledged start, apart
   from those whose start a router made after taking its own tally.
