@@ -2,10 +2,7 @@
 
 ## Open questions about the spec
 
-- **Should a plan look past a closed build?** For a workflow that could run first, it names the
-  newest build that isn't removable and could continue it, as was asked. But no workflow moves to a
-  closed build, and one can stay needed for weeks, as after a late request with `on`. The workflow
-  then goes to an older open build, which its line doesn't name. Naming both would cover that.
+There are none.
 
 ## Rules that must always hold
 
@@ -16,7 +13,9 @@
 4. No workflow is lost or started twice, and no step is recorded twice, whatever crashes and
    whichever messages are lost, late or repeated.
 5. Machines are divided by backlog: none is given out twice, and no build with work waiting goes
-   without one while there are enough to go round.
+   without one while there are enough to go round. From half an hour after the faults stop and the
+   last crash, a build with a step due has a machine within 17 minutes, if only machines are down
+   and enough are up.
 6. Once the faults stop, every workflow finishes, and every old build becomes removable.
 7. With no faults and no node down, a request without `on` that's made a minute or more after a
    deploy never starts on an older build, whatever other requests name.
@@ -24,19 +23,17 @@
    finished and live.
 9. Unless more is deployed or declared, a build never becomes removable before its plan's date,
    whatever the faults.
-10. Each workflow counted under a needed build is in exactly one line of the plan. With no faults,
-    no node down and no later deploy, if that line's declaration is made at the report's time, then
-    from ten minutes later the workflow never sleeps on that build.
-11. A plan changes nothing: without its lines, the output is exactly what it is without `--plan`.
-12. A request with `on` never starts on any build but the one that it names.
-13. With no faults and no router down, a request made a minute or more before its build is called
-    removable starts on that build.
-14. Whatever the faults, a request is refused only if its build is removable, and a refused request
+10. Each workflow counted under a needed build is in exactly one line of the plan. If it could run
+    first, that line also covers the build that it would move to after that step: the newest that
+    isn't removable and is declared able to continue it then. With no faults, no node down and no
+    later deploy, if the line's declaration is made at the report's time, then from ten minutes
+    later the workflow never sleeps on the build that it's counted under.
+11. With `--plan`, the output differs only by the plans' own lines.
+12. A request with `on` never starts on any build but the one that it names. With no faults and no
+    router down, it does start there if it's made a minute or more before that build is called
+    removable.
+13. Whatever the faults, a request is refused only if its build is removable, and a refused request
     never starts.
-15. From half an hour after the faults stop and the last crash, a build with a step due has a
-    machine within 17 minutes, if only machines are down and enough are up.
-16. A plan's line for a workflow that could run first also covers the build that it would move to
-    after that step: the newest that isn't removable and is declared able to continue it then.
 
 ## Other rules that a user would notice
 

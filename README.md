@@ -159,7 +159,7 @@ in src/cluster_proof.stet and src/journal.stet):
   build that started the workflow, and each build whose earlier step was recorded.
 - **Rule 2.** No live workflow or unacknowledged start is on a removable build, and no router
   accepts a new request for such a build. Every live workflow is on a build that's declared able to
-  continue it. **This doesn't cover a request that no router has accepted yet.** Rule 13 says
+  continue it. **This doesn't cover a request that no router has accepted yet.** Rule 12 says
   when such a request keeps its build, and is only tested. A machine can also still be on a
   removable build.
 - **Rule 3.** The last census has every workflow that's live or has an unacknowledged start, apart
@@ -171,7 +171,7 @@ in src/cluster_proof.stet and src/journal.stet):
   workflow's steps are recorded in order, with none repeated or skipped.
 - **Rule 8.** The workflows that count as starting are exactly those whose start has been made and
   that haven't begun. One that has begun is either live or finished, and never both.
-- **Rule 14.** A request that the customers have as refused named a build that's removable. No
+- **Rule 13.** A request that the customers have as refused named a build that's removable. No
   router has made its start, or ever does.
 
 These hold for one function at a time, given what it's passed:
@@ -198,7 +198,7 @@ These hold for one function at a time, given what it's passed:
     that build at its next tick.
 - **Rule 9, in small part.** A plan's check of whether a workflow could move to a newer build allows
   every move that a router with the same catalog would make. The dates are only tested.
-- **Rules 10 and 16.** Each workflow counted under a build is in exactly one of that build's lines
+- **Rule 10.** Each workflow counted under a build is in exactly one of that build's lines
   in the plan. The line names just the declarations that the workflow lacks, as "Plans" describes,
   and its count is right. `For all of them` names each build from those lines once, and no other.
   That making the declarations frees the build is only tested.
@@ -213,11 +213,11 @@ These hold for one function at a time, given what it's passed:
 
 ## What's only tested
 
-The proofs say what never happens, and a cluster that did nothing would keep rules 1 to 4 and 14.
+The proofs say what never happens, and a cluster that did nothing would keep rules 1 to 4 and 13.
 So all progress is only tested, and so are the other things here.
 
 - **An auditor** (src/audit.tests) keeps its own history of each workflow and its own tallies, and
-  checks rules 1 to 4 and 14 after every event, under a hostile network and in simulated storms. It
+  checks rules 1 to 4 and 13 after every event, under a hostile network and in simulated storms. It
   also checks that a step waits until its sleep is over, that a workflow takes exactly its program's
   steps, and that a sleeping one moves to the newest build that it can.
 - **Rule 5's inputs and ties.** Under the hostile network, a second auditor
@@ -249,14 +249,14 @@ So all progress is only tested, and so are the other things here.
 - **How soon refusals come.** In scenarios drawn from a seed (src/promptness.tests), no request
   waits from two hours after its build's removal, and a new one is sent just once. test/refused.sh
   sends 100,000 to a build that has just become removable.
-- **Rule 13.** In scenarios drawn from a seed (src/promptness.tests), a request made a minute or
+- **Rule 12's minute.** In scenarios drawn from a seed (src/promptness.tests), a request made a minute or
   more before its build is removable starts there. They have deploys seconds apart, outages of the
   registry, and censuses that were held up.
-- **Rule 15.** In storms drawn from a seed (src/promptness.tests), machines go down for good while
+- **Rule 5's 17 minutes.** In storms drawn from a seed (src/promptness.tests), machines go down for good while
   their messages are still on the way. From half an hour after that and the storm, a build with a
   step due has a machine that's up within 17 minutes, if enough are. Old builds' steps also run
   while every message takes up to six hours (src/simulation.tests).
-- **Rule 16's purpose.** Scenarios drawn from a seed, with deploys seconds apart and no `on`, are
+- **Rule 10, for a whole plan.** Scenarios drawn from a seed, with deploys seconds apart and no `on`, are
   replayed with `For all of them`. From ten minutes later, no workflow that was counted sleeps on
   any old build (src/plan_audit.tests).
 - **Reading scenarios and printing reports.** A census's dates and the timeline's outages are

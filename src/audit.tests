@@ -130,7 +130,7 @@ fn Audit.check_removable(self, cluster: Cluster) {
   }
 }
 
-// Rule 14
+// Rule 13
 fn Audit.check_refusals(self, cluster: Cluster) {
   expect cluster.registry.catalog.removable.has_all(cluster.customers.refused_builds)
   expect not cluster.customers.refused.any(number => @histories.has([number]))
@@ -221,7 +221,7 @@ pub fn Audit.check_totals(self, totals: Str) {
   ]
 }
 
-// Rules 4, 6, 12 and 14, once the cluster has had time to finish these requests. One may be left
+// Rules 4, 6, 12 and 13, once the cluster has had time to finish these requests. One may be left
 // unanswered only if it names a build that was never deployed.
 pub fn Audit.check_all_done(self, cluster: Cluster, requests: [Request]) {
   var expected = Map<Id, Int>()

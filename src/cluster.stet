@@ -91,7 +91,7 @@ pub type Cluster {
       number == owner_of(start.id, router.routers) and has_start(@routers, start)
     }
   }
-  // Rule 14: a refused request named a build that's removable, and no router has made its start.
+  // Rule 13: a refused request named a build that's removable, and no router has made its start.
   claim every number in @customers.refused {
     names_removable(@customers, number, @registry.catalog) and not is_made(@routers, [number])
   }

@@ -1,4 +1,4 @@
-// Why a cluster keeps rules 1 to 4 and 14. Each of these facts holds at first, and everything that
+// Why a cluster keeps rules 1 to 4 and 13. Each of these facts holds at first, and everything that
 // can happen to a cluster preserves it.
 part of cluster
 

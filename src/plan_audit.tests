@@ -154,7 +154,7 @@ fn draw_rush(edit rng: random.Rng, newest: Int) -> Text {
   text
 }
 
-// Rule 16
+// Rule 10, for the workflows that could run first
 test "once `For all of them` is declared, no counted workflow sleeps on any old build" (seed: Int) {
   set_time_limit(120s)
   var rng = random.new(seed)

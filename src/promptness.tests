@@ -169,7 +169,7 @@ fn draw_lost_machines(seed: Int) -> Text {
   (lines + timeline + ["end 14h"]).join("\n")
 }
 
-// Rule 15
+// Rule 5
 test "half an hour after a storm and the last crash, a build with a step due soon has a machine" (
   seed: Int,
 ) {
@@ -388,7 +388,7 @@ fn draw_held_censuses(seed: Int) -> Text {
   "{text}\nend 18h"
 }
 
-// Rule 13
+// Rule 12
 fn check_requests_in_time(text: Str, seed: Int) {
   var run = Simulation.new(scenario.parse(text), seed), audit = Audit.new()
   var made_at = List<Duration>(), requests = List<Request>(), router_down_at = -1s
