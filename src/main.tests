@@ -7,8 +7,9 @@ const renewals_output: [u8] = embed "../test/renewals.out"
 
 fn with_tool(scene: fn()) { scenarios.run(main, autostart: false, scene) }
 
-fn output_of(arguments: Str, lines: [Str]) -> Text {
-  ran = run_command(arguments, input: lines.join("\n"))
+// What the command prints for a scenario that it accepts.
+fn output_of(input: Str, arguments: Str = "") -> Text {
+  ran = run_command(arguments, input: input)
   expect ran.exit_code == 0 and ran.stderr == ""
   ran.stdout
 }
@@ -26,7 +27,7 @@ test "the sample scenario in README.md has no refusals" with scenarios {
     section = text.cut_text("## Scenarios\n").1 else panic("README.md has that section")
     sample = section.split_text("\n\n").get(1) else panic("the sample follows one paragraph")
     for seed in 1..=5 {
-      output = output_of("--seed {seed}", [sample])
+      output = output_of(sample, "--seed {seed}")
       expect output.contains("requests unanswered        0\nrequests refused           0\n")
     }
   })
@@ -35,17 +36,18 @@ test "the sample scenario in README.md has no refusals" with scenarios {
 test "a report shows due steps, and builds that await a census" with scenarios {
   with_tool(() => {
     // With no machines, the workflows stay due.
-    output = output_of("", [
-      "routers 2",
-      "machines 0",
-      "build a",
-      "workflow job",
-      "at 0m start 2 job",
-      "at 10m deploy b",
-      "at 30m crash registry for 1m",
-      "at 30m deploy c",
-      "end 31m",
-    ])
+    input = """
+      routers 2
+      machines 0
+      build a
+      workflow job
+      at 0m start 2 job
+      at 10m deploy b
+      at 30m crash registry for 1m
+      at 30m deploy c
+      end 31m
+      """
+    output = output_of(input)
     expect output.contains("a      needed           0       0    2         0\n")
     expect output.contains("b      checking         0       0    0         0\n")
     expect output.contains("c      current          0       0    0         0\n")
@@ -56,16 +58,16 @@ test "a report shows due steps, and builds that await a census" with scenarios {
 test "a report names a workflow whose start is unacknowledged" with scenarios {
   with_tool(() => {
     // Router 2 would own the workflow. Router 1 takes its tally while router 2 is down.
-    lines = [
-      "routers 2",
-      "build a",
-      "workflow job",
-      "at 0m crash router 2 for 10m",
-      "at 0m start 1 job",
-      "at 1m deploy b",
-      "end 20m",
-    ]
-    output = output_of("", lines)
+    input = """
+      routers 2
+      build a
+      workflow job
+      at 0m crash router 2 for 10m
+      at 0m start 1 job
+      at 1m deploy b
+      end 20m
+      """
+    output = output_of(input)
     expect output.contains("  job 1, started by a, has an unacknowledged start\n")
     expect output.contains("Removable: none\n")
   })
@@ -73,53 +75,70 @@ test "a report names a workflow whose start is unacknowledged" with scenarios {
 
 test "a report says which routers are holding up the census" with scenarios {
   with_tool(() => {
-    output = output_of("", ["build a", "at 0h crash router 2 for 9h", "at 1h deploy b", "end 5h"])
-    expect output.contains("No census has ended yet.\nThe next census is waiting for router 2.\n")
+    input = """
+      build a
+      at 0h crash router 2 for 9h
+      at 1h deploy b
+      end 5h
+      """
+    expect output_of(input)
+      .contains("No census has ended yet.\nThe next census is waiting for router 2.\n")
   })
 }
 
 test "a report doesn't blame the routers while the registry is down" with scenarios {
   with_tool(() => {
-    output = output_of("", ["build a", "at 1h deploy b", "at 1h crash registry for 1d", "end 5h"])
-    expect output.contains("The next census is waiting for the registry.\n")
+    input = """
+      build a
+      at 1h deploy b
+      at 1h crash registry for 1d
+      end 5h
+      """
+    expect output_of(input).contains("The next census is waiting for the registry.\n")
   })
 }
 
 test "a census that a router held up is dated from its first tally" with scenarios {
   with_tool(() => {
     // Routers 1 and 3 take their tallies at about 2h, and so know nothing of the leases.
-    output = output_of("", [
-      "build a",
-      "workflow nap: sleep 1d",
-      "workflow lease: sleep 5w",
-      "at 0m start 30 nap",
-      "at 1h crash router 2 for 3d",
-      "at 2h deploy b",
-      "at 2d start 90 lease",
-      "end 3d1h30m",
-    ])
-    expect output.contains("The census of 0d 02:00 to 3d 01:01 found 30 workflows.\n")
+    input = """
+      build a
+      workflow nap: sleep 1d
+      workflow lease: sleep 5w
+      at 0m start 30 nap
+      at 1h crash router 2 for 3d
+      at 2h deploy b
+      at 2d start 90 lease
+      end 3d1h30m
+      """
+    expect output_of(input).contains("The census of 0d 02:00 to 3d 01:01 found 30 workflows.\n")
   })
 }
 
 test "a report before the first census doesn't make one up" with scenarios {
   with_tool(() => {
-    output = output_of("", ["build a", "workflow nap: sleep 1d", "at 0m start 30 nap", "end 55m"])
-    expect output.contains("Report at 0d 00:55. No census has ended yet.\n")
+    input = """
+      build a
+      workflow nap: sleep 1d
+      at 0m start 30 nap
+      end 55m
+      """
+    expect output_of(input).contains("Report at 0d 00:55. No census has ended yet.\n")
   })
 }
 
 test "a scripted outage has both its lines when random ones overlap it" with scenarios {
   with_tool(() => {
-    output = output_of("", [
-      "routers 1",
-      "machines 0",
-      "build a",
-      "at 0m faults crash every 1h for 2h",
-      "at 5h crash router 1 for 10m",
-      "at 20h faults none",
-      "end 1d",
-    ])
+    input = """
+      routers 1
+      machines 0
+      build a
+      at 0m faults crash every 1h for 2h
+      at 5h crash router 1 for 10m
+      at 20h faults none
+      end 1d
+      """
+    output = output_of(input)
     expect output.starts_with(" 0d 05:00  router 1 crashes\n")
     expect output.count("router 1 is back") == 1
   })
@@ -127,9 +146,15 @@ test "a scripted outage has both its lines when random ones overlap it" with sce
 
 test "workflows that start a minute after a deploy don't keep the old build" with scenarios {
   with_tool(() => {
-    lines = ["build v1", "workflow w: sleep 4w", "at 1d deploy v2", "at 1d1m start 5 w", "end 2d"]
+    input = """
+      build v1
+      workflow w: sleep 4w
+      at 1d deploy v2
+      at 1d1m start 5 w
+      end 2d
+      """
     for seed in 1..=40 {
-      output = output_of("--seed {seed}", lines)
+      output = output_of(input, "--seed {seed}")
       expect output.contains("\nv2     current         8       5    0         0\nRemovable: v1\n")
     }
   })
@@ -137,14 +162,14 @@ test "workflows that start a minute after a deploy don't keep the old build" wit
 
 test "the totals have the workflows that wait for their owner" with scenarios {
   with_tool(() => {
-    output = output_of("", [
-      "build a",
-      "workflow w: sleep 1w",
-      "at 0s crash router 2 for 1d",
-      "at 1m start 9 w",
-      "end 3h",
-    ])
-    expect output == """
+    input = """
+      build a
+      workflow w: sleep 1w
+      at 0s crash router 2 for 1d
+      at 1m start 9 w
+      end 3h
+      """
+    expect output_of(input) == """
        0d 00:00  router 2 crashes
 
       Report at 0d 03:00. No census has ended yet.
@@ -170,17 +195,17 @@ test "the totals have the workflows that wait for their owner" with scenarios {
 
 test "the totals have a child that waits for its owner" with scenarios {
   with_tool(() => {
-    output = output_of("", [
-      "routers 2",
-      "machines 2",
-      "build a",
-      "workflow c: sleep 1w",
-      "workflow p: work, sleep 2h, child c, sleep 1w",
-      "at 0s start 1 p",
-      "at 1h crash router 1 for 1d",
-      "end 6h",
-    ])
-    expect output == """
+    input = """
+      routers 2
+      machines 2
+      build a
+      workflow c: sleep 1w
+      workflow p: work, sleep 2h, child c, sleep 1w
+      at 0s start 1 p
+      at 1h crash router 1 for 1d
+      end 6h
+      """
+    expect output_of(input) == """
        0d 01:00  router 1 crashes
 
       Report at 0d 06:00. No census has ended yet.
@@ -206,16 +231,16 @@ test "the totals have a child that waits for its owner" with scenarios {
 
 test "a workflow that has begun isn't starting, though its start is unacknowledged" with scenarios {
   with_tool(() => {
-    output = output_of("", [
-      "routers 2",
-      "machines 1",
-      "build a",
-      "workflow w: sleep 1w",
-      "at 0s faults delay 1h",
-      "at 0s start 1 w",
-      "end 18m",
-    ])
-    expect output == """
+    input = """
+      routers 2
+      machines 1
+      build a
+      workflow w: sleep 1w
+      at 0s faults delay 1h
+      at 0s start 1 w
+      end 18m
+      """
+    expect output_of(input) == """
 
       Report at 0d 00:18. No census has ended yet.
       build  status   machines  asleep  due  starting
@@ -239,25 +264,31 @@ test "a workflow that has begun isn't starting, though its start is unacknowledg
 
 test "--list says how many workflows are named, and --verbose adds the details" with scenarios {
   with_tool(() => {
-    lines = ["build a", "workflow nap: sleep 1d", "at 0m start 2 nap", "at 1h deploy b", "end 3h"]
-    expect not output_of("--list 0", lines).contains("kept by")
-    expect output_of("--list 1", lines).contains("  and 1 more\n")
-    expect output_of("--list 2", lines).count(", started by a, sleeps until 1d 00:0") == 2
-    expect not output_of("", lines).contains("moves")
-    expect output_of("-v", lines).count(" moves from a to b\n") == 8
-    expect output_of("-v --seed 2", lines) != output_of("-v", lines)
+    input = """
+      build a
+      workflow nap: sleep 1d
+      at 0m start 2 nap
+      at 1h deploy b
+      end 3h
+      """
+    expect not output_of(input, "--list 0").contains("kept by")
+    expect output_of(input, "--list 1").contains("  and 1 more\n")
+    expect output_of(input, "--list 2").count(", started by a, sleeps until 1d 00:0") == 2
+    expect not output_of(input).contains("moves")
+    expect output_of(input, "-v").count(" moves from a to b\n") == 8
+    expect output_of(input, "-v --seed 2") != output_of(input, "-v")
   })
 }
 
 // The plans that --plan adds. It checks rule 11, and that each report ends with one.
 fn plans_of(input: Str, arguments: Str = "") -> Text {
   var plans = "", rest = "", is_in_plan = false
-  for line in output_of("--plan {arguments}", [input]).lines() {
+  for line in output_of(input, "--plan {arguments}").lines() {
     is_in_plan = line.starts_with("Plan:") or (is_in_plan and not line.is_empty())
     if is_in_plan { plans.add("{line}\n") } else { rest.add("{line}\n") }
   }
 
-  expect rest == output_of(arguments, [input])
+  expect rest == output_of(input, arguments)
   expect plans.count("Plan:") == rest.count("Report at ")
   plans.trim_end()
 }
@@ -445,45 +476,11 @@ test "the example in README.md has a plan, whatever --list is" with scenarios {
 
 test "a plan is quick for a sleeper with billions of future descendants" with scenarios {
   with_tool(() => {
+    kinds = List.filled_by(36, at => "workflow k{at + 1}: child k{at}, sleep 1h, child k{at}")
     input = """
       build v1
       workflow k0: sleep 1d
-      workflow k1: child k0, sleep 1h, child k0
-      workflow k2: child k1, sleep 1h, child k1
-      workflow k3: child k2, sleep 1h, child k2
-      workflow k4: child k3, sleep 1h, child k3
-      workflow k5: child k4, sleep 1h, child k4
-      workflow k6: child k5, sleep 1h, child k5
-      workflow k7: child k6, sleep 1h, child k6
-      workflow k8: child k7, sleep 1h, child k7
-      workflow k9: child k8, sleep 1h, child k8
-      workflow k10: child k9, sleep 1h, child k9
-      workflow k11: child k10, sleep 1h, child k10
-      workflow k12: child k11, sleep 1h, child k11
-      workflow k13: child k12, sleep 1h, child k12
-      workflow k14: child k13, sleep 1h, child k13
-      workflow k15: child k14, sleep 1h, child k14
-      workflow k16: child k15, sleep 1h, child k15
-      workflow k17: child k16, sleep 1h, child k16
-      workflow k18: child k17, sleep 1h, child k17
-      workflow k19: child k18, sleep 1h, child k18
-      workflow k20: child k19, sleep 1h, child k19
-      workflow k21: child k20, sleep 1h, child k20
-      workflow k22: child k21, sleep 1h, child k21
-      workflow k23: child k22, sleep 1h, child k22
-      workflow k24: child k23, sleep 1h, child k23
-      workflow k25: child k24, sleep 1h, child k24
-      workflow k26: child k25, sleep 1h, child k25
-      workflow k27: child k26, sleep 1h, child k26
-      workflow k28: child k27, sleep 1h, child k27
-      workflow k29: child k28, sleep 1h, child k28
-      workflow k30: child k29, sleep 1h, child k29
-      workflow k31: child k30, sleep 1h, child k30
-      workflow k32: child k31, sleep 1h, child k31
-      workflow k33: child k32, sleep 1h, child k32
-      workflow k34: child k33, sleep 1h, child k33
-      workflow k35: child k34, sleep 1h, child k34
-      workflow k36: child k35, sleep 1h, child k35
+      {kinds.join("\n")}
       workflow root: sleep 1w, child k36
       at 0s start 1 root
       at 1h deploy v2
@@ -529,7 +526,7 @@ test "a plan names the build that a due workflow would move to" with scenarios {
       at 1d50m declare v3 continues v1, v2
       end 1d3h
       """
-    expect output_of("--plan --list 0", [input]) == """
+    expect output_of(input, "--plan --list 0") == """
        1d 00:00  v2 is deployed, and continues v1
        1d 00:00  v3 is deployed
 
@@ -571,7 +568,8 @@ test "a plan names the build that a due workflow would move to" with scenarios {
   })
 }
 
-test "that's the newest that could continue it, unless the current one can" with scenarios {
+test "a plan names the newest build that could continue a due workflow, unless the current one can"
+    with scenarios {
   with_tool(() => {
     input = """
       machines 0
@@ -589,7 +587,7 @@ test "that's the newest that could continue it, unless the current one can" with
       at 6h declare v4 continues v1
       end 7h
       """
-    expect output_of("--plan --list 0", [input]) == """
+    expect output_of(input, "--plan --list 0") == """
        0d 01:00  v2 is deployed
        0d 02:00  v3 is deployed
        0d 03:00  v4 is deployed
@@ -657,7 +655,7 @@ test "a request starts on the build that it names, and is numbered with the rest
       at 4h start 1 w on v2
       end 7h
       """
-    expect output_of("--list 9", [input]) == """
+    expect output_of(input, "--list 9") == """
        0d 01:00  v2 is deployed
 
       Report at 0d 07:00. The census of 0d 06:23 found 5 workflows.
@@ -696,7 +694,7 @@ test "`on` holds for each request and its children, whatever is deployed meanwhi
       at 3h deploy v3
       end 8h
       """
-    expect output_of("--list 9 --plan", [input]) == """
+    expect output_of(input, "--list 9 --plan") == """
        0d 01:00  v2 is deployed
        0d 03:00  v3 is deployed
        0d 03:03  v2 is removable
@@ -746,7 +744,7 @@ test "a workflow that named its build moves on like any other" with scenarios {
       at 8h deploy v4
       end 10h
       """
-    expect output_of("--list 9", [input]) == """
+    expect output_of(input, "--list 9") == """
        0d 01:00  v2 is deployed, and continues v1
        0d 01:03  v1 is removable
        0d 04:00  v3 is deployed, and continues v2
@@ -789,7 +787,7 @@ test "a request for a deploy that's waiting for the registry is unanswered" with
       at 4h start 1 w
       end 5h
       """
-    expect output_of("", [input]) == """
+    expect output_of(input) == """
        0d 01:00  the registry crashes
 
       Report at 0d 05:00. No census has ended yet.
@@ -813,7 +811,7 @@ test "a request for a deploy that's waiting for the registry is unanswered" with
   })
 }
 
-test "that request starts once the registry is back" with scenarios {
+test "a request for a deploy that waited for the registry starts once it's back" with scenarios {
   with_tool(() => {
     input = """
       build v1
@@ -824,7 +822,7 @@ test "that request starts once the registry is back" with scenarios {
       at 4h start 1 w
       end 9h
       """
-    expect output_of("", [input]) == """
+    expect output_of(input) == """
        0d 01:00  the registry crashes
        0d 06:00  the registry is back
        0d 06:00  v2 is deployed
@@ -863,7 +861,7 @@ test "a request keeps the old build that it names until its workflow has finishe
       at 1d6h report
       end 2d
       """
-    expect output_of("", [input]) == """
+    expect output_of(input) == """
        0d 01:00  v2 is deployed
 
       Report at 1d 06:00. The census of 1d 05:08 found 1 workflow.
@@ -896,14 +894,22 @@ test "a request keeps the old build that it names until its workflow has finishe
   })
 }
 
-fn refusal(message: Str) -> CommandResult {
-  CommandResult { exit_code: 1, stderr: "retire: {message}\n" }
+// Checks that the command rejects a scenario, and prints nothing but this message.
+fn expect_mistake(input: Str, message: Str) {
+  expect run_command("", input: input)
+    == CommandResult { exit_code: 1, stderr: "retire: {message}\n" }
 }
 
 test "a repeated setting is a mistake" with scenarios {
   with_tool(() => {
-    expect run_command("", input: "machines 2\nrouters 2\nmachines 2\nbuild a\nend 1h\n")
-      == refusal("line 3: there's already a `machines` line")
+    two_lines = """
+      machines 2
+      routers 2
+      machines 2
+      build a
+      end 1h
+      """
+    expect_mistake(two_lines, "line 3: there's already a `machines` line")
 
     input = """
       build a
@@ -912,15 +918,20 @@ test "a repeated setting is a mistake" with scenarios {
       at 2m faults lose 50%, delay 2s, lose 0%
       end 1h
       """
-    expect run_command("", input: input) == refusal("line 4: this line already has `lose`")
+    expect_mistake(input, "line 4: this line already has `lose`")
   })
 }
 
 test "`on` has to name a build from above, and come before `over`" with scenarios {
   with_tool(() => {
-    input = "build v1\nworkflow w\nat 0s start 1 w on v2\nat 1h deploy v2\nend 2h\n"
-    expect run_command("", input: input)
-      == refusal("line 3: expected a build that's been deployed, but found `v2`")
+    input = """
+      build v1
+      workflow w
+      at 0s start 1 w on v2
+      at 1h deploy v2
+      end 2h
+      """
+    expect_mistake(input, "line 3: expected a build that's been deployed, but found `v2`")
 
     misplaced = """
       build v1
@@ -929,8 +940,7 @@ test "`on` has to name a build from above, and come before `over`" with scenario
       at 0s start 2 w over 1h on v1
       end 2h
       """
-    expect run_command("", input: misplaced)
-      == refusal("line 4: expected the end of the line, but found `on`")
+    expect_mistake(misplaced, "line 4: expected the end of the line, but found `on`")
   })
 }
 
@@ -946,7 +956,7 @@ test "a request for a removable build is refused, and keeps its number" with sce
       at 7h start 1 w on v1
       end 9h
       """
-    expect output_of("", [input]) == """
+    expect output_of(input) == """
        0d 01:00  v2 is deployed
        0d 01:03  v1 is removable
        0d 04:00  requests for v1 are refused
@@ -984,7 +994,7 @@ test "nothing holds a build for the requests that are yet to come" with scenario
       at 1d start 4 trial on v1 over 8d
       end 8d
       """
-    expect output_of("", [input]) == """
+    expect output_of(input) == """
        1d 00:00  v2 is deployed
        2d 00:58  v1 is removable
        3d 00:00  requests for v1 are refused
@@ -1020,7 +1030,7 @@ test "the timeline has the first refusal for each build" with scenarios {
       at 4d start 2 w on v1
       end 30d
       """
-    expect output_of("", [input]) == """
+    expect output_of(input) == """
        1d 00:00  v2 is deployed
        1d 00:03  v1 is removable
        2d 00:00  v3 is deployed
@@ -1060,7 +1070,7 @@ test "a request is unanswered until its own refusal arrives" with scenarios {
       at 6h start 2 w on v1
       end 7h
       """
-    expect output_of("", [input]) == """
+    expect output_of(input) == """
        0d 01:00  v2 is deployed
        0d 01:03  v1 is removable
        0d 04:00  requests for v1 are refused
@@ -1089,13 +1099,14 @@ test "a request is unanswered until its own refusal arrives" with scenarios {
 
 test "a build that closed as its first request arrived takes the later ones too" with scenarios {
   with_tool(() => {
-    output = output_of("-v", [
-      "build v1",
-      "workflow w: sleep 1w",
-      "at 1h deploy v2",
-      "at 1h1m start 40 w on v1 over 36h",
-      "end 2d",
-    ])
+    input = """
+      build v1
+      workflow w: sleep 1w
+      at 1h deploy v2
+      at 1h1m start 40 w on v1 over 36h
+      end 2d
+      """
+    output = output_of(input, "-v")
     expect output.contains(" 0d 01:00  v1 looks unused, and is closed")
     expect output.contains("v1 is kept by 40 workflows:\n")
   })
@@ -1114,7 +1125,7 @@ test "requests that waited for a deploy start there, though another deploy came 
       end 2d
       """
     for seed in 1..=20 {
-      expect output_of("--seed {seed}", [input]).contains("v2 is kept by 5 workflows:\n")
+      expect output_of(input, "--seed {seed}").contains("v2 is kept by 5 workflows:\n")
     }
   })
 }
@@ -1130,17 +1141,40 @@ test "requests that beat their deploy start there, though the next is a minute l
       at 1d1m deploy v3
       end 2d
       """
-    expect output_of("--seed 4", [input]).contains("v2 is kept by 5 workflows:\n")
+    expect output_of(input, "--seed 4").contains("v2 is kept by 5 workflows:\n")
   })
 }
 
 test "a cluster may have 1,000 routers and 10,000 machines, and no more" with scenarios {
   with_tool(() => {
-    expect run_command("", input: "routers 1000\nmachines 10001\nbuild a\nend 1m\n")
-      == refusal("line 2: expected a number of machines up to 10,000, but found `10001`")
-    expect run_command("", input: "routers 1001\nbuild a\nend 1m\n")
-      == refusal("line 1: expected a number of routers up to 1,000, but found `1001`")
-    expect output_of("", ["routers 1000", "machines 10000", "build a", "end 1m"]) == """
+    too_many_machines = """
+      routers 1000
+      machines 10001
+      build a
+      end 1m
+      """
+    expect_mistake(
+      too_many_machines,
+      "line 2: expected a number of machines up to 10,000, but found `10001`",
+    )
+
+    too_many_routers = """
+      routers 1001
+      build a
+      end 1m
+      """
+    expect_mistake(
+      too_many_routers,
+      "line 1: expected a number of routers up to 1,000, but found `1001`",
+    )
+
+    largest = """
+      routers 1000
+      machines 10000
+      build a
+      end 1m
+      """
+    expect output_of(largest) == """
 
       Report at 0d 00:01. No census has ended yet.
       build  status   machines  asleep  due  starting
@@ -1171,7 +1205,7 @@ test "each `start` line may ask for 1,000,000 workflows, and no more" with scena
       at 10m start 1000000 w over 1000000h
       end 2h30m
       """
-    expect output_of("", [input]) == """
+    expect output_of(input) == """
 
       Report at 0d 02:30. The census of 0d 02:08 found 0 workflows.
       build  status   machines  asleep  due  starting
@@ -1191,18 +1225,26 @@ test "each `start` line may ask for 1,000,000 workflows, and no more" with scena
 
       """
 
-    too_many = "build v1\nworkflow w\nat 0s start 1000001 w over 1000000h\nend 1h\n"
-    expect run_command("", input: too_many)
-      == refusal("line 3: expected a number of workflows up to 1,000,000, but found `1000001`")
+    too_many = """
+      build v1
+      workflow w
+      at 0s start 1000001 w over 1000000h
+      end 1h
+      """
+    expect_mistake(
+      too_many,
+      "line 3: expected a number of workflows up to 1,000,000, but found `1000001`",
+    )
   })
 }
 
 test "each way of failing has its message and exit code" with scenarios {
   with_tool(() => {
-    expect run_command("", input: "build a\nend soon") == CommandResult {
-      exit_code: 1,
-      stderr: "retire: line 2: expected a time such as 90s or 3d12h, but found `soon`\n",
-    }
+    input = """
+      build a
+      end soon
+      """
+    expect_mistake(input, "line 2: expected a time such as 90s or 3d12h, but found `soon`")
 
     scenarios.write_file("binary", [u8(255)])
     expect run_command("binary")
