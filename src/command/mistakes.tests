@@ -161,3 +161,14 @@ test "each `start` line may ask for 1,000,000 workflows, and no more" with scena
     )
   })
 }
+
+test "a missing file is an error, even with a scenario on standard input" with scenarios {
+  with_tool(() => {
+    input = """
+      build v1
+      end 1h
+      """
+    expect run_command("missing.txt", input: input)
+      == CommandResult { exit_code: 2, stderr: "retire: \"missing.txt\": no such file or folder\n" }
+  })
+}

@@ -300,3 +300,68 @@ test "requests that beat their deploy start there, though the next is a minute l
     expect output_of(input, "--seed 4").contains("v2 is kept by 5 workflows:\n")
   })
 }
+
+test "requests for a closed build start there, while a router holds up the census" with scenarios {
+  with_tool(() => {
+    input = """
+      machines 2
+      build v1
+      workflow w: sleep 2h
+      at 1h deploy v2
+      at 1h1m crash router 3 for 30m
+      at 1h10m start 2 w on v1
+      at 1h11m report
+      at 2h report
+      end 5h
+      """
+    expect output_of(input, "--verbose") == """
+       0d 01:00  v2 is deployed
+       0d 01:00  v1 looks unused, and is closed to other builds' workflows
+       0d 01:01  router 3 crashes
+       0d 01:03  machine 1 moves from v1 to v2
+       0d 01:04  machine 2 moves from v1 to v2
+
+      Report at 0d 01:11. The census of 0d 01:00 found 0 workflows.
+      The next census is waiting for router 1, router 2, router 3.
+      build  status    machines  asleep  due  starting
+      v1     checking         0       0    0         0
+      v2     current          2       0    0         0
+      Removable: none
+
+       0d 01:19  machine 2 moves from v2 to v1
+       0d 01:24  machine 2 moves from v1 to v2
+       0d 01:31  router 3 is back
+       0d 01:39  machine 2 moves from v2 to v1
+       0d 01:44  machine 2 moves from v1 to v2
+
+      Report at 0d 02:00. The census of 0d 01:13 to 0d 01:32 found 0 workflows.
+      build  status    machines  asleep  due  starting
+      v1     checking         0       0    0         0
+      v2     current          2       0    0         0
+      Removable: none
+
+       0d 03:24  machine 2 moves from v2 to v1
+       0d 03:29  machine 2 moves from v1 to v2
+       0d 03:49  machine 2 moves from v2 to v1
+       0d 03:54  machine 2 moves from v1 to v2
+       0d 04:53  v1 is removable
+
+      Report at 0d 05:00. The census of 0d 04:53 found 0 workflows.
+      build  status   machines  asleep  due  starting
+      v2     current         2       0    0         0
+      Removable: v1
+
+      requests made            2
+      requests unanswered      0
+      requests refused         0
+      workflows starting       0
+      workflows finished       2
+      workflows live           0
+      messages sent        1,105
+      messages lost            0
+      messages repeated        0
+      crashes                  1
+
+      """
+  })
+}

@@ -366,3 +366,77 @@ test "a plan names the newest build that could continue a due workflow, unless t
       """
   })
 }
+
+test "a plan can name a closed build, and a later plan names where the workflows went"
+    with scenarios {
+  with_tool(() => {
+    // v3 is closed, so the orders go to v2, which their line in the first plan leaves out.
+    input = """
+      build v1
+      workflow order: work, sleep 3w
+      workflow hold: sleep 5w
+      at 0d start 1 hold
+      at 1h deploy v2
+      at 1h2m start 1 hold on v2
+      at 2h deploy v3
+      at 3h deploy v4
+      at 3h1m start 1 hold on v3
+      at 1d start 100 order on v1
+      at 1d10s declare v2 continues v1
+      at 1d10s declare v3 continues v1
+      at 1d50m report
+      at 1d50m declare v4 continues v1, v3
+      end 1d3h
+      """
+    expect output_of(input, "--plan --list 0") == """
+       0d 01:00  v2 is deployed
+       0d 02:00  v3 is deployed
+       0d 03:00  v4 is deployed
+       1d 00:00  v2 is declared to continue v1
+       1d 00:00  v3 is declared to continue v1
+
+      Report at 1d 00:50. The census of 1d 00:03 found 103 workflows.
+      build  status   machines  asleep  due  starting
+      v1     needed          0       0  100         0
+      v2     needed          0       2    0         0
+      v3     needed          0       1    0         0
+      v4     current         8       0    0         0
+      Removable: none
+      Plan:
+      v1 is needed for now
+        100 workflows: declare v4 continues v1, v3
+      v2 is needed until at least 35d 01:05, by hold 2
+        1 workflow: declare v4 continues v1
+        1 workflow: declare v4 continues v2
+      v3 is needed until at least 35d 03:02, by hold 3
+        1 workflow: declare v4 continues v3
+      For all of them: declare v4 continues v1, v2, v3
+
+       1d 00:50  v4 is declared to continue v1, v3
+       1d 00:53  v3 is removable
+       1d 00:58  v1 is removable
+
+      Report at 1d 03:00. The census of 1d 02:03 found 103 workflows.
+      build  status   machines  asleep  due  starting
+      v2     needed          0     101    0         0
+      v4     current         8       2    0         0
+      Removable: v1, v3
+      Plan:
+      v2 is needed until at least 35d 01:05, by hold 2
+        101 workflows: declare v4 continues v2
+      For all of them: declare v4 continues v2
+
+      requests made           103
+      requests unanswered       0
+      requests refused          0
+      workflows starting        0
+      workflows finished        0
+      workflows live          103
+      messages sent        20,192
+      messages lost             0
+      messages repeated         0
+      crashes                   0
+
+      """
+  })
+}

@@ -128,3 +128,56 @@ test "a scripted outage has both its lines when random ones overlap it" with sce
     expect output.count("router 1 is back") == 1
   })
 }
+
+test "overlapping crashes of the registry make one outage, which a deploy waits out"
+    with scenarios {
+  with_tool(() => {
+    input = """
+      routers 2
+      machines 1
+      build v1
+      at 0h faults crash every 1h for 10m
+      at 3h faults none
+      at 4h crash registry for 2h
+      at 5h crash registry for 2h
+      at 5h deploy v2
+      at 6h report
+      end 8h
+      """
+    scenarios.write_file("outage.txt", input)
+    expect output_of("", "outage.txt --seed 7 -v") == """
+       0d 01:44  router 2 crashes
+       0d 01:54  router 2 is back
+       0d 04:00  the registry crashes
+
+      Report at 0d 06:00. The census of 0d 03:13 found 0 workflows.
+      The next census is waiting for the registry.
+      build  status   machines  asleep  due  starting
+      v1     current         1       0    0         0
+      Removable: none
+
+       0d 07:00  the registry is back
+       0d 07:00  v2 is deployed
+       0d 07:00  v1 looks unused, and is closed to other builds' workflows
+       0d 07:03  v1 is removable
+       0d 07:08  machine 1 moves from v1 to v2
+
+      Report at 0d 08:00. The census of 0d 07:03 found 0 workflows.
+      build  status   machines  asleep  due  starting
+      v2     current         1       0    0         0
+      Removable: v1
+
+      requests made          0
+      requests unanswered    0
+      requests refused       0
+      workflows starting     0
+      workflows finished     0
+      workflows live         0
+      messages sent        811
+      messages lost          0
+      messages repeated      0
+      crashes                2
+
+      """
+  })
+}
