@@ -40,7 +40,7 @@ fn Game.sent_since(self, first: Ticket) -> List<Envelope> {
 
 fn Game.deliver(edit self, ticket: Ticket) {
   first = @cluster.network.next_ticket
-  @cluster.deliver(ticket, @now)
+  _ = @cluster.deliver(ticket, @now)
   @machine_audit.delivered(@cluster, @cluster.network.in_flight[ticket], @sent_since(first), @now)
 }
 

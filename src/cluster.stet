@@ -167,17 +167,20 @@ pub fn Cluster.request(edit self, request: Request, now: Duration) {
   @network.send([@customers.request(request, now)])
 }
 
-// The message stays in flight, and can arrive again, until it's discarded.
-pub fn Cluster.deliver(edit self, ticket: Ticket, now: Duration) {
+// The message stays in flight, and can arrive again, until it's discarded. Returns how soon its
+// recipient wants an extra tick, if at all.
+pub fn Cluster.deliver(edit self, ticket: Ticket, now: Duration) -> Duration? {
   require @network.in_flight.has(ticket)
 
   Envelope { to, message } = @network.in_flight[ticket]
   match to {
     :customers => @customers.receive(message)
     :registry => @deliver_to_registry(ticket, now)
-    :router(number) => @deliver_to_router(ticket, number, now)
+    :router(number) => return @deliver_to_router(ticket, number, now)
     :machine(number) => @network.send(@workers[number].receive(message, now))
   }
+
+  none
 }
 
 fn Cluster.deliver_to_registry(edit self, ticket: Ticket, now: Duration) {
@@ -206,7 +209,7 @@ fn Cluster.deliver_to_registry(edit self, ticket: Ticket, now: Duration) {
   }
 }
 
-fn Cluster.deliver_to_router(edit self, ticket: Ticket, number: Size, now: Duration) {
+fn Cluster.deliver_to_router(edit self, ticket: Ticket, number: Size, now: Duration) -> Duration? {
   proved require @network.in_flight.has(ticket), @network.in_flight[ticket].to == :router(number)
 
   spec before = @routers
@@ -222,7 +225,7 @@ fn Cluster.deliver_to_router(edit self, ticket: Ticket, number: Size, now: Durat
     before[number].ledger.journal.has_made([asked]) or not is_made(before, [asked])
   }
 
-  replies = @routers[number].receive(@network.in_flight[ticket].message, now)
+  reaction = @routers[number].receive(@network.in_flight[ticket].message, now)
   prove every id: Id {
     if has_begun(before, id) { has_begun(@routers, id) }
   }
@@ -269,13 +272,14 @@ fn Cluster.deliver_to_router(edit self, ticket: Ticket, number: Size, now: Durat
     @registry.catalog.removable.has(build)
   }
 
-  prove every sent in replies {
+  prove every sent in reaction.sent {
     fits_its_request(@customers, @registry.catalog, @routers, sent.message)
   }
 
-  @network.send(replies)
+  @network.send(reaction.sent)
 
   proof removable_builds_are_empty(@registry, @routers, @network)
+  reaction.extra_tick_after
 }
 
 pub fn Cluster.discard(edit self, ticket: Ticket) { @network.discard(ticket) }

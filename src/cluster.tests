@@ -12,7 +12,7 @@ const programs: List<Program> = [
 fn Cluster.flush(edit self, now: Duration, held: fn(Message) -> Bool) {
   while @network.in_flight.filter((_, sent) => not held(sent.message)).keys().min()
       is some(ticket) {
-    @deliver(ticket, now)
+    _ = @deliver(ticket, now)
     @discard(ticket)
   }
 }
@@ -76,7 +76,7 @@ test "a start can't slip between two routers' tallies" {
       .filter((_, sent) => { sent.to == :router(1) and sent.message is :edition(_) })
       .into_list()
     else panic("one edition for each router")
-  cluster.deliver(edition, 0s)
+  _ = cluster.deliver(edition, 0s)
   cluster.flush(0s, message => message is :edition(_))
   cluster.flush(0s, _ => false)
   expect cluster.registry.census.workflows().keys() == [[1]]

@@ -3,7 +3,7 @@
 import ./catalog { Build, Catalog, Declaration }
 import ./census { Entry, Tally }
 import ./journal { Journal, Made }
-import ./workflow { Id, Request, Start, StepResult, Task, Workflow }
+import ./workflow { Id, Kind, Start, StepResult, Task, Workflow }
 
 pub type Ledger {
   pub readonly catalog: Frozen<Catalog>,
@@ -81,22 +81,16 @@ pub fn Ledger.new() -> Ledger {
 
 pub fn Ledger.has_accepted(self, number: Size) -> Bool { @accepted.has(number) }
 
-// Takes on a customer's request, under the build that it names or else the current one. Returns
-// none if it's a repeat, or if that build can't take it.
-pub fn Ledger.accept(edit self, number: Size, request: Request) -> Start? {
-  claim (result is none)
-    == ((old @journal).has_made([number])
-      or (request.build is some(named) and not @catalog.takes_requests(named)))
-  claim if result is some(start) {
-    start == Start { id: [number], kind: request.kind, build: request.build else @catalog.current }
-      and @starts.get(start.id) == start
-      and @journal.made == old @journal.made + [Made { start, edition: @catalog.edition }]
-  }
+// Takes on a customer's new request, and makes its start.
+pub fn Ledger.accept(edit self, number: Size, kind: Kind, build: Build) -> Start {
+  require not @has_accepted(number), @catalog.takes_requests(build)
 
-  build = request.build else @catalog.current
-  if not @catalog.takes_requests(build) { return none }
-  if not @accepted.add(number) { return none }
-  start = Start { id: [number], kind: request.kind, build }
+  claim result == Start { id: [number], kind, build }
+    and @starts.get(result.id) == result
+    and @journal.made == old @journal.made + [Made { start: result, edition: @catalog.edition }]
+
+  @accepted.add(number)
+  start = Start { id: [number], kind, build }
   @starts[start.id] = start
   @journal = proof_only(@journal.with_start(start, @catalog.edition))
   start

@@ -21,14 +21,6 @@ fn Ledger.next_result(self, action: Action) -> StepResult {
   StepResult { id: first, step: @workflows[first].step, build: @workflows[first].home, action }
 }
 
-test "a request starts on the current build, once" {
-  var ledger = Ledger.new()
-  ledger.deploy([], 0s)
-  expect ledger.accept(1, Request { kind: 0 }) == Start { id: first, kind: 0, build: 1 }
-  ledger.acknowledge(first)
-  expect ledger.accept(1, Request { kind: 0 }) is none and ledger.starts.is_empty()
-}
-
 test "a late copy of a start doesn't bring a finished workflow back" {
   var ledger = with_one_workflow()
   _ = ledger.record(ledger.next_result(:finish), 1m)
@@ -84,7 +76,7 @@ test "an earlier edition is ignored" {
 test "the tally has the workflows and the starts, as they stood when the edition was adopted" {
   var ledger = with_one_workflow()
   _ = ledger.record(ledger.next_result(:sleep(1h)), 0s)
-  _ = ledger.accept(2, Request { kind: 5 })
+  _ = ledger.accept(2, kind: 5, build: 0)
   ledger.deploy([0], 1m)
   ledger.acknowledge([2])
   ledger.adopt(ledger.catalog, 2m)

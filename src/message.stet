@@ -22,12 +22,14 @@ pub type Message =
   // A machine tells each router when it changes build. `moves` is how many times it has done so.
   | moved(machine: Size, moves: Size)
   // The registry sends each edition to each router, until it has that router's tally. `wanted` is
-  // the builds that requests are waiting for as the router sends this, which may be much later.
+  // the builds that requests are waiting for as the router sends this, which may be long after it
+  // took the tally. That census then neither closes nor removes those builds.
   | edition(Frozen<Catalog>)
   | tally(router: Size, edition: Int, Frozen<Tally>, wanted: List<Build>)
-  // Routers report their backlogs. The registry tells each machine which build to run, and the
-  // machine answers.
+  // A router reports its backlog on each tick. `wanted` is the same list, but here the registry
+  // reprieves each sealed build in it that isn't yet removable, so that those requests can start.
   | backlog(router: Size, Backlog, wanted: List<Build>)
+  // The registry tells each machine which build to run, and the machine answers.
   | assign(Build, sent_at: Duration)
   | alive(machine: Size, sent_at: Duration)
 

@@ -6,6 +6,11 @@ import ./ledger { Ledger }
 import ./message { Envelope, Message }
 import ./workflow { Id, Request, Start, StepResult, Task }
 
+// How soon a router takes an extra tick after the first request to wait for a sealed build. With no
+// faults, this is longer than a message takes. So if the registry is down for that tick, it has
+// lost the router's earlier tally too, and has to ask for another.
+const urgent_tick_wait = 10s
+
 pub type RouterCount = Size where it >= 1
 
 pub type Router {
@@ -18,6 +23,9 @@ pub type Router {
   agenda: Agenda,
   moves: Map<Size, Size> = Map(),  // how many times each machine is known to have changed build
 }
+
+// A router's response to a message. It may ask for a tick ahead of its next regular one.
+pub data Reaction { sent: List<Envelope> = [], extra_tick_after: Duration? = none }
 
 pub fn Router.new(number: Size, routers: RouterCount) -> Router {
   Router { number, routers, ledger: Ledger.new(), agenda: Agenda.of(Map()) }
@@ -100,24 +108,24 @@ pub spec fn Router.vouches_for(self, message: Message) -> Bool {
   }
 }
 
-pub fn Router.receive(edit self, message: Message, now: Duration) -> List<Envelope> {
+pub fn Router.receive(edit self, message: Message, now: Duration) -> Reaction {
   claim every declaration: Declaration {
     if (old @ledger).does_without(declaration) and message.does_without(declaration) {
       @ledger.does_without(declaration)
-        and every sent in result { sent.message.does_without(declaration) }
+        and every sent in result.sent { sent.message.does_without(declaration) }
     }
   }
 
-  claim every sent in result { @vouches_for(sent.message) }
+  claim every sent in result.sent { @vouches_for(sent.message) }
 
-  claim every sent in result { @stands_behind(sent) }
+  claim every sent in result.sent { @stands_behind(sent) }
   claim @has_acted_on(old self, message)
   claim every task: Task {
     if (old @ledger).journal.backs(task) { @ledger.journal.backs(task) }
   }
 
   // It refuses only the request in hand, and hears of a removal only from a message.
-  claim every sent in result {
+  claim every sent in result.sent {
     if sent.message is :refused(number, build) {
       message is :request(asked, request) and asked == number and request.build == build
     }
@@ -160,18 +168,20 @@ pub fn Router.receive(edit self, message: Message, now: Duration) -> List<Envelo
 
   match message {
     :request(number, request) => @on_request(number, request)
-    :start(sender, start, catalog) => @on_start(sender, start, catalog, now)
+    :start(sender, start, catalog) => Reaction { sent: @on_start(sender, start, catalog, now) }
     :started(id) => {
       @ledger.acknowledge(id)
-      []
+      Reaction {}
     }
-    :poll(machine, build, moves, sent_at) => @on_poll(machine, build, moves, sent_at, now)
+    :poll(machine, build, moves, sent_at) => {
+      Reaction { sent: @on_poll(machine, build, moves, sent_at, now) }
+    }
     :moved(machine, moves) => {
       @note_moves(machine, moves)
-      []
+      Reaction {}
     }
-    :done(done) => @on_done(done, now)
-    :edition(catalog) => @on_edition(catalog, now)
+    :done(done) => Reaction { sent: @on_done(done, now) }
+    :edition(catalog) => Reaction { sent: @on_edition(catalog, now) }
     else => panic("that message isn't for a router")
   }
 }
@@ -232,40 +242,54 @@ spec fn is_handled(
   is_answered and after.starts.get([number]) == Start { id: [number], kind: request.kind, build }
 }
 
-// A repeat is accepted again whatever has become of its build, since the first reply may be lost.
-fn Router.on_request(edit self, number: Size, request: Request) -> List<Envelope> {
-  claim is_handled(number, request, old @ledger, @ledger, result)
+// What a router does with a request.
+type Verdict =
+  | repeat  // It's accepted again whatever has become of its build, as a reply may be lost.
+  | accept(Build)
+  | refuse(Build)  // The build is removable.
+  | wait(Build)    // The build is sealed, or the router hasn't heard of it.
 
-  reply = Envelope { to: :customers, message: :accepted(number) }
-  if @ledger.has_accepted(number) { return [reply] }
-  if request.build is some(named) and @ledger.catalog.removable.has(named) {
-    @stop_wanting(named, number)
-    return [Envelope { to: :customers, message: :refused(number, named) }]
+fn Router.verdict(self, number: Size, request: Request) -> Verdict {
+  // Only a request that names its build is ever put off or refused.
+  claim (result is not :accept(_))
+    == (@ledger.journal.has_made([number])
+      or (request.build is some(named) and not @ledger.catalog.takes_requests(named)))
+
+  if @ledger.has_accepted(number) { return :repeat }
+  build = request.build else @ledger.catalog.current
+  if @ledger.catalog.takes_requests(build) { return :accept(build) }
+  if @ledger.catalog.removable.has(build) { :refuse(build) } else { :wait(build) }
+}
+
+fn Router.on_request(edit self, number: Size, request: Request) -> Reaction {
+  claim is_handled(number, request, old @ledger, @ledger, result.sent)
+
+  accepted = Envelope { to: :customers, message: :accepted(number) }
+  match @verdict(number, request) {
+    :repeat => Reaction { sent: [accepted] }
+    :accept(build) => {
+      @stop_wanting(build, number)
+      start = @ledger.accept(number, request.kind, build)
+      Reaction { sent: [accepted, @hand_over(start)] }
+    }
+    :refuse(build) => {
+      @stop_wanting(build, number)
+      Reaction { sent: [Envelope { to: :customers, message: :refused(number, build) }] }
+    }
+    :wait(build) => {
+      // The router's tally may have gone already, so a sealed build could be removable before the
+      // next tick reports that it's wanted.
+      is_urgent = not @wanted.has(build) and @ledger.catalog.is_sealed(build)
+      @wanted.get_or_insert(build, Set()).add(number)
+      Reaction { extra_tick_after: if is_urgent { urgent_tick_wait } else { none } }
+    }
   }
-
-  start = @ledger.accept(number, request) else {
-    if request.build is some(named) { @wanted.get_or_insert(named, Set()).add(number) }
-    return []
-  }
-
-  @stop_wanting(start.build, number)
-  [reply, @hand_over(start)]
 }
 
 fn Router.stop_wanting(edit self, build: Build, number: Size) {
   edit numbers = @wanted.get(build) else return
   numbers.swap_remove(number)
   if numbers.is_empty() { @wanted.swap_remove(build) }
-}
-
-// Whether this would be the first request to wait for a sealed build. The router's tally may have
-// gone already, so the build could be removable before its next tick.
-pub fn Router.is_urgent(self, message: Message) -> Bool {
-  :request(number, Request { build: some(named), .. }) = message else return false
-  @ledger.catalog.is_sealed(named)
-    and not @ledger.catalog.removable.has(named)
-    and not @wanted.has(named)
-    and not @ledger.has_accepted(number)
 }
 
 // A start passes only between routers that are on the same edition. Otherwise it could leave a

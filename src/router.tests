@@ -11,7 +11,7 @@ fn second_edition() -> Frozen<Catalog> {
 fn sender_and_start() -> (Router, Message) {
   var sender = Router.new(0, 2)
   [_, start] =
-    sender.receive(:request(1, Request { kind: 0 }), 0s) else panic("a reply and a start")
+    sender.receive(:request(1, Request { kind: 0 }), 0s).sent else panic("a reply and a start")
   expect start.to == :router(1)
   (sender, start.message)
 }
@@ -33,7 +33,7 @@ test "a start is sent again, even after a crash, until it's acknowledged" {
   sender.crash()
   expect sender.resent() == [start]
   for _ in 0..2 {
-    expect receiver.receive(start, 0s) == [Envelope { to: :router(0), message: :started([1]) }]
+    expect receiver.receive(start, 0s).sent == [Envelope { to: :router(0), message: :started([1]) }]
   }
 
   _ = sender.receive(:started([1]), 0s)
@@ -43,7 +43,7 @@ test "a start is sent again, even after a crash, until it's acknowledged" {
 test "a start from an earlier edition is refused, and its sender is told to catch up" {
   var receiver = Router.new(1, 2)
   _ = receiver.receive(:edition(second_edition()), 0s)
-  expect receiver.receive(sender_and_start().1, 0s)
+  expect receiver.receive(sender_and_start().1, 0s).sent
     == [Envelope { to: :router(0), message: :edition(second_edition()) }]
   expect receiver.ledger.workflows.is_empty()
 }
@@ -56,6 +56,17 @@ test "a start from a later edition is admitted after the tally, and keeps its bu
   expect sender.ledger.tally.entries.size == 1 and receiver.ledger.tally.entries.is_empty()
 }
 
+test "a request starts on the current build, once" {
+  var router = Router.new(0, 2)
+  request = Message.request(1, Request { kind: 0 })
+  _ = router.receive(:edition(second_edition()), 0s)
+  _ = router.receive(request, 0s)
+  expect router.ledger.starts.values() == [Start { id: [1], kind: 0, build: 1 }]
+  _ = router.receive(:started([1]), 0s)
+  expect router.receive(request, 0s).sent == [Envelope { to: :customers, message: :accepted(1) }]
+  expect router.ledger.starts.is_empty()
+}
+
 fn request_on(build: Build) -> Message { :request(1, Request { kind: 0, build }) }
 
 fn with_build_0_closed() -> Frozen<Catalog> {
@@ -66,9 +77,9 @@ fn with_build_0_closed() -> Frozen<Catalog> {
 
 test "a request for a build gets no reply until the router has heard of it" {
   var router = Router.new(0, 2)
-  expect router.receive(request_on(1), 0s).is_empty() and router.resent().is_empty()
+  expect router.receive(request_on(1), 0s).sent.is_empty() and router.resent().is_empty()
   _ = router.receive(:edition(second_edition()), 0s)
-  expect router.receive(request_on(1), 0s).size == 2 and router.ledger.starts[[1]].build == 1
+  expect router.receive(request_on(1), 0s).sent.size == 2 and router.ledger.starts[[1]].build == 1
 }
 
 fn Router.reported_wanted(edit self) -> List<Build> {
@@ -79,20 +90,29 @@ fn Router.reported_wanted(edit self) -> List<Build> {
 test "a request for a closed build gets no reply until a reprieve, and is reported until then" {
   var router = Router.new(0, 2)
   _ = router.receive(:edition(with_build_0_closed()), 0s)
-  expect router.receive(request_on(0), 0s).is_empty() and router.resent().is_empty()
-  expect router.receive(request_on(0), 0s).is_empty()
+  expect router.receive(request_on(0), 0s).sent.is_empty() and router.resent().is_empty()
+  expect router.receive(request_on(0), 0s).sent.is_empty()
   expect router.reported_wanted() == [0] and router.reported_wanted() == [0]
 
   var next = router.ledger.catalog.value
   next.reprieve(0)
   _ = router.receive(:edition(Frozen.of(next)), 0s)
-  expect router.receive(request_on(0), 0s).size == 2 and router.ledger.starts[[1]].build == 0
+  expect router.receive(request_on(0), 0s).sent.size == 2 and router.ledger.starts[[1]].build == 0
   expect router.reported_wanted().is_empty()
+}
+
+test "only the first request to wait for a closed build asks for an extra tick" {
+  var router = Router.new(0, 2)
+  _ = router.receive(:edition(with_build_0_closed()), 0s)
+  expect router.receive(:request(4, Request { kind: 0, build: 2 }), 0s) == Reaction {}
+  expect router.receive(request_on(0), 0s) == Reaction { extra_tick_after: 10s }
+  expect router.receive(request_on(0), 0s) == Reaction {}
+  expect router.receive(:request(5, Request { kind: 0, build: 0 }), 0s) == Reaction {}
 }
 
 fn Router.wanted_with_tally(edit self) -> List<Build> {
   [Envelope { message: :tally(_, _, _, builds), .. }] =
-    @receive(:edition(second_edition()), 0s) else panic("a tally")
+    @receive(:edition(second_edition()), 0s).sent else panic("a tally")
   builds
 }
 
@@ -113,7 +133,8 @@ test "a repeat is answered, though its build has closed since it was accepted" {
   var router = Router.new(0, 2)
   _ = router.receive(request_on(0), 0s)
   _ = router.receive(:edition(with_build_0_closed()), 0s)
-  expect router.receive(request_on(0), 0s) == [Envelope { to: :customers, message: :accepted(1) }]
+  expect router.receive(request_on(0), 0s).sent
+    == [Envelope { to: :customers, message: :accepted(1) }]
   expect router.reported_wanted().is_empty()
 }
 
@@ -122,40 +143,41 @@ test "a request for a removable build is refused, unless it was accepted before"
   waiting = Message.request(4, Request { kind: 0, build: 0 })
   _ = router.receive(request_on(0), 0s)
   _ = router.receive(:edition(Frozen.of(next)), 0s)
-  expect router.receive(waiting, 0s).is_empty()
+  expect router.receive(waiting, 0s).sent.is_empty()
 
   next.remove(0)
   next.reissue()
   _ = router.receive(:edition(Frozen.of(next)), 0s)
-  expect router.receive(waiting, 0s) == [Envelope { to: :customers, message: :refused(4, 0) }]
-  expect router.receive(request_on(0), 0s) == [Envelope { to: :customers, message: :accepted(1) }]
+  expect router.receive(waiting, 0s).sent == [Envelope { to: :customers, message: :refused(4, 0) }]
+  expect router.receive(request_on(0), 0s).sent
+    == [Envelope { to: :customers, message: :accepted(1) }]
   expect router.reported_wanted().is_empty()
 }
 
 test "a step goes to a machine on its build, and again at once after a crash" {
   var router = with_a_workflow()
   task = Task { id: [1], kind: 0, step: 0, build: 0, authors: [0] }
-  expect router.receive(:poll(5, 1, 0, 0s), 0s).is_empty()
-  expect router.receive(:poll(5, 0, 1, 0s), 0s)
+  expect router.receive(:poll(5, 1, 0, 0s), 0s).sent.is_empty()
+  expect router.receive(:poll(5, 0, 1, 0s), 0s).sent
     == [Envelope { to: :machine(5), message: :task(1, task) }]
-  expect router.receive(:poll(6, 0, 0, 0s), 0s).is_empty()
+  expect router.receive(:poll(6, 0, 0, 0s), 0s).sent.is_empty()
   router.crash()
-  expect router.receive(:poll(6, 0, 0, 0s), 0s).size == 1
+  expect router.receive(:poll(6, 0, 0, 0s), 0s).sent.size == 1
 }
 
 test "a poll from before its machine changed build gets no step" {
   var router = with_a_workflow()
-  expect router.receive(each(Message.moved(5, 1), Message.poll(5, 1, 1, 0s)), 0s).is_empty()
-  expect router.receive(:poll(5, 0, 0, 0s), 0s).is_empty()
-  expect router.receive(:poll(5, 0, 2, 0s), 0s).size == 1
+  expect router.receive(each(Message.moved(5, 1), Message.poll(5, 1, 1, 0s)), 0s).sent.is_empty()
+  expect router.receive(:poll(5, 0, 0, 0s), 0s).sent.is_empty()
+  expect router.receive(:poll(5, 0, 2, 0s), 0s).sent.size == 1
 }
 
 test "a step that's reported twice starts one child" {
   var router = with_a_workflow()
   done = StepResult { id: [1], step: 0, build: 0, action: :child(3) }
-  [start] = router.receive(:done(done), 0s) else panic("the child's start")
+  [start] = router.receive(:done(done), 0s).sent else panic("the child's start")
   expect start.to == :router(0)
-  expect router.receive(:done(done), 0s).is_empty() and router.ledger.workflows[[1]].step == 1
+  expect router.receive(:done(done), 0s).sent.is_empty() and router.ledger.workflows[[1]].step == 1
 }
 
 test "a router reports its backlog on each tick" {

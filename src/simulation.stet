@@ -2,7 +2,7 @@
 import random
 import ./catalog { Build, Declaration }
 import ./cluster { Cluster }
-import ./message { Envelope, Node }
+import ./message { Node }
 import ./network { Ticket }
 import ./scenario { Change, Command, Crashes, Faults, Scenario }
 import ./words { Percent }
@@ -11,11 +11,6 @@ import ./workflow { Request }
 fn tick_period(node: Node) -> Duration {
   if node is :machine(_) { 1m } else { 5m }
 }
-
-// How soon a router takes an extra tick after an urgent request. With no faults, this is longer
-// than a message takes. So if the registry is down for that tick, it has lost the router's earlier
-// tally too, and has to ask for another.
-const urgent_tick_wait = 10s
 
 type Event =
   | cue(Command)
@@ -189,16 +184,12 @@ fn Simulation.travel_time(edit self) -> Duration {
 }
 
 fn Simulation.arrive(edit self, ticket: Ticket, is_last_copy: Bool) {
-  Envelope { to, message } = @cluster.network.in_flight[ticket]
+  to = @cluster.network.in_flight[ticket].to
   if @is_up(to) {
-    if to is :router(number) and @cluster.routers[number].is_urgent(message) {
-      @schedule(urgent_tick_wait, :extra_tick(to))
-    }
-
     closed_before = @cluster.registry.catalog.closed.size
     removable_before = @cluster.registry.catalog.removable.size
     refused_before = @cluster.customers.refused_builds.size
-    @cluster.deliver(ticket, @now)
+    if @cluster.deliver(ticket, @now) is some(wait) { @schedule(wait, :extra_tick(to)) }
 
     // These sets only grow, and keep their order.
     registry = @cluster.registry
