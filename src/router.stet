@@ -328,7 +328,7 @@ fn Router.on_poll(
   @note_moves(machine, moves)
   if moves < @moves[machine] { return [] }
   is_late = now - sent_at > patience
-  id = @agenda.lease_next(build, @ledger.workflows, now, is_late) else return []
+  id = @agenda.answer_poll(build, @ledger.workflows, now, is_late) else return []
   [Envelope { to: :machine(machine), message: :task(@number, @ledger.next_task(id)) }]
 }
 
