@@ -5,27 +5,35 @@ import ./agenda { Demand }
 import ./catalog { Build }
 import ./shares
 
-// A machine or a router that's silent for longer than this is taken to be down.
-pub const patience = 15m
+// How long news of a node can be trusted. A machine or a router that's silent for longer than this
+// is taken to be down. A machine's poll or answer that was sent longer ago is late: the machine may
+// have gone down since.
+const patience = 15m
+
+pub fn is_late(sent_at: Duration, now: Duration) -> Bool { now - sent_at > patience }
+
+fn is_silent(heard_at: Duration, now: Duration) -> Bool { now - heard_at > patience }
 
 pub data Backlog { sent_at: Duration, demands: List<Demand> }
 data Report { heard_at: Duration, backlog: Backlog }
 
+// When one of a machine's answers last arrived, and when the newest of them was sent. Those can be
+// different answers, since one can overtake another.
+data Answers { heard_at: Duration, sent_at: Duration }
+
 pub type Fleet {
   // On disk
-  pub readonly plan: List<Build>,         // by machine
+  pub readonly plan: List<Build>,       // by machine
   // In memory
-  heard_at: Map<Size, Duration> = Map(),  // when an answer last arrived, by machine
-  alive_at: Map<Size, Duration> = Map(),  // when the newest of those was sent, by machine
-  reports: Map<Size, Report> = Map(),     // by router
+  answers: Map<Size, Answers> = Map(),  // by machine
+  reports: Map<Size, Report> = Map(),   // by router
 }
 
 pub fn Fleet.new(machines: Size) -> Fleet { Fleet { plan: List.filled(machines, Build(0)) } }
 
 pub fn Fleet.hear_machine(edit self, machine: Size, sent_at: Duration, now: Duration) {
-  @heard_at[machine] = now
-  edit newest = @alive_at.get_or_insert(machine, sent_at)
-  newest = max(newest, sent_at)
+  edit known = @answers.get_or_insert(machine, Answers { heard_at: now, sent_at })
+  known = Answers { heard_at: now, sent_at: max(known.sent_at, sent_at) }
 }
 
 pub fn Fleet.hear_router(edit self, router: Size, backlog: Backlog, now: Duration) {
@@ -36,13 +44,13 @@ pub fn Fleet.hear_router(edit self, router: Size, backlog: Backlog, now: Duratio
 pub fn Fleet.crash(edit self) {
   claim @plan == old @plan
 
-  @heard_at.clear()
-  @alive_at.clear()
+  @answers.clear()
   @reports.clear()
 }
 
-// Divides the machines that are up by backlog, and gives the spare ones the current build. A silent
-// machine may be hard at work, so it's left where it is, unless that build is removable.
+// Divides the machines that it takes as up by backlog, and gives the spare ones the current build.
+// A machine that's silent, or whose answers are all late, may still be hard at work. So it's left
+// where it is, unless that build is removable.
 pub fn Fleet.rebalance(edit self, current: Build, removable: Set<Build>, now: Duration) {
   spec before = old self
   claim @plan.size == before.plan.size
@@ -108,18 +116,21 @@ fn Fleet.machines_up(self, now: Duration) -> List<Size> {
     every i in 0..j { result[i] < later }
   }
 
-  prompt = recent(@alive_at, @plan.size, now)
-  if prompt.is_empty() { recent(@heard_at, @plan.size, now) } else { prompt }
+  prompt = @machines_where(known => not is_late(known.sent_at, now))
+  if prompt.is_empty() {
+    @machines_where(known => not is_silent(known.heard_at, now))
+  } else {
+    prompt
+  }
 }
 
-// The machines whose time is recent enough.
-fn recent(times: Map<Size, Duration>, machines: Size, now: Duration) -> List<Size> {
-  claim result == lately(times, machines, now)
+fn Fleet.machines_where(self, holds: fn(Answers) -> Bool) -> List<Size> {
+  claim result == @answered(holds)
   claim every j, later in result {
     every i in 0..j { result[i] < later }
   }
 
-  range_of(machines).filter(machine => times.get(machine) is some(at) and now - at <= patience)
+  range_of(@plan.size).filter(machine => @answers.get(machine) is some(known) and holds(known))
 }
 
 fn range_of(count: Size) -> List<Size> { List.filled_by(count, i => Size(i)) }
@@ -139,7 +150,7 @@ fn add_up(reports: [Report], now: Duration) -> List<Demand> {
       steps_of(totals, build) == reported_steps(reports[..at], build, now)
     }
 
-    if now - report.heard_at <= patience { add_demands(edit totals, report.backlog.demands) }
+    if not is_silent(report.heard_at, now) { add_demands(edit totals, report.backlog.demands) }
   }
 
   totals.values().sorted_by(demand => (demand.since, demand.build))

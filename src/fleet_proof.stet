@@ -52,15 +52,16 @@ spec fn Fleet.waiting(self, build: Build, removable: Set<Build>, now: Duration) 
 spec fn Fleet.taken_as_up(self, now: Duration) -> [Int] {
   claim every machine in result { 0 <= machine < @plan.size }
 
-  alive = lately(@alive_at, @plan.size, now)
-  if alive.size > 0 { alive } else { lately(@heard_at, @plan.size, now) }
+  alive = @answered(known => now - known.sent_at <= 15m)
+  if alive.size > 0 { alive } else { @answered(known => now - known.heard_at <= 15m) }
 }
 
-spec fn lately(times: Map<Size, Duration>, machines: Size, now: Duration) -> [Int] {
-  claim every machine in result { 0 <= machine < machines }
+// The machines whose answers pass a test, in order.
+spec fn Fleet.answered(self, holds: fn(Answers) -> Bool) -> [Int] {
+  claim every machine in result { 0 <= machine < @plan.size }
 
-  range_list(0, machines).filter(machine => {
-    Size.of(machine) is some(key) and times.get(key) is some(at) and now - at <= 15m
+  range_list(0, @plan.size).filter(machine => {
+    Size.of(machine) is some(key) and @answers.get(key) is some(known) and holds(known)
   })
 }
 

@@ -1,7 +1,7 @@
 // The node that accepts starts, owns a share of the workflows, and hands their steps to workers.
 import ./agenda { Agenda }
 import ./catalog { Build, Catalog, Declaration }
-import ./fleet { Backlog, patience }
+import ./fleet { Backlog, is_late }
 import ./ledger { Ledger }
 import ./message { Envelope, Message }
 import ./workflow { Id, Request, Start, StepResult, Task }
@@ -327,8 +327,7 @@ fn Router.on_poll(
 ) -> List<Envelope> {
   @note_moves(machine, moves)
   if moves < @moves[machine] { return [] }
-  is_late = now - sent_at > patience
-  id = @agenda.answer_poll(build, @ledger.workflows, now, is_late) else return []
+  id = @agenda.answer_poll(build, @ledger.workflows, now, is_late(sent_at, now)) else return []
   [Envelope { to: :machine(machine), message: :task(@number, @ledger.next_task(id)) }]
 }
 
