@@ -1,4 +1,4 @@
-// The registry's plan of which build each machine runs, and the reports that it's made from.
+// Which build the registry assigns to each machine, and the reports that it goes by.
 part fleet_proof
 
 import ./agenda { Demand }
@@ -23,13 +23,13 @@ data Answers { heard_at: Duration, sent_at: Duration }
 
 pub type Fleet {
   // On disk
-  pub readonly plan: List<Build>,       // by machine
+  pub readonly assignments: List<Build>,  // by machine
   // In memory
-  answers: Map<Size, Answers> = Map(),  // by machine
-  reports: Map<Size, Report> = Map(),   // by router
+  answers: Map<Size, Answers> = Map(),    // by machine
+  reports: Map<Size, Report> = Map(),     // by router
 }
 
-pub fn Fleet.new(machines: Size) -> Fleet { Fleet { plan: List.filled(machines, Build(0)) } }
+pub fn Fleet.new(machines: Size) -> Fleet { Fleet { assignments: List.filled(machines, Build(0)) } }
 
 pub fn Fleet.hear_machine(edit self, machine: Size, sent_at: Duration, now: Duration) {
   edit known = @answers.get_or_insert(machine, Answers { heard_at: now, sent_at })
@@ -42,7 +42,7 @@ pub fn Fleet.hear_router(edit self, router: Size, backlog: Backlog, now: Duratio
 }
 
 pub fn Fleet.crash(edit self) {
-  claim @plan == old @plan
+  claim @assignments == old @assignments
 
   @answers.clear()
   @reports.clear()
@@ -53,9 +53,9 @@ pub fn Fleet.crash(edit self) {
 // where it is, unless that build is removable.
 pub fn Fleet.rebalance(edit self, current: Build, removable: Set<Build>, now: Duration) {
   spec before = old self
-  claim @plan.size == before.plan.size
-  claim identical(self, Fleet { ..before, plan: @plan })
-  claim @has_fair_plan(before.plan, current, removable, now)
+  claim @assignments.size == before.assignments.size
+  claim identical(self, Fleet { ..before, assignments: @assignments })
+  claim @is_fairly_assigned(before.assignments, current, removable, now)
 
   up = @machines_up(now)
 
@@ -65,19 +65,19 @@ pub fn Fleet.rebalance(edit self, current: Build, removable: Set<Build>, now: Du
     steps_in(demands, build) == before.waiting(build, removable, now)
   }
 
-  placed = place(up.map(machine => @plan[machine]), apportion(up.size, demands, current))
-  @plan = @plan.map(build => if removable.has(build) { current } else { build })
+  placed = place(up.map(machine => @assignments[machine]), apportion(up.size, demands, current))
+  @assignments = @assignments.map(build => if removable.has(build) { current } else { build })
   for i, machine in up {
-    invariant @plan.size == before.plan.size
-    invariant every j in 0..i { @plan[up[j]] == placed[j] }
-    invariant every other, build in @plan {
-      up.has(other) or is_left_alone(before.plan[other], build, current, removable)
+    invariant @assignments.size == before.assignments.size
+    invariant every j in 0..i { @assignments[up[j]] == placed[j] }
+    invariant every other, build in @assignments {
+      up.has(other) or is_left_alone(before.assignments[other], build, current, removable)
     }
 
-    @plan[machine] = placed[i]
+    @assignments[machine] = placed[i]
   }
 
-  prove up.map(machine => @plan[machine]) == placed
+  prove up.map(machine => @assignments[machine]) == placed
 }
 
 // A build for each of the machines, in no particular order.
@@ -130,7 +130,8 @@ fn Fleet.machines_where(self, holds: fn(Answers) -> Bool) -> List<Size> {
     every i in 0..j { result[i] < later }
   }
 
-  range_of(@plan.size).filter(machine => @answers.get(machine) is some(known) and holds(known))
+  range_of(@assignments.size)
+    .filter(machine => @answers.get(machine) is some(known) and holds(known))
 }
 
 fn range_of(count: Size) -> List<Size> { List.filled_by(count, i => Size(i)) }

@@ -1,8 +1,8 @@
 // What rule 5 means, and the terms that its proof uses.
 part of fleet
 
-// Whether the machines that are up are shared fairly, and the rest are as in the `earlier` plan.
-pub spec fn Fleet.has_fair_plan(
+// Whether the machines that are up are shared fairly, and the rest are as they were `earlier`.
+pub spec fn Fleet.is_fairly_assigned(
   self,
   earlier: [Build],
   current: Build,
@@ -11,12 +11,12 @@ pub spec fn Fleet.has_fair_plan(
 ) -> Bool {
   opaque
   up = @taken_as_up(now)
-  @plan.size == earlier.size
-    and (every machine, build in @plan {
+  @assignments.size == earlier.size
+    and (every machine, build in @assignments {
       up.has(machine) or is_left_alone(earlier[machine], build, current, removable)
     })
     and is_fair(
-      up.map(machine => @plan[machine]),
+      up.map(machine => @assignments[machine]),
       current,
       build => @waiting(build, removable, now),
     )
@@ -50,7 +50,7 @@ spec fn Fleet.waiting(self, build: Build, removable: Set<Build>, now: Duration) 
 // The machines that are known to have been alive in the last 15 minutes. If there are none, it's
 // those from which any answer has arrived in that time.
 spec fn Fleet.taken_as_up(self, now: Duration) -> [Int] {
-  claim every machine in result { 0 <= machine < @plan.size }
+  claim every machine in result { 0 <= machine < @assignments.size }
 
   alive = @answered(known => now - known.sent_at <= 15m)
   if alive.size > 0 { alive } else { @answered(known => now - known.heard_at <= 15m) }
@@ -58,9 +58,9 @@ spec fn Fleet.taken_as_up(self, now: Duration) -> [Int] {
 
 // The machines whose answers pass a test, in order.
 spec fn Fleet.answered(self, holds: fn(Answers) -> Bool) -> [Int] {
-  claim every machine in result { 0 <= machine < @plan.size }
+  claim every machine in result { 0 <= machine < @assignments.size }
 
-  range_list(0, @plan.size).filter(machine => {
+  range_list(0, @assignments.size).filter(machine => {
     Size.of(machine) is some(key) and @answers.get(key) is some(known) and holds(known)
   })
 }

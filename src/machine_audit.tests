@@ -107,7 +107,7 @@ pub fn MachineAudit.ticked(
 ) {
   match node {
     :customers => {}
-    :registry => @check_plan(cluster, sent, now)
+    :registry => @check_assignments(cluster, sent, now)
     :router(number) => {
       [.., Envelope { to: :registry, message: :backlog(router, backlog, _) }] =
         sent else panic("a router's tick ends with its backlog")
@@ -146,7 +146,7 @@ fn MachineAudit.waiting_steps(self, ledger: Ledger, now: Duration) -> List<Deman
   totals(each_step.filter(demand => demand.since <= now))
 }
 
-fn MachineAudit.check_plan(edit self, cluster: Cluster, sent: [Envelope], now: Duration) {
+fn MachineAudit.check_assignments(edit self, cluster: Cluster, sent: [Envelope], now: Duration) {
   var given = List<Build>()  // to each machine that the registry has heard from lately
   current = cluster.registry.catalog.current
   @signs_of_life.retain(sign => now - sign.heard_at <= 15m)

@@ -103,18 +103,18 @@ pub fn Registry.tick(edit self, now: Duration) -> List<Envelope> {
       or (sent.message is :edition(catalog) and identical(catalog, @catalog))
   }
 
-  // Rule 5: its messages end with one for each machine, and together those are a fair plan.
-  claim @fleet.has_fair_plan(old @fleet.plan, @catalog.current, @catalog.removable, now)
-  claim @fleet.plan.size == old @fleet.plan.size <= result.size
+  // Rule 5: its messages end with one for each machine, and together those are fair.
+  claim @fleet.is_fairly_assigned(old @fleet.assignments, @catalog.current, @catalog.removable, now)
+  claim @fleet.assignments.size == old @fleet.assignments.size <= result.size
   claim every at, sent in result {
-    machine = at - (result.size - @fleet.plan.size)
+    machine = at - (result.size - @fleet.assignments.size)
     if machine < 0 {
       sent.message is :edition(_)
     } else {
       sent.to is :machine(to)
         and to == machine
         and sent.message is :assign(build, sent_at)
-        and build == @fleet.plan[machine]
+        and build == @fleet.assignments[machine]
         and sent_at == now
     }
   }
@@ -127,7 +127,7 @@ pub fn Registry.tick(edit self, now: Duration) -> List<Envelope> {
 
   var out = @announce()
   @fleet.rebalance(@catalog.current, @catalog.removable, now)
-  for machine, build in @fleet.plan {
+  for machine, build in @fleet.assignments {
     out.push(Envelope { to: :machine(machine), message: :assign(build, now) })
   }
 
@@ -148,7 +148,7 @@ pub spec fn Registry.tally_after(self, message: Message, router: Int) -> Frozen<
 pub fn Registry.receive(edit self, message: Message, now: Duration) {
   claim identical(@catalog.declared, (old @catalog).declared)
   claim @follows(old self)
-  claim @fleet.plan == old @fleet.plan
+  claim @fleet.assignments == old @fleet.assignments
   claim every build in (old @catalog).removable { @catalog.removable.has(build) }
   claim every router, answer in @tallies {
     answer is none
@@ -225,7 +225,7 @@ fn Registry.finish_census(edit self, now: Duration) {
 
 pub fn Registry.crash(edit self) {
   claim identical(@catalog, old @catalog)
-  claim @fleet.plan == old @fleet.plan
+  claim @fleet.assignments == old @fleet.assignments
 
   @tallies = no_tallies(@tallies.size)
   @wanted_in.clear()
