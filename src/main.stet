@@ -22,12 +22,16 @@ fn play(story: Scenario, options: Options, print: fn([u8]) fails io.Error) {
   while run.advance() is some(items) {
     for news in items {
       if options.verbose or report.is_headline(news) {
-        print(report.announce(story, run, news, options.list, options.plan))
+        print(report.timeline_line(story, news, run.now))
       }
+    }
+
+    if run.is_report_due {
+      print(report.full_report(story, run, options.list, options.plan))
     }
   }
 
-  print(report.builds(story, run, options.list, options.plan))
+  print(report.full_report(story, run, options.list, options.plan))
   print(report.totals(run))
 }
 

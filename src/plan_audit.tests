@@ -41,7 +41,7 @@ fn draw_history(edit rng: random.Rng, faults: Str) -> Text {
 
 // The dates in the plan that a report would print now.
 fn printed_dates(story: Scenario, run: Simulation) -> List<(Build, Duration)> {
-  report.builds(story, run, 0, has_plan: true).lines().filter_map(line => {
+  report.full_report(story, run, 0, has_plan: true).lines().filter_map(line => {
     (name, rest) = line.cut_text(" is needed until at least ")
     date = read_clock((try rest).cut(',').0)
     (story.builds.find_where(known => known == name) else panic("it names a build"), date)
@@ -103,7 +103,7 @@ test "each workflow is in one line, whose declaration soon ends its sleeps on th
   var run = Simulation.new(story, seed)
   while run.advance() is not none {}
 
-  printed = report.builds(story, run, 0, has_plan: true)
+  printed = report.full_report(story, run, 0, has_plan: true)
   latest = run.cluster.registry.catalog
   for counted in run.cluster.registry.census.by_build().first_items(latest.current) {
     lines = advice.lines(counted, latest, run.now)
@@ -165,7 +165,7 @@ test "once `For all of them` is declared, no counted workflow sleeps on any old 
   var planned = Simulation.new(story, seed)
   while planned.advance() is not none {}
 
-  printed = report.builds(story, planned, 0, has_plan: true)
+  printed = report.full_report(story, planned, 0, has_plan: true)
   command = (printed.cut_text("For all of them: ").1 else "already declared").trim()
   cue = if command == "already declared" { "" } else { "at {minute}m {command}" }
   counted = planned.cluster.registry.census.workflows()

@@ -1,4 +1,4 @@
-// The text that the command prints.
+// The text that the command prints: the lines of the timeline, the reports and the closing totals.
 import unicode
 import ./advice { Line }
 import ./catalog { Build }
@@ -32,21 +32,14 @@ fn names(story: Scenario, builds: [Build]) -> Text {
 // Whether news is worth printing without --verbose.
 pub fn is_headline(news: News) -> Bool {
   match news {
-    :changed(_) | :removable(_) | :refused(_) | :report_due => true
+    :changed(_) | :removable(_) | :refused(_) => true
     :crashed(_, is_scripted) | :restarted(_, is_scripted) => is_scripted
     :moved(_, _, _) | :closed(_) => false
   }
 }
 
-pub fn announce(
-  story: Scenario,
-  run: Simulation,
-  news: News,
-  listed: Size,
-  has_plan: Bool = false,
-) -> Text {
+pub fn timeline_line(story: Scenario, news: News, now: Duration) -> Text {
   what = match news {
-    :report_due => return builds(story, run, listed, has_plan)
     :changed(change) => describe_change(story, change)
     :crashed(node, _) => "{node_name(node)} crashes"
     :restarted(node, _) => "{node_name(node)} is back"
@@ -58,7 +51,7 @@ pub fn announce(
     :refused(build) => "requests for {story.builds[build]} are refused"
   }
 
-  "{clock(run.now).pad_start(9)}  {what}\n"
+  "{clock(now).pad_start(9)}  {what}\n"
 }
 
 fn describe_change(story: Scenario, change: Change) -> Text {
@@ -83,52 +76,80 @@ fn status(registry: Registry, build: Build, counted: [Entry]) -> Status {
   if counted.is_empty() { :checking } else { :needed }
 }
 
-// What the registry knows of each build, naming up to `listed` workflows for each old one.
-pub fn builds(story: Scenario, run: Simulation, listed: Size, has_plan: Bool = false) -> Text {
-  registry = run.cluster.registry
+// Where a build stands, and the workflows that the last census counted under it.
+data Standing { build: Build, status: Status, counted: List<Entry> }
+
+// One for each build, in the order that they were deployed.
+fn standings_of(registry: Registry) -> List<Standing> {
   var groups = registry.census.by_build()
   groups.grow_to(registry.catalog.current + 1, [])  // for builds deployed since the census
 
-  var rows: List<List<Text>> = [["build", "status", "machines", "asleep", "due", "starting"]]
-  var removable = List<Build>(), details = ""
-  for build, group in groups {
-    standing = status(registry, build, group)
-    if standing is :removable {
-      removable.push(build)
-    } else {
-      rows.push([
-        story.builds[build],
-        standing.name,
-        "{machines_on(run, build)}",
-        "{group.count(entry => entry.state is :asleep(_))}",
-        "{group.count(entry => entry.state is :due)}",
-        "{group.count(entry => entry.state is :starting)}",
-      ])
-    }
-
-    if standing is :needed and listed > 0 { details.add(keepers(story, build, group, listed)) }
+  var standings = List<Standing>()
+  for build, counted in take groups {
+    standings.push(Standing { build, status: status(registry, build, counted), counted })
   }
 
-  if has_plan { details.add(plan(story, registry, groups, run.now)) }
+  standings
+}
 
-  total = groups.sum(group => group.size)
-  heading = "Report at {clock(run.now)}. {describe_census(registry.census, total)}"
-  awaited = if run.is_up(:registry) {
-    registry.awaited().map(node_name).join(", ")
-  } else {
-    node_name(:registry)
+// What the registry knows of each build, naming up to `listed` workflows for each that's needed.
+pub fn full_report(story: Scenario, run: Simulation, listed: Size, has_plan: Bool = false) -> Text {
+  registry = run.cluster.registry
+  standings = standings_of(registry)
+
+  var text = "\n"
+  text.add(heading(registry.census, standings, run.now))
+  text.add(census_delay(run))
+  text.add(build_table(story, run, standings))
+  text.add(removable_line(story, standings))
+  for standing in standings {
+    if standing.status is :needed and listed > 0 { text.add(keepers(story, standing, listed)) }
   }
 
-  delay = if awaited.is_empty() { "" } else { "The next census is waiting for {awaited}.\n" }
-  table_text = unicode.format_table(rows, [:left, :left, :right, :right, :right, :right])
-  gone = if removable.is_empty() { "none" } else { names(story, removable) }
-  "\n{heading}\n{delay}{table_text}Removable: {gone}\n{details}\n"
+  if has_plan { text.add(plan(story, registry, standings, run.now)) }
+  text.add("\n")
+  text
+}
+
+fn heading(census: Census, standings: [Standing], now: Duration) -> Text {
+  total = standings.sum(standing => standing.counted.size)
+  "Report at {clock(now)}. {describe_census(census, total)}\n"
 }
 
 fn describe_census(census: Census, total: Int) -> Text {
   (first, last) = census.period() else return "No census has ended yet."
   dates = if first / 1m == last / 1m { clock(first) } else { "{clock(first)} to {clock(last)}" }
   "The census of {dates} found {total.with_noun("workflow", "workflows")}."
+}
+
+// Names the nodes that are holding up the next census, if any are.
+fn census_delay(run: Simulation) -> Text {
+  awaited: List<Node> = if run.is_up(:registry) {
+    run.cluster.registry.awaited()
+  } else {
+    [:registry]
+  }
+
+  if awaited.is_empty() { return "" }
+  "The next census is waiting for {awaited.map(node_name).join(", ")}.\n"
+}
+
+// A row for each build that isn't removable.
+fn build_table(story: Scenario, run: Simulation, standings: [Standing]) -> Text {
+  var rows: List<List<Text>> = [["build", "status", "machines", "asleep", "due", "starting"]]
+  for standing in standings {
+    if standing.status is :removable { continue }
+    rows.push([
+      story.builds[standing.build],
+      standing.status.name,
+      "{machines_on(run, standing.build)}",
+      "{standing.counted.count(entry => entry.state is :asleep(_))}",
+      "{standing.counted.count(entry => entry.state is :due)}",
+      "{standing.counted.count(entry => entry.state is :starting)}",
+    ])
+  }
+
+  unicode.format_table(rows, [:left, :left, :right, :right, :right, :right])
 }
 
 fn machines_on(run: Simulation, build: Build) -> Int {
@@ -140,16 +161,23 @@ fn machines_on(run: Simulation, build: Build) -> Int {
   count
 }
 
+fn removable_line(story: Scenario, standings: [Standing]) -> Text {
+  removable =
+    standings.filter(standing => standing.status is :removable).map(standing => standing.build)
+  if removable.is_empty() { "Removable: none\n" } else { "Removable: {names(story, removable)}\n" }
+}
+
 // The workflows that keep an old build alive, beginning with the last to wake.
-fn keepers(story: Scenario, build: Build, group: [Entry], listed: Size) -> Text {
-  ranked = group.sorted_by(entry => {
+fn keepers(story: Scenario, standing: Standing, listed: Size) -> Text {
+  Standing { build, counted, .. } = standing
+  ranked = counted.sorted_by(entry => {
     (if entry.state is :asleep(until) { -until } else { 0s }, entry.id[..])
   })
 
-  var text = "{story.builds[build]} is kept by {group.size.with_noun("workflow", "workflows")}:\n"
+  var text = "{story.builds[build]} is kept by {counted.size.with_noun("workflow", "workflows")}:\n"
   for entry in ranked.first_items(listed) { text.add("  {describe_workflow(story, entry)}\n") }
-  if group.size > listed {
-    text.add("  and {(group.size - listed).with_commas()} more\n")
+  if counted.size > listed {
+    text.add("  and {(counted.size - listed).with_commas()} more\n")
   }
 
   text
@@ -171,15 +199,15 @@ fn describe_workflow(story: Scenario, entry: Entry) -> Text {
 }
 
 // How long each needed build has to stay, and the declarations that would free it.
-fn plan(story: Scenario, registry: Registry, groups: [List<Entry>], now: Duration) -> Text {
+fn plan(story: Scenario, registry: Registry, standings: [Standing], now: Duration) -> Text {
   outlook = Forecast.new(story.programs)
   current = registry.catalog.current
   var text = "", all_lines = List<Line>()
-  for build, group in groups {
-    if status(registry, build, group) is not :needed { continue }
-    last = outlook.last_step(registry, build, group, now)
+  for standing in standings {
+    Standing { build, status: :needed, counted } = standing else continue
+    last = outlook.last_step(registry, build, counted, now)
     text.add("{story.builds[build]} is needed {describe_date(story, last)}\n")
-    for line in advice.lines(group, registry.catalog, now) {
+    for line in advice.lines(counted, registry.catalog, now) {
       count = line.workflows.with_noun("workflow", "workflows")
       text.add("  {count}: {describe_declaration(story, current, line.builds)}\n")
       all_lines.push(line)

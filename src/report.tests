@@ -39,7 +39,7 @@ test "what a census found was true at the time that the report gives for it" (se
   set_time_limit(120s)
   story = scenario.parse(outages)
   var run = Simulation.new(story, seed), lives = Map<Id, Life>(), edition = 0
-  expect census_period(builds(story, run, 0)) is none
+  expect census_period(full_report(story, run, 0)) is none
   while run.advance() is not none {
     held = run.cluster.routers.flat_map(
       router => router.ledger.workflows.keys() + router.ledger.starts.keys()
@@ -51,7 +51,7 @@ test "what a census found was true at the time that the report gives for it" (se
     census = run.cluster.registry.census
     if census.edition == edition { continue }
     edition = census.edition
-    (from, to) = census_period(builds(story, run, 0)) else panic("a census has ended")
+    (from, to) = census_period(full_report(story, run, 0)) else panic("a census has ended")
     counted = census.workflows()
     for id in held { expect counted.has(id) or lives[id].from >= from }
     for id, entry in counted {
@@ -95,7 +95,7 @@ test "the headlines show a node as down from each scripted crash until it's real
   var run = Simulation.new(story, seed), is_shown_down = false
   while run.advance() is some(news) {
     for item in news.filter(is_headline) {
-      line = announce(story, run, item, 0)
+      line = timeline_line(story, item, run.now)
       if not line.contains("router 1") { continue }
       expect line.ends_with(if is_shown_down { "is back\n" } else { "crashes\n" })
       is_shown_down = not is_shown_down
@@ -114,5 +114,5 @@ test "hours into an outage, a report names just the node that holds up the censu
   story = scenario.parse("build a\nat 1h deploy b\nat {each(60..80)}m crash {node} for 1d\nend 5h")
   var run = Simulation.new(story, 1)
   while run.advance() is not none {}
-  expect builds(story, run, 0).contains("\nThe next census is waiting for {name}.\n")
+  expect full_report(story, run, 0).contains("\nThe next census is waiting for {name}.\n")
 }

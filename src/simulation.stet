@@ -26,7 +26,7 @@ data Scheduled { at: Duration, order: Int, event: Event }
 
 fn is_earlier(a: Scheduled, b: Scheduled) -> Bool { (a.at, a.order) < (b.at, b.order) }
 
-// What someone who's watching would notice.
+// What someone who's watching would notice. Each is a line of the timeline.
 pub type News =
   | changed(Change)
   | crashed(Node, is_scripted: Bool)
@@ -35,7 +35,6 @@ pub type News =
   | closed(Build)
   | removable(Build)
   | refused(Build)  // for the first time
-  | report_due
 
 // A node is down until all of its overlapping crashes are over. If any was scripted, the outage is.
 data Outage { crashes_left: Int = 0, is_scripted: Bool = false }
@@ -46,6 +45,7 @@ pub type Simulation {
   pub readonly cluster: Cluster,
   pub readonly now: Duration = 0s,
   pub readonly traffic: Traffic = Traffic {},
+  pub readonly is_report_due: Bool = false,  // whether the last event asked for a report
   end: Duration,
   rng: random.Rng,
   events: Heap<Scheduled> = Heap(),
@@ -76,6 +76,7 @@ pub fn Simulation.is_up(self, node: Node) -> Bool { not @outages.has(node) }
 
 // Runs the next event, and returns its news. Returns none once the scenario has ended.
 pub fn Simulation.advance(edit self) -> List<News>? {
+  @is_report_due = false
   if @events.peek() is some(first) and first.at > @end {
     @now = @end
     return none
@@ -129,7 +130,7 @@ fn Simulation.obey(edit self, command: Command) {
       @faults_changed += 1
       if faults.crashes is some(crashes) { @schedule_random_crash(crashes) }
     }
-    :report => @news.push(:report_due)
+    :report => @is_report_due = true
   }
 }
 
