@@ -4,6 +4,7 @@ import ./advice
 import ./catalog { Build }
 import ./census { Entry }
 import ./report { read_clock }
+import ./runs { Played, has_work, play }
 import ./scenario { Scenario }
 import ./simulation { Simulation }
 
@@ -48,13 +49,6 @@ fn printed_dates(story: Scenario, run: Simulation) -> List<(Build, Duration)> {
   })
 }
 
-fn has_work(run: Simulation, build: Build) -> Bool {
-  run.cluster.routers.any(router => {
-    router.ledger.workflows.any((_, owned) => owned.home == build)
-      or router.ledger.starts.any((_, start) => start.build == build)
-  })
-}
-
 // Rule 9. Removal lags by up to an hour, which would hide a date that's a little too late. So this
 // also checks that the build really has work until then.
 test "a build has work, and isn't removable, until each date that a plan gave it" (seed: Int) {
@@ -71,7 +65,7 @@ test "a build has work, and isn't removable, until each date that a plan gave it
     planned_for = editions
     for (build, date) in promised {
       if run.now < date {
-        expect has_work(run, build) and not registry.catalog.removable.has(build)
+        expect has_work(run.cluster, build) and not registry.catalog.removable.has(build)
       }
     }
   }
@@ -99,10 +93,7 @@ test "each workflow is in one line, whose declaration soon ends its sleeps on th
   var rng = random.new(seed)
   history = draw_history(edit rng, "none")
   minute = rng.between(360, 540)
-  story = scenario.parse("{history}\nend {minute}m")
-  var run = Simulation.new(story, seed)
-  while run.advance() is not none {}
-
+  Played { story, run, .. } = play("{history}\nend {minute}m", seed)
   printed = report.full_report(story, run, 0, has_plan: true)
   latest = run.cluster.registry.catalog
   for counted in run.cluster.registry.census.by_build().first_items(latest.current) {
@@ -161,10 +152,7 @@ test "once `For all of them` is declared, no counted workflow sleeps on any old 
   newest = rng.between(2, 4)
   history = draw_rush(edit rng, newest)
   minute = rng.between(50, 100)
-  story = scenario.parse("{history}\nend {minute}m")
-  var planned = Simulation.new(story, seed)
-  while planned.advance() is not none {}
-
+  Played { story, run: planned, .. } = play("{history}\nend {minute}m", seed)
   printed = report.full_report(story, planned, 0, has_plan: true)
   command = (printed.cut_text("For all of them: ").1 else "already declared").trim()
   cue = if command == "already declared" { "" } else { "at {minute}m {command}" }

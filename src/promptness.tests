@@ -4,6 +4,7 @@ import ./audit { Audit }
 import ./catalog { Build }
 import ./cluster { Cluster }
 import ./customers { Unanswered }
+import ./runs { RequestLog, has_work }
 import ./scenario
 import ./simulation { Simulation }
 import ./workflow { Request }
@@ -16,6 +17,12 @@ const calm = 4h + 15m
 // A census that's under way takes up to a tick to end, and the next begins an hour and up to a tick
 // later. That closes the build, and one more a tick later frees it. The rest is for the messages.
 const time_to_remove = 5m + 1h + 5m + 5m + 1m
+
+// Each cue is a minute and a command. They may come in any order.
+fn scenario_text(lines: [Text], cues: [(Int, Text)], end: Str) -> Text {
+  timeline = cues.sorted_by(cue => cue.0).map(((minute, command)) => "at {minute}m {command}")
+  (lines + timeline + ["end {end}"]).join("\n")
+}
 
 // Five builds, each with workflows of its own. One `lease` outlasts the run, on any of them.
 fn draw_scenario(seed: Int, faults: Str = storm) -> Text {
@@ -42,16 +49,12 @@ fn draw_scenario(seed: Int, faults: Str = storm) -> Text {
     "workflow receipt: sleep {rng.below(120)}m",
     "workflow order: work, sleep {rng.below(480)}m, child receipt",
   ]
-  timeline = cues.sorted_by(cue => cue.0).map(((minute, command)) => "at {minute}m {command}")
-  (lines + timeline + ["end 24h"]).join("\n")
+  scenario_text(lines, cues, end: "24h")
 }
 
+// A router that hasn't heard of a newer build could still start work on this one.
 fn is_in_use(cluster: Cluster, build: Build) -> Bool {
-  cluster.routers.any(router => {
-    router.ledger.catalog.current <= build
-      or router.ledger.workflows.any((_, owned) => owned.home == build)
-      or router.ledger.starts.any((_, start) => start.build == build)
-  })
+  has_work(cluster, build) or cluster.routers.any(router => router.ledger.catalog.current <= build)
 }
 
 test "a build is removable soon after its own last workflow has left, while others live on" (
@@ -165,8 +168,7 @@ fn draw_lost_machines(seed: Int) -> Text {
     "build v0",
     "workflow nap: sleep {rng.between(400, 500)}m, work, sleep {rng.below(120)}m",
   ]
-  timeline = cues.sorted_by(cue => cue.0).map(((minute, command)) => "at {minute}m {command}")
-  (lines + timeline + ["end 14h"]).join("\n")
+  scenario_text(lines, cues, end: "14h")
 }
 
 // Rule 5
@@ -241,69 +243,52 @@ fn draw_deploys(seed: Int, names_builds: Bool = false) -> Text {
   "{text}\nend 5h1m"
 }
 
-test "a request starts on the build that was current a minute before, or a later one" (seed: Int) {
-  set_time_limit(120s)
-  var run = Simulation.new(scenario.parse(draw_deploys(seed)), seed)
+// Checks the build that each request starts on, and returns how many were made.
+fn check_first_builds(text: Str, seed: Int) -> Int {
+  var run = Simulation.new(scenario.parse(text), seed), log = RequestLog.new()
   var deployed_at = List<Duration>()  // as the timeline shows them
-  var unstarted = Map<Size, Build>()  // each request, and the oldest build that it may get
-  var requested = 0
+  var unstarted = Set<Size>()         // the requests without `on` that have no start yet
   while run.advance() is some(news) {
     for item in news {
       if item is :changed(change) and change.is_deploy { deployed_at.push(run.now) }
     }
 
-    if run.cluster.customers.requested > requested {
-      requested += 1
-      unstarted[requested] = deployed_at.count(at => at + 1m <= run.now)
-    }
+    known = log.requests.size
+    log.follow(run)
+    if log.requests.get(known) is some(Request { build: none, .. }) { unstarted.add(known + 1) }
 
     for router in run.cluster.routers {
       for id, start in router.ledger.starts {
-        if unstarted.swap_remove(id[0]) is some(oldest) { expect start.build >= oldest }
+        unstarted.swap_remove(id[0])
+        if log.requests[id[0] - 1].build is some(named) {
+          expect start.build == named
+        } else {
+          oldest = deployed_at.count(at => at + 1m <= log.made_at[id[0] - 1])
+          expect oldest <= start.build <= deployed_at.size
+        }
       }
     }
 
-    // No request waits for the registry.
+    // No request without `on` waits for the registry, or for those with `on`.
     expect unstarted.size <= 1
+    expect run.cluster.customers.waiting.count((_, asked) => asked.request.build is none) <= 1
   }
 
-  expect requested == 500 and unstarted.is_empty() and deployed_at.size == 8
+  expect unstarted.is_empty() and deployed_at.size == 8
+  log.requests.size
+}
+
+test "a request starts on the build that was current a minute before, or a later one" (seed: Int) {
+  set_time_limit(120s)
+  expect check_first_builds(draw_deploys(seed), seed) == 500
 }
 
 // Rules 7 and 12
-test "that holds among requests that name a build, which start there and nowhere else" (seed: Int) {
+test "requests with `on` start on just that build, and don't hold the others on an old one" (
+  seed: Int,
+) {
   set_time_limit(120s)
-  var run = Simulation.new(scenario.parse(draw_deploys(seed, names_builds: true)), seed)
-  var deployed_at = List<Duration>()
-  var allowed = List<(Build, Build)>()  // the oldest and newest build for each request
-  while run.advance() is some(news) {
-    for item in news {
-      if item is :changed(change) and change.is_deploy { deployed_at.push(run.now) }
-    }
-
-    customers = run.cluster.customers
-    if customers.requested > allowed.size {
-      allowed.push(
-        if customers.waiting[customers.requested].request.build is some(named) {
-          (named, named)
-        } else {
-          (deployed_at.count(at => at + 1m <= run.now), 8)
-        }
-      )
-    }
-
-    for router in run.cluster.routers {
-      for id, start in router.ledger.starts {
-        (oldest, newest) = allowed[id[0] - 1]
-        expect oldest <= start.build <= newest
-      }
-    }
-
-    // No request without `on` waits for those with it.
-    expect customers.waiting.count((_, asked) => asked.request.build is none) <= 1
-  }
-
-  expect allowed.size > 500
+  expect check_first_builds(draw_deploys(seed, names_builds: true), seed) > 500
 }
 
 // The router reports that the build is wanted, the registry announces its reprieve, and the
@@ -326,22 +311,17 @@ fn draw_late_requests(seed: Int) -> Text {
 test "a request for an old build is soon answered, unless that build is removable" (seed: Int) {
   set_time_limit(120s)
   var run = Simulation.new(scenario.parse(draw_late_requests(seed)), seed), audit = Audit.new()
-  var made_at = List<Duration>(), requests = List<Request>()
+  var log = RequestLog.new()
   while run.advance() is some(news) {
     audit.follow(run, news)
-    customers = run.cluster.customers
-    if customers.requested > requests.size {
-      made_at.push(run.now)
-      requests.push(customers.waiting[customers.requested].request)
-    }
-
-    for number, Unanswered { request, .. } in customers.waiting {
-      expect run.now <= made_at[number - 1] + time_to_answer
+    log.follow(run)
+    for number, Unanswered { request, .. } in run.cluster.customers.waiting {
+      expect run.now <= log.made_at[number - 1] + time_to_answer
         or (request.build is some(named) and run.cluster.registry.catalog.removable.has(named))
     }
   }
 
-  audit.check_all_done(run.cluster, requests)
+  audit.check_all_done(run.cluster, log.requests)
 }
 
 // Builds that are replaced while they're empty, around the time of requests for them. Censuses are
@@ -391,30 +371,25 @@ fn draw_held_censuses(seed: Int) -> Text {
 // Rule 12
 fn check_requests_in_time(text: Str, seed: Int) {
   var run = Simulation.new(scenario.parse(text), seed), audit = Audit.new()
-  var made_at = List<Duration>(), requests = List<Request>(), router_down_at = -1s
+  var log = RequestLog.new(), router_down_at = -1s
   while run.advance() is some(news) {
     audit.follow(run, news)
-    customers = run.cluster.customers
-    if customers.requested > requests.size {
-      made_at.push(run.now)
-      requests.push(customers.waiting[customers.requested].request)
-    }
-
+    log.follow(run)
     if not run.is_up(:router(0)) or news.has(:restarted(:router(0), true)) {
       router_down_at = run.now
     }
 
     for item in news {
       :removable(build) = item else continue
-      for at, request in requests {
-        if request.build == build and router_down_at < made_at[at] <= run.now - 1m {
+      for at, request in log.requests {
+        if request.build == build and router_down_at < log.made_at[at] <= run.now - 1m {
           expect run.cluster.routers.any(router => router.ledger.has_accepted(at + 1))
         }
       }
     }
   }
 
-  audit.check_all_done(run.cluster, requests)
+  audit.check_all_done(run.cluster, log.requests)
 }
 
 test "a request that's made a minute before its build is removable starts there" (seed: Int) {
@@ -453,22 +428,21 @@ test "two hours after a removal no request for it waits, and a new one is sent j
 ) {
   set_time_limit(120s)
   var run = Simulation.new(scenario.parse(draw_hopeless_requests(seed)), seed)
-  var removed_at: Duration? = none, made_at = List<Duration>(), next_ticket = 0
+  var removed_at: Duration? = none, log = RequestLog.new(), next_ticket = 0
   var late_requests = 0, late_messages = 0
   while run.advance() is some(news) {
     if news.has(:removable(0)) { removed_at = run.now }
-    customers = run.cluster.customers
-    made_at.grow_to(customers.requested, run.now)
+    log.follow(run)
     network = run.cluster.network
     first_new = replace(edit next_ticket, network.next_ticket)
     removal = removed_at else continue
     if run.now < removal + 2h { continue }
 
-    expect customers.waiting.all((number, _) => run.now <= made_at[number - 1] + 2s)
-    late_requests = made_at.count(at => at >= removal + 2h)
+    expect run.cluster.customers.waiting.all((number, _) => run.now <= log.made_at[number - 1] + 2s)
+    late_requests = log.made_at.count(at => at >= removal + 2h)
     for ticket in first_new..next_ticket {
       message = network.in_flight[ticket].message
-      if message is :request(number, _) and made_at[number - 1] >= removal + 2h {
+      if message is :request(number, _) and log.made_at[number - 1] >= removal + 2h {
         late_messages += 1
       }
     }

@@ -2,6 +2,7 @@
 // happened.
 import random
 import ./audit { Audit }
+import ./runs { Played, play }
 import ./scenario
 import ./workflow { Id }
 
@@ -111,8 +112,7 @@ test "the headlines show a node as down from each scripted crash until it's real
 test "hours into an outage, a report names just the node that holds up the census" {
   (node, name) =
     each(("registry", "the registry"), ("router 1", "router 1"), ("router 3", "router 3"))
-  story = scenario.parse("build a\nat 1h deploy b\nat {each(60..80)}m crash {node} for 1d\nend 5h")
-  var run = Simulation.new(story, 1)
-  while run.advance() is not none {}
+  text = "build a\nat 1h deploy b\nat {each(60..80)}m crash {node} for 1d\nend 5h"
+  Played { story, run, .. } = play(text, 1)
   expect full_report(story, run, 0).contains("\nThe next census is waiting for {name}.\n")
 }

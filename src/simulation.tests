@@ -1,17 +1,9 @@
 import ./audit { Audit }
+import ./runs { Played, play }
 
-data Played { simulation: Simulation, news: List<(Duration, News)> }
-
-fn play(text: Str, seed: Int) -> Played {
-  var simulation = Simulation.new(scenario.parse(text), seed), news = List<(Duration, News)>()
-  while simulation.advance() is some(items) {
-    for item in items { news.push((simulation.now, item)) }
-  }
-
-  Played { simulation, news }
+fn time_of(played: Played, item: News) -> Duration? {
+  played.news.first_where(pair => pair.1 == item)?.0
 }
-
-fn Played.time_of(self, item: News) -> Duration? { @news.first_where(pair => pair.1 == item)?.0 }
 
 const stormy = """
   routers 3
@@ -49,7 +41,7 @@ test "nothing is called removable while a router is down" {
     "build a\nat 0h crash router 2 for 5h\nat 1h crash router 2 for 1h\nat 1h deploy b\nend 6h",
     1,
   )
-  expect played.time_of(:removable(0)) is some(at) and 5h < at < 5h + 15m
+  expect time_of(played, :removable(0)) is some(at) and 5h < at < 5h + 15m
 }
 
 test "changes wait for the registry, and keep their order" {
@@ -72,7 +64,7 @@ fn rush(machines: Size, end: Str) -> Cluster {
     at 30m deploy c
     end {end}
     """
-  play(text, 1).simulation.cluster
+  play(text, 1).run.cluster
 }
 
 test "machines go back to old builds in proportion to backlog, and leave when it's cleared" {
@@ -90,7 +82,7 @@ test "one machine serves two builds in turn" {
 
 test "machines stay busy while messages overtake each other" {
   text = "build a\nworkflow job\nat 0m faults delay 2h\nat 0m start 1000 job\nend 1d"
-  expect play(text, 1).simulation.cluster.finished() == 1000
+  expect play(text, 1).run.cluster.finished() == 1000
 }
 
 test "old and new builds both get machines while every message takes hours" (seed: Int) {
@@ -106,7 +98,7 @@ test "old and new builds both get machines while every message takes hours" (see
     at 4h faults delay 6h
     end 4d
     """
-  expect play(text, seed).simulation.cluster.finished() == 20
+  expect play(text, seed).run.cluster.finished() == 20
 }
 
 test "a registry that's down for a second doesn't take the machines off a busy build" {
