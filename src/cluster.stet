@@ -212,73 +212,13 @@ fn Cluster.deliver_to_registry(edit self, ticket: Ticket, now: Duration) {
 fn Cluster.deliver_to_router(edit self, ticket: Ticket, number: Size, now: Duration) -> Duration? {
   proved require @network.in_flight.has(ticket), @network.in_flight[ticket].to == :router(number)
 
-  spec before = @routers
-  spec message = @network.in_flight[ticket].message
-  prove if message is :started(id) { has_begun(before, id) }
-  prove if message is :request(asked, request) {
-    @customers.request_numbered(asked) == request
-      and number == gateway_of(asked, @routers[number].routers)
-  }
-
-  // Only the router that a request is sent to could have made its start.
-  prove if message is :request(asked, _) {
-    before[number].ledger.journal.has_made([asked]) or not is_made(before, [asked])
-  }
-
+  spec before = self
   reaction = @routers[number].receive(@network.in_flight[ticket].message, now)
-  prove every id: Id {
-    if has_begun(before, id) { has_begun(@routers, id) }
-  }
-
-  prove every id: Id {
-    if is_made(before, id) { is_made(@routers, id) }
-  }
-
-  prove every start: Start {
-    if has_start(before, start) { has_start(@routers, start) }
-  }
-
-  prove every id: Id {
-    if @routers[number].ledger.journal.has_made(id) { is_made(@routers, id) }
-  }
-
-  prove every made in @routers[number].ledger.journal.made {
-    @routers[number].ledger.starts.has(made.start.id) or has_begun(before, made.start.id)
-  }
-
-  // By rule 2, it can't have taken a request for a removable build.
-  prove every asked: Size {
-    if names_removable(@customers, asked, @registry.catalog)
-        and @routers[number].ledger.journal.has_made([asked]) {
-      before[number].ledger.journal.has_made([asked])
-    }
-  }
-
-  prove every asked: Size {
-    if names_removable(@customers, asked, @registry.catalog) and is_made(@routers, [asked]) {
-      is_made(before, [asked])
-    }
-  }
-
-  prove if message is :request(asked, _) {
-    @routers[number].ledger.journal.has_made([asked]) or not is_made(@routers, [asked])
-  }
-
-  prove every _, sent in @network.in_flight {
-    fits_its_request(@customers, @registry.catalog, @routers, sent.message)
-  }
-
-  prove every build in @routers[number].ledger.catalog.removable {
-    @registry.catalog.removable.has(build)
-  }
-
-  prove every sent in reaction.sent {
-    fits_its_request(@customers, @registry.catalog, @routers, sent.message)
-  }
+  proof no_start_is_lost(before, ticket, number, @routers)               // Rule 4
+  proof refusals_stand(before, ticket, number, @routers, reaction.sent)  // Rule 13
 
   @network.send(reaction.sent)
-
-  proof removable_builds_are_empty(@registry, @routers, @network)
+  proof removable_builds_are_empty(@registry, @routers, @network)  // Rule 2
   reaction.extra_tick_after
 }
 

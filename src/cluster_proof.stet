@@ -60,6 +60,41 @@ spec fn is_genuine_handover(routers: [Router], sent: Envelope) -> Bool {
   }
 }
 
+// Whether `routers` are a cluster's routers once router `number` has received a message.
+spec fn follow_delivery(routers: [Router], before: Cluster, ticket: Ticket, number: Size) -> Bool {
+  before.network.in_flight.get(ticket) is some(Envelope { to, message })
+    and to == :router(number)
+    and number < routers.size
+    and routers.size == before.routers.size
+    and routers[number].has_acted_on(before.routers[number], message)
+    and every other, router in routers {
+      other == number or identical(router, before.routers[other])
+    }
+}
+
+// Rule 4, when a router receives a message. Its journal only grows, so whatever had been made or
+// begun still has been. It lets go of a start only for an acknowledgment, which is genuine.
+proof fn no_start_is_lost(before: Cluster, ticket: Ticket, number: Size, routers: [Router]) {
+  require follow_delivery(routers, before, ticket, number)
+  claim every id: Id {
+    if has_begun(before.routers, id) { has_begun(routers, id) }
+  }
+
+  claim every id: Id {
+    if is_made(before.routers, id) or routers[number].ledger.journal.has_made(id) {
+      is_made(routers, id)
+    }
+  }
+
+  claim every start: Start {
+    if has_start(before.routers, start) { has_start(routers, start) }
+  }
+
+  claim every made in routers[number].ledger.journal.made {
+    routers[number].ledger.starts.has(made.start.id) or has_begun(before.routers, made.start.id)
+  }
+}
+
 // No copy of the catalog has a build as removable unless the registry does.
 spec fn removals_are_genuine(registry: Registry, routers: [Router], network: Network) -> Bool {
   opaque
@@ -96,6 +131,64 @@ spec fn fits_its_request(
         and not is_made(routers, [number])
     }
     else => true
+  }
+}
+
+// Rule 13, when a router receives a message: the refusals so far stay true, and so is any new one.
+proof fn refusals_stand(
+  before: Cluster,
+  ticket: Ticket,
+  number: Size,
+  routers: [Router],
+  replies: [Envelope],
+) {
+  require follow_delivery(routers, before, ticket, number)
+
+  spec message = before.network.in_flight[ticket].message
+  spec customers = before.customers
+  spec catalog = before.registry.catalog
+  spec ledger = routers[number].ledger
+
+  require every sent in replies {
+    routers[number].stands_behind(sent)
+      and if sent.message is :refused(refused, build) {
+        message is :request(asked, request) and asked == refused and request.build == build
+      }
+  }
+
+  require every build in ledger.catalog.removable {
+    before.routers[number].ledger.catalog.removable.has(build) or message.calls_removable(build)
+  }
+
+  claim every asked: Size {
+    if names_removable(customers, asked, catalog) and is_made(routers, [asked]) {
+      is_made(before.routers, [asked])
+    }
+  }
+
+  claim every _, sent in before.network.in_flight {
+    fits_its_request(customers, catalog, routers, sent.message)
+  }
+
+  claim every sent in replies { fits_its_request(customers, catalog, routers, sent.message) }
+  claim every build in ledger.catalog.removable { catalog.removable.has(build) }
+
+  // A request is as the customers made it, and has come to the only router that it's ever sent to.
+  prove if message is :request(asked, request) {
+    customers.request_numbered(asked) == request
+      and number == gateway_of(asked, before.routers[number].routers)
+  }
+
+  // So if this router hasn't made its start, none has, and it's safe to refuse.
+  prove if message is :request(asked, _) {
+    ledger.journal.has_made([asked]) or not is_made(routers, [asked])
+  }
+
+  // By rule 2, the router can't have just taken a request for a removable build.
+  prove every asked: Size {
+    if names_removable(customers, asked, catalog) and ledger.journal.has_made([asked]) {
+      before.routers[number].ledger.journal.has_made([asked])
+    }
   }
 }
 
