@@ -61,7 +61,12 @@ spec fn is_genuine_handover(routers: [Router], sent: Envelope) -> Bool {
 }
 
 // Whether `routers` are a cluster's routers once router `number` has received a message.
-spec fn follow_delivery(routers: [Router], before: Cluster, ticket: Ticket, number: Size) -> Bool {
+spec fn is_after_delivery(
+  routers: [Router],
+  before: Cluster,
+  ticket: Ticket,
+  number: Size,
+) -> Bool {
   before.network.in_flight.get(ticket) is some(Envelope { to, message })
     and to == :router(number)
     and number < routers.size
@@ -75,7 +80,7 @@ spec fn follow_delivery(routers: [Router], before: Cluster, ticket: Ticket, numb
 // Rule 4, when a router receives a message. Its journal only grows, so whatever had been made or
 // begun still has been. It lets go of a start only for an acknowledgment, which is genuine.
 proof fn no_start_is_lost(before: Cluster, ticket: Ticket, number: Size, routers: [Router]) {
-  require follow_delivery(routers, before, ticket, number)
+  require is_after_delivery(routers, before, ticket, number)
   claim every id: Id {
     if has_begun(before.routers, id) { has_begun(routers, id) }
   }
@@ -142,13 +147,14 @@ proof fn refusals_stand(
   routers: [Router],
   replies: [Envelope],
 ) {
-  require follow_delivery(routers, before, ticket, number)
+  require is_after_delivery(routers, before, ticket, number)
 
   spec message = before.network.in_flight[ticket].message
   spec customers = before.customers
   spec catalog = before.registry.catalog
   spec ledger = routers[number].ledger
 
+  // Router.receive claims these two.
   require every sent in replies {
     routers[number].stands_behind(sent)
       and if sent.message is :refused(refused, build) {
@@ -160,6 +166,7 @@ proof fn refusals_stand(
     before.routers[number].ledger.catalog.removable.has(build) or message.calls_removable(build)
   }
 
+  // No request for a removable build has gained a start, so each earlier refusal holds.
   claim every asked: Size {
     if names_removable(customers, asked, catalog) and is_made(routers, [asked]) {
       is_made(before.routers, [asked])
@@ -170,6 +177,7 @@ proof fn refusals_stand(
     fits_its_request(customers, catalog, routers, sent.message)
   }
 
+  // A new refusal holds too, since the router hears only of real removals.
   claim every sent in replies { fits_its_request(customers, catalog, routers, sent.message) }
   claim every build in ledger.catalog.removable { catalog.removable.has(build) }
 

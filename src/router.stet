@@ -263,6 +263,7 @@ fn Router.verdict(self, number: Size, request: Request) -> Verdict {
 
 fn Router.on_request(edit self, number: Size, request: Request) -> Reaction {
   claim is_handled(number, request, old @ledger, @ledger, result.sent)
+  claim @has_acted_on(old self, :request(number, request))
 
   accepted = Envelope { to: :customers, message: :accepted(number) }
   match @verdict(number, request) {
