@@ -170,7 +170,7 @@ pub fn Cluster.request(edit self, request: Request, now: Duration) {
 // The message stays in flight, and can arrive again, until it's discarded. Returns how soon its
 // recipient wants an extra tick, if at all.
 pub fn Cluster.deliver(edit self, ticket: Ticket, now: Duration) -> Duration? {
-  require @network.in_flight.has(ticket)
+  proved require @network.in_flight.has(ticket)
 
   Envelope { to, message } = @network.in_flight[ticket]
   match to {

@@ -83,7 +83,7 @@ pub fn Ledger.has_accepted(self, number: Size) -> Bool { @accepted.has(number) }
 
 // Takes on a customer's new request, and makes its start.
 pub fn Ledger.accept(edit self, number: Size, kind: Kind, build: Build) -> Start {
-  require not @has_accepted(number), @catalog.takes_requests(build)
+  proved require not @has_accepted(number), @catalog.takes_requests(build)
 
   claim result == Start { id: [number], kind, build }
     and @starts.get(result.id) == result
