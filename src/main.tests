@@ -3,6 +3,7 @@
 import server/scenarios { CommandResult, run_command }
 
 const readme: [u8] = embed "../README.md"
+const trials: [u8] = embed "../examples/trials.txt"
 const renewals: [u8] = embed "../examples/renewals.txt"
 const renewals_output: [u8] = embed "../test/renewals.out"
 
@@ -15,7 +16,24 @@ pub fn output_of(input: Str, arguments: Str = "") -> Text {
   ran.stdout
 }
 
-test "the example in README.md" with scenarios {
+// The indented block in README.md that follows these words, without its indent.
+fn readme_block(after: Str) -> Text {
+  text = readme.utf8_lossy()
+  rest = text.cut_text("{after}\n\n").1 else panic("README.md has those words")
+  lines = rest.lines()
+  end = lines.find_where(line => not line.is_empty() and not line.starts_with("    "))
+    else panic("more text follows the block")
+  lines[..end - 1].map(line => "{line.trim_prefix("    ")}\n").join("")
+}
+
+test "the first run in README.md goes as shown" with scenarios {
+  with_tool(() => {
+    expect readme_block(after: "is deployed a day later.") == trials.utf8_lossy()
+    expect output_of(trials.utf8_lossy()) == readme_block(after: "and totals:")
+  })
+}
+
+test "examples/renewals.txt prints test/renewals.out" with scenarios {
   with_tool(() => {
     scenarios.write_file("in", renewals)
     expect run_command("in") == CommandResult { stdout: renewals_output.utf8_lossy() }
@@ -24,9 +42,7 @@ test "the example in README.md" with scenarios {
 
 test "the sample scenario in README.md has no refusals" with scenarios {
   with_tool(() => {
-    text = readme.utf8_lossy()
-    section = text.cut_text("## Scenarios\n").1 else panic("README.md has that section")
-    sample = section.split_text("\n\n").get(1) else panic("the sample follows one paragraph")
+    sample = readme_block(after: "`end` are required.")
     for seed in 1..=5 {
       output = output_of(sample, "--seed {seed}")
       expect output.contains("requests unanswered        0\nrequests refused           0\n")
