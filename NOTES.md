@@ -37,61 +37,65 @@ There are none.
 
 ## Other rules that a user would notice
 
-- A build must be declared able to continue every build that has run one of the workflow's steps,
-  and the one that started it.
+### Builds and declarations
+
 - Declarations don't chain. "v3 continues v2" and "v2 continues v1" don't let v3 continue v1's work.
 - A declaration can't be withdrawn.
-- A child starts on the build that ran its parent's step. So an old build can gain workflows long
-  after it was replaced.
+- A deploy or a declaration waits while the registry is down, and a plan leaves it out until then.
+- The registry tells the routers of a deploy at once, and of any other change at its next round. A
+  router that was down hears at that round too, up to 5 minutes after it's back.
+- A sleeping workflow moves to a newer build as soon as its router hears of the declaration. One
+  with a step due runs that step first.
+- Workflows never move to an older build. A declaration that would move them to an older, closed or
+  removable build is accepted, and moves nothing.
+
+### Censuses and removal
+
+- A census begins when a build is deployed, declared, closed or reopened to requests, or else an
+  hour after the last one ended. It needs every router, so nothing becomes removable while one is
+  down.
+- The current build is never removable.
 - Removal doesn't wait for machines. So a machine that was down can come back on a removable build,
   and a late assignment can make one load it.
+- A report's counts are 0 before the first census. Its machines are those that are up and running
+  the build at the time of the report.
+
+### Requests and children
+
+- A request has no build until a router accepts it. Routers accept requests while the registry is
+  down.
+- Customers repeat their unanswered requests every 5 minutes, apart from any with `on` that they
+  made in the last 2 seconds.
+- A waiting request keeps its build from when the registry hears of it. If nothing else does, that
+  build is `checking`.
+- With no faults and no node down, a request for a closed build is answered in about a quarter of an
+  hour at most, unless the build becomes removable first. The build stays closed to other builds'
+  workflows, and takes two more empty censuses to remove.
+- A child starts on the build that ran its parent's step. So an old build can gain workflows long
+  after it was replaced.
+- A parent doesn't wait for its child. A child's kind has to be defined above its parent's.
+- Routers remember the id of every workflow for good, to refuse late copies of its start.
+
+### Steps and machines
+
 - A step takes a machine one minute, and so does loading another build.
 - A step that isn't reported within 5 minutes is offered again. So a step can run more than once,
   even after its workflow has finished, and only its first result counts.
-- Starts are resent, backlogs reported and machines divided every 5 minutes.
-- A census begins when the catalog changes, other than by a removal, or an hour after the last one
-  ended. It needs every router, so nothing becomes removable while one is down.
-- With no faults, an old build is removable about an hour and a quarter at most after its last
-  workflow has finished or moved, whatever is live on other builds.
-- A report's counts come from the last census that ended, and are 0 before the first. Its machines
-  are those that are up and running the build at the time of the report.
-- A census is dated by when the routers took their tallies, from the first to the last.
-- A sleeping workflow moves to a newer build as soon as its router hears of the declaration. One
-  with a step due runs that step first.
-- Workflows never move to an older build, or to a closed or removable one. Such a declaration is
-  accepted, and changes nothing.
-- The current build is never removable.
-- A request has no build until a router accepts it, and then gets the one that it names, or else
-  the newest that router knows of. Routers accept requests while the registry is down.
-- A router doesn't reply to a new request for a build that it hasn't heard of, or knows is closed,
-  until it hears that the build takes requests or is removable.
-- Customers repeat their unanswered requests every 5 minutes, apart from any with `on` that they
-  made in the last 2 seconds.
-- A closed build that isn't yet removable takes requests again once the registry hears that one is
-  waiting. With no faults and no node down, that request is answered in about a quarter of an hour
-  at most, unless the build becomes removable first. The build stays closed to other builds'
-  workflows, and takes two more empty censuses to remove.
-- A request keeps its build from when the registry hears that it's waiting. If nothing else does,
-  that build is `checking`.
-- A router that was down at a deploy may hear of it late: at the registry's next round, up to 5
-  minutes after it's back.
-- A parent doesn't wait for its child. A child's kind has to be defined above its parent's.
-- A build's backlog is its steps that are due and not out with a machine, as the routers last
-  reported them. A step that's out only for a poll over 15 minutes old still counts, and a prompt
-  poll can take it over for the rest of its 5 minutes.
-- No build gets more machines for its backlog than it has steps due. Spare machines run the current
-  build. With too few to go round, the builds whose steps have waited longest go first.
-- The registry leaves out a machine or a router that has been silent for 15 minutes. Such a machine
-  keeps its assignment, unless that build is removable. At the start and after a crash the registry
-  has heard from none, so it divides nothing until its second round.
-- It leaves out a machine whose answers were all sent over 15 minutes ago too, unless that's so of
-  every machine.
+- Starts are resent, backlogs reported and machines divided every 5 minutes. Spare machines run the
+  current build.
+- A step that's out with a machine isn't in the backlog, unless that machine's poll was over 15
+  minutes old. A prompt poll can then take the step over for the rest of its 5 minutes.
+- A poll from before its machine last changed build gets no step, once the router knows of that
+  change.
+- The registry leaves out a machine or a router that has been silent for 15 minutes. It also leaves
+  out a machine whose answers were all sent over 15 minutes ago, unless that's so of every machine.
+  At the start and after a crash it has heard from none, so it divides nothing until its second
+  round.
+
+### Input and output
+
 - Crashes that overlap make one outage. The timeline shows it from its first scripted crash until
   the node is really back.
-- A deploy or a declaration waits while the registry is down.
-- A plan leaves out a deploy or a declaration that's still waiting for the registry.
-- A plan takes it that a workflow could move to a closed build, until that build is removable.
 - A plan compares exact times, though it prints whole minutes. So its date can read the same as the
   report's time, and two dates that read the same needn't be a tie.
-- Routers remember the id of every workflow for good, to refuse late copies of its start.
 - A number in a scenario is below 2^32, and a time is below about 36,000 years.
