@@ -42,8 +42,8 @@ There are none.
 - Declarations don't chain. "v3 continues v2" and "v2 continues v1" don't let v3 continue v1's work.
 - A declaration can't be withdrawn.
 - A deploy or a declaration waits while the registry is down, and a plan leaves it out until then.
-- The registry tells the routers of a deploy at once, and of any other change at its next round. A
-  router that was down hears at that round too, up to 5 minutes after it's back.
+- The registry tells the routers of a deploy at once, and of any other change but a removal at its
+  next round. A router that was down hears at a round too, up to 5 minutes after it's back.
 - A sleeping workflow moves to a newer build as soon as its router hears of the declaration. One
   with a step due runs that step first.
 - Workflows never move to an older build. A declaration that would move them to an older, closed or

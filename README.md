@@ -272,16 +272,15 @@ from a seed. `stet test --scripts` runs the tests, which check the following.
   and with too few machines the longest-waiting build goes first. From half an hour after the faults
   and the last crash, a build with a step due has a machine within 17 minutes, if enough are up.
   Steps still run while every message takes hours.
-- With no faults, requests go to a new build within a minute of its deploy. One with `on` runs its
-  first step on the build that it names, keeps that build if it's a minute early, and is answered or
-  refused in time.
+- A request with `on` runs its first step on the build that it names. With no faults and no node
+  down, it keeps that build if it's a minute early, and is answered or refused in time. Other
+  requests then go to a new build within a minute of its deploy.
 - A plan's dates match a slow model, and no build goes before its date. Making a plan's declarations
   frees the builds, apart from the limit above. `--plan` changes no other output.
 - Scenarios are read and passed to the nodes correctly, and the timeline, reports and totals match
   what happened. The scripts in test/ run large ones, such as two years of daily deploys.
 
-The tests also check the cluster's proved rules from outside, after every event on a hostile
-network.
+The tests also check the cluster's proved rules from outside, in runs with heavy faults.
 
 Indexes, arithmetic, and that a message reaches the right kind of node are checked at run time. The
 proofs don't rule out a panic there.
